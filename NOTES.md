@@ -1,0 +1,17 @@
+# Notes
+
+## Open questions
+SPEC.md leaves these open. Each says what the package does today.
+- Does "beats" mean more or fewer? More, and a tie doesn't count. To ask when a count becomes the cheaper one, swap the two.
+- Does "sums up to n" include n? Both are offered, and both start at 0.
+- Should a formula's size have a limit? It holds a polynomial for each remainder, so dividing n by a billion asks for more memory than most machines have. SPEC.md gives no limit, so there's none unless the caller passes `max_period`.
+
+## Rules that always hold
+1. A formula gives exactly the whole number that counting directly would, at every size, however large.
+2. A formula is stored with its shortest period, so two formulas that always give the same count are equal.
+3. When one count is said to overtake another from some size, it's ahead at that size and every later one, and not at the size just before.
+4. When it doesn't overtake, the remainders that are listed are exactly those where it ends up behind or level.
+5. The polynomials that are shown give the same counts as the formula.
+
+## Other rules
+- A size is a whole number from 0 up. A count may be negative.
