@@ -84,6 +84,12 @@ pub fn Sequence.mul(self, other: Sequence) -> Sequence {
   Sequence.starting_with(products)
 }
 
+pub fn Sequence.pow(self, exponent: Size) -> Sequence {
+  degree = max(@size() - 1, 0)
+  powers = List.filled_by(degree * exponent + 1, i => @at(Integer.from_int(i)).pow(exponent))
+  Sequence.starting_with(powers)
+}
+
 // Returns the sequence of the values at `start`, `start + stride`, `start + 2 * stride` and so on.
 pub fn Sequence.section(self, start: Size, stride: Size) -> Sequence {
   if start == 0 and stride == 1 { return self }

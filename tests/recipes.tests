@@ -1,0 +1,68 @@
+// Recipes for counts, each of which can be worked out both as a formula and by counting directly.
+
+import big { Integer }
+import quasipoly { Formula }
+
+pub type Small = Int where -9 <= it <= 9
+pub type Exponent = Int where 0 <= it <= 2
+
+// A recipe starts with two counts, both n. Each step changes the first, and may read the second.
+pub type Step =
+  | swap
+  | constant(Small)
+  | add
+  | sub
+  | mul
+  | neg
+  | add_int(Small)
+  | sub_int(Small)
+  | mul_int(Small)
+  | pow(Exponent)
+
+pub type Recipe = List<Step> where it.size <= 6
+
+pub fn formula_of(recipe: [Step]) -> Formula {
+  var first = quasipoly.n(), second = quasipoly.n()
+  for step in recipe {
+    match step {
+      :swap => swap(edit first, edit second)
+      :constant(count) => first = quasipoly.constant(count)
+      :add => first = first.add(second)
+      :sub => first = first.sub(second)
+      :mul => first = first.mul(second)
+      :neg => first = first.neg()
+      :add_int(amount) => first = first.add_int(amount)
+      :sub_int(amount) => first = first.sub_int(amount)
+      :mul_int(factor) => first = first.mul_int(factor)
+      :pow(exponent) => first = first.pow(exponent)
+    }
+  }
+
+  first
+}
+
+// Follows the recipe on plain numbers, without the package.
+pub fn counted_at(recipe: [Step], sizes: [Integer]) -> List<Integer> {
+  var first = copy sizes, second = copy sizes
+  for step in recipe {
+    match step {
+      :swap => swap(edit first, edit second)
+      :constant(count) => first = first.map(_ => Integer.from_int(count))
+      :add => first = List.filled_by(sizes.size, i => first[i].add(second[i]))
+      :sub => first = List.filled_by(sizes.size, i => first[i].sub(second[i]))
+      :mul => first = List.filled_by(sizes.size, i => first[i].mul(second[i]))
+      :neg => first = first.map(count => count.neg())
+      :add_int(amount) => first = first.map(count => count.add_int(amount))
+      :sub_int(amount) => first = first.map(count => count.sub_int(amount))
+      :mul_int(factor) => first = first.map(count => count.mul_int(factor))
+      :pow(exponent) => first = first.map(count => count.pow(exponent))
+    }
+  }
+
+  first
+}
+
+// The recipe's counts at the sizes 0, 1, 2 and so on.
+pub fn counted(recipe: [Step], how_many: Size) -> List<Integer> {
+  counted_at(recipe, List.filled_by(how_many, size => Integer.from_int(size)))
+}
