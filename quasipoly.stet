@@ -1,58 +1,101 @@
 // Formulas for counts that use a different polynomial for each remainder of their size, n.
 //
 // A size is a whole number from 0 up. All the arithmetic is exact, and nothing overflows.
+//
+// A formula's memory grows with its period, and dividing n by d gives a period of d. Each call that
+// can lengthen a period takes a `max_period`, and fails with PeriodTooLong rather than work with a
+// longer one. By default only memory limits it, so pass one if a divisor comes from outside.
 
 pub module
 
 import big { Integer, Nat }
-import ./core/sequence { Sequence }
+import system { no_limit }
+import ./core/parts { Parts }
+import ./core/sequence { Divisor, Sequence }
 
 pub type NonNegative = Int where it >= 0
 
+pub type PeriodTooLong = parts.PeriodTooLong
+
+pub data DivisionByZero {}
+
+pub DivisionByZero is Shown {
+  fn text(self) -> Text { "a formula can't be divided by 0" }
+}
+
 // A count that depends on a size. Each operation returns a new one.
-pub type Formula { polynomial: Sequence }
+pub type Formula { parts: Parts }
 
 pub Formula is Equal
 
 // The size itself, which other formulas are built from.
 pub fn n() -> Formula {
-  Formula { polynomial: Sequence.new([Integer.from_int(0), Integer.from_int(1)]) }
+  Formula { parts: Parts.single(Sequence.new([Integer.from_int(0), Integer.from_int(1)])) }
 }
 
 // The same count at every size.
 pub fn constant(count: Int) -> Formula { big_constant(Integer.from_int(count)) }
 
 pub fn big_constant(take count: Integer) -> Formula {
-  Formula { polynomial: Sequence.new([count]) }
+  Formula { parts: Parts.single(Sequence.new([count])) }
 }
+
+// The number of remainders, each of which has a polynomial.
+pub fn Formula.period(self) -> Size { @parts.period() }
 
 // Returns the count at a size.
 pub fn Formula.at(self, size: NonNegative) -> Integer { @at_big(Nat.from_u64(u64(size))) }
 
 // Returns the count at a size with any number of digits.
-pub fn Formula.at_big(self, size: Nat) -> Integer { @polynomial.at(size.to_integer()) }
+pub fn Formula.at_big(self, size: Nat) -> Integer { @parts.at(size.to_integer()) }
 
-pub fn Formula.add(self, other: Formula) -> Formula {
-  Formula { polynomial: @polynomial.add(other.polynomial) }
+pub fn Formula.add(self, other: Formula, max_period: Size = no_limit) -> Formula
+    fails PeriodTooLong {
+  Formula { parts: @parts.add(other.parts, max_period) }
 }
 
-pub fn Formula.sub(self, other: Formula) -> Formula { @add(other.neg()) }
+pub fn Formula.sub(self, other: Formula, max_period: Size = no_limit) -> Formula
+    fails PeriodTooLong {
+  @add(other.neg(), max_period)
+}
 
-pub fn Formula.mul(self, other: Formula) -> Formula {
-  Formula { polynomial: @polynomial.mul(other.polynomial) }
+pub fn Formula.mul(self, other: Formula, max_period: Size = no_limit) -> Formula
+    fails PeriodTooLong {
+  Formula { parts: @parts.mul(other.parts, max_period) }
 }
 
 pub fn Formula.neg(self) -> Formula { @mul_int(-1) }
 
-pub fn Formula.add_int(self, amount: Int) -> Formula { @add(constant(amount)) }
+pub fn Formula.add_int(self, amount: Int) -> Formula {
+  Formula { parts: @parts.raise(Integer.from_int(amount)) }
+}
 
-pub fn Formula.sub_int(self, amount: Int) -> Formula { @sub(constant(amount)) }
+pub fn Formula.sub_int(self, amount: Int) -> Formula {
+  Formula { parts: @parts.raise(Integer.from_int(amount).neg()) }
+}
 
 pub fn Formula.mul_int(self, factor: Int) -> Formula {
-  Formula { polynomial: @polynomial.scale(Integer.from_int(factor)) }
+  Formula { parts: @parts.scale(Integer.from_int(factor)) }
 }
 
 // Anything to the power 0 is 1.
-pub fn Formula.pow(self, exponent: Size) -> Formula {
-  Formula { polynomial: @polynomial.pow(exponent) }
+pub fn Formula.pow(self, exponent: Size) -> Formula { Formula { parts: @parts.pow(exponent) } }
+
+// Divides and rounds down, so -7 divided by 2 is -4.
+pub fn Formula.floor_div(self, divisor: Int, max_period: Size = no_limit) -> Formula
+    fails DivisionByZero | PeriodTooLong {
+  nonzero = Divisor.of(divisor) else fail DivisionByZero {}
+  Formula { parts: @parts.floor_div(nonzero, max_period) }
+}
+
+// Divides and rounds up, as in counting the pages that some lines need.
+pub fn Formula.ceil_div(self, divisor: Int, max_period: Size = no_limit) -> Formula
+    fails DivisionByZero | PeriodTooLong {
+  @neg().floor_div(divisor, max_period).neg()
+}
+
+// What `floor_div` leaves over, which is 0 or has the divisor's sign.
+pub fn Formula.floor_mod(self, divisor: Int, max_period: Size = no_limit) -> Formula
+    fails DivisionByZero | PeriodTooLong {
+  @sub(@floor_div(divisor, max_period).mul_int(divisor), max_period)
 }

@@ -7,6 +7,8 @@
 
 import big { Integer }
 
+pub type Divisor = Int where it != 0
+
 // There's no 0 at the end, so two sequences with the same values are equal.
 pub type Sequence { pub readonly differences: List<Integer> }
   where differences.size == 0 or not differences[differences.size - 1].is_zero()
@@ -42,7 +44,7 @@ pub fn evaluate(differences: [Integer], position: Integer) -> Integer {
   var ways = position
   for k in 1..differences.size {
     if k > 1 {
-      ways = floor_quotient(ways.mul(position.sub_int(k - 1)), Integer.from_int(k))
+      ways = divide(ways.mul(position.sub_int(k - 1)), Integer.from_int(k)).quotient
     }
 
     total = total.add(differences[k].mul(ways))
@@ -51,9 +53,9 @@ pub fn evaluate(differences: [Integer], position: Integer) -> Integer {
   total
 }
 
-fn floor_quotient(dividend: Integer, divisor: Integer) -> Integer {
-  division = dividend.div_rem_floor(divisor) else panic("the divisor is never 0")
-  division.quotient
+// Rounds the quotient down.
+pub fn divide(dividend: Integer, divisor: Integer) -> big.Division {
+  dividend.div_rem_floor(divisor) else panic("the divisor is never 0")
 }
 
 pub fn Sequence.add(self, other: Sequence) -> Sequence {
@@ -95,4 +97,38 @@ pub fn Sequence.section(self, start: Size, stride: Size) -> Sequence {
   if start == 0 and stride == 1 { return self }
   values = List.filled_by(@size(), i => @at(Integer.from_i128(i128(stride) * i + start)))
   Sequence.starting_with(values)
+}
+
+// Returns true if dividing leaves the same remainder at every position.
+pub fn Sequence.has_one_remainder(self, divisor: Divisor) -> Bool {
+  @last_indivisible(divisor) is none
+}
+
+// Divides each value and rounds down. That's only a polynomial if they all leave one remainder.
+pub fn Sequence.floor_div(self, divisor: Divisor) -> Sequence {
+  proved require @has_one_remainder(divisor)
+
+  exact_divisor = Integer.from_int(divisor)
+  Sequence.new(@differences.map(difference => divide(difference, exact_divisor).quotient))
+}
+
+// The values' remainders repeat only after a multiple of this many positions. It's more than 1
+// unless they're all the same.
+//
+// Take the last difference that the divisor doesn't divide. At each position, the remainder of the
+// difference before it moves on by that much, and nothing repeats until it has come full circle.
+pub fn Sequence.stride_needed(self, divisor: Divisor) -> Integer {
+  k = @last_indivisible(divisor) else return Integer.from_int(1)
+  circle = Integer.from_int(divisor).abs()
+  divide(circle, circle.magnitude.gcd(@differences[k].magnitude).to_integer()).quotient
+}
+
+// The first difference is left out, since it only sets the remainder that the values start with.
+fn Sequence.last_indivisible(self, divisor: Divisor) -> Size? {
+  exact_divisor = Integer.from_int(divisor)
+  for k in reverse 1..@size() {
+    if not divide(@differences[k], exact_divisor).remainder.is_zero() { return k }
+  }
+
+  none
 }

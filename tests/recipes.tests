@@ -4,6 +4,7 @@ import big { Integer }
 import quasipoly { Formula }
 
 pub type Small = Int where -9 <= it <= 9
+pub type Divisor = Int where -4 <= it <= 6 and it != 0
 pub type Exponent = Int where 0 <= it <= 2
 
 // A recipe starts with two counts, both n. Each step changes the first, and may read the second.
@@ -18,6 +19,9 @@ pub type Step =
   | sub_int(Small)
   | mul_int(Small)
   | pow(Exponent)
+  | floor_div(Divisor)
+  | ceil_div(Divisor)
+  | floor_mod(Divisor)
 
 pub type Recipe = List<Step> where it.size <= 6
 
@@ -35,6 +39,9 @@ pub fn formula_of(recipe: [Step]) -> Formula {
       :sub_int(amount) => first = first.sub_int(amount)
       :mul_int(factor) => first = first.mul_int(factor)
       :pow(exponent) => first = first.pow(exponent)
+      :floor_div(divisor) => first = first.floor_div(divisor)
+      :ceil_div(divisor) => first = first.ceil_div(divisor)
+      :floor_mod(divisor) => first = first.floor_mod(divisor)
     }
   }
 
@@ -56,10 +63,19 @@ pub fn counted_at(recipe: [Step], sizes: [Integer]) -> List<Integer> {
       :sub_int(amount) => first = first.map(count => count.sub_int(amount))
       :mul_int(factor) => first = first.map(count => count.mul_int(factor))
       :pow(exponent) => first = first.map(count => count.pow(exponent))
+      :floor_div(divisor) => first = first.map(count => rounded(count, divisor, :floor))
+      :ceil_div(divisor) => first = first.map(count => rounded(count, divisor, :ceiling))
+      :floor_mod(divisor) => {
+        first = first.map(count => count.sub(rounded(count, divisor, :floor).mul_int(divisor)))
+      }
     }
   }
 
   first
+}
+
+fn rounded(count: Integer, divisor: Divisor, rounding: Round) -> Integer {
+  count.div_rounded(Integer.from_int(divisor), rounding) else panic("the divisor isn't 0")
 }
 
 // The recipe's counts at the sizes 0, 1, 2 and so on.

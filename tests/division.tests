@@ -1,0 +1,55 @@
+import big { Integer }
+import quasipoly { DivisionByZero, Formula, PeriodTooLong, constant, n }
+
+fn first_counts(formula: Formula) -> Text { "{List.filled_by(7, size => formula.at(size))}" }
+
+test "division rounds down or up, whatever the signs" {
+  around_zero = n().sub_int(3)
+  expect first_counts(around_zero.floor_div(2)) == "[-2, -1, -1, 0, 0, 1, 1]"
+  expect first_counts(around_zero.ceil_div(2)) == "[-1, -1, 0, 0, 1, 1, 2]"
+  expect first_counts(around_zero.floor_div(-2)) == "[1, 1, 0, 0, -1, -1, -2]"
+  expect first_counts(around_zero.floor_mod(3)) == "[0, 1, 2, 0, 1, 2, 0]"
+  expect first_counts(around_zero.floor_mod(-3)) == "[0, -2, -1, 0, -2, -1, 0]"
+}
+
+test "dividing by 0 fails" {
+  expect n().floor_div(0) fails DivisionByZero {}
+  expect n().ceil_div(0) fails DivisionByZero {}
+  expect n().floor_mod(0) fails DivisionByZero {}
+  expect "{DivisionByZero {}}" == "a formula can't be divided by 0"
+}
+
+test "a large divisor costs nothing if the period stays short" {
+  divisor = each(Int.max_value(), Int.min_value(), 1_000_000_000_000)
+  expect n().mul_int(divisor).floor_div(divisor) == n()
+  expect constant(5).floor_div(divisor) == constant(if divisor > 0 { 0 } else { -1 })
+}
+
+test "a polynomial with a large denominator is halved with a short period" {
+  // The ways to choose 20 things out of n have the denominator 20!, but their parity repeats at 32.
+  var ways = constant(1)
+  for k in 0..20 {
+    ways = ways.mul(n().sub_int(k)).floor_div(k + 1, max_period: 1)
+  }
+
+  expect ways.at(40) == Integer.from_int(137_846_528_820)
+  expect ways.floor_div(2, max_period: 32).period() == 32
+}
+
+test "max_period refuses a longer period, and accepts its own length" {
+  sevenths = n().floor_div(7, max_period: 7)
+  fifths = n().floor_div(5)
+  too_long = PeriodTooLong { needed: Integer.from_int(35), max_period: 34 }
+  expect "{too_long}" == "the formula needs a period of at least 35, but max_period is 34"
+  expect sevenths.add(fifths, max_period: 35).period() == 35
+  expect sevenths.add(fifths, max_period: 34) fails PeriodTooLong { max_period: 34, .. }
+  expect sevenths.sub(fifths, max_period: 34) fails PeriodTooLong { max_period: 34, .. }
+  expect sevenths.mul(fifths, max_period: 34) fails PeriodTooLong { max_period: 34, .. }
+  expect sevenths.floor_div(5, max_period: 34) fails PeriodTooLong { max_period: 34, .. }
+  expect sevenths.ceil_div(5, max_period: 34) fails PeriodTooLong { max_period: 34, .. }
+  expect sevenths.floor_mod(5, max_period: 34) fails PeriodTooLong { max_period: 34, .. }
+}
+
+test "a period that no list could hold fails at once" {
+  expect n().floor_div(each(Int.max_value(), Int.min_value())) fails PeriodTooLong { .. }
+}
