@@ -26,21 +26,25 @@ pub DivisionByZero is Shown {
 // A count that depends on a size. Each operation returns a new one.
 pub type Formula { parts: Parts }
 
+// Two formulas are equal just if they give the same count at every size.
 pub Formula is Equal
+
+// Every formula is made here, so that it has its shortest period.
+fn formula_of(take any_parts: Parts) -> Formula { Formula { parts: any_parts.shortest() } }
 
 // The size itself, which other formulas are built from.
 pub fn n() -> Formula {
-  Formula { parts: Parts.single(Sequence.new([Integer.from_int(0), Integer.from_int(1)])) }
+  formula_of(Parts.single(Sequence.new([Integer.from_int(0), Integer.from_int(1)])))
 }
 
 // The same count at every size.
 pub fn constant(count: Int) -> Formula { big_constant(Integer.from_int(count)) }
 
 pub fn big_constant(take count: Integer) -> Formula {
-  Formula { parts: Parts.single(Sequence.new([count])) }
+  formula_of(Parts.single(Sequence.new([count])))
 }
 
-// The number of remainders, each of which has a polynomial.
+// The number of remainders, each of which has a polynomial. No shorter period would do.
 pub fn Formula.period(self) -> Size { @parts.period() }
 
 // Returns the count at a size.
@@ -51,7 +55,7 @@ pub fn Formula.at_big(self, size: Nat) -> Integer { @parts.at(size.to_integer())
 
 pub fn Formula.add(self, other: Formula, max_period: Size = no_limit) -> Formula
     fails PeriodTooLong {
-  Formula { parts: @parts.add(other.parts, max_period) }
+  formula_of(@parts.add(other.parts, max_period))
 }
 
 pub fn Formula.sub(self, other: Formula, max_period: Size = no_limit) -> Formula
@@ -61,31 +65,31 @@ pub fn Formula.sub(self, other: Formula, max_period: Size = no_limit) -> Formula
 
 pub fn Formula.mul(self, other: Formula, max_period: Size = no_limit) -> Formula
     fails PeriodTooLong {
-  Formula { parts: @parts.mul(other.parts, max_period) }
+  formula_of(@parts.mul(other.parts, max_period))
 }
 
 pub fn Formula.neg(self) -> Formula { @mul_int(-1) }
 
 pub fn Formula.add_int(self, amount: Int) -> Formula {
-  Formula { parts: @parts.raise(Integer.from_int(amount)) }
+  formula_of(@parts.raise(Integer.from_int(amount)))
 }
 
 pub fn Formula.sub_int(self, amount: Int) -> Formula {
-  Formula { parts: @parts.raise(Integer.from_int(amount).neg()) }
+  formula_of(@parts.raise(Integer.from_int(amount).neg()))
 }
 
 pub fn Formula.mul_int(self, factor: Int) -> Formula {
-  Formula { parts: @parts.scale(Integer.from_int(factor)) }
+  formula_of(@parts.scale(Integer.from_int(factor)))
 }
 
 // Anything to the power 0 is 1.
-pub fn Formula.pow(self, exponent: Size) -> Formula { Formula { parts: @parts.pow(exponent) } }
+pub fn Formula.pow(self, exponent: Size) -> Formula { formula_of(@parts.pow(exponent)) }
 
 // Divides and rounds down, so -7 divided by 2 is -4.
 pub fn Formula.floor_div(self, divisor: Int, max_period: Size = no_limit) -> Formula
     fails DivisionByZero | PeriodTooLong {
   nonzero = Divisor.of(divisor) else fail DivisionByZero {}
-  Formula { parts: @parts.floor_div(nonzero, max_period) }
+  formula_of(@parts.floor_div(nonzero, max_period))
 }
 
 // Divides and rounds up, as in counting the pages that some lines need.

@@ -74,6 +74,40 @@ fn Parts.period_needed(self, divisor: Divisor, max_period: Size) -> Period {
   period
 }
 
+// Returns the same counts with their shortest period. That divides every other period, so it's
+// reached by taking out one prime factor at a time.
+pub fn Parts.shortest(take self) -> Parts {
+  var parts = self
+  for prime in prime_factors(parts.period()) {
+    while parts.period() % prime == 0 { parts = parts.merged(parts.period() / prime) else break }
+  }
+
+  parts
+}
+
+// Returns the same counts with a period that divides this one, or none if they don't have it.
+fn Parts.merged(self, period: Period) -> Parts? {
+  var sequences = List<Sequence>()
+  for remainder in 0..period { sequences.push(try @merged_part(remainder, period)) }
+  Parts { sequences }
+}
+
+// Only one sequence could stand for all the parts that share this remainder: the one that starts
+// with the right counts. So this makes it, and sees whether it splits back into those parts.
+fn Parts.merged_part(self, remainder: Size, period: Period) -> Sequence? {
+  first_counts = List.filled_by(@sequences[remainder].size(), i => {
+    @at(Integer.from_int(period).mul_int(i).add_int(remainder))
+  })
+
+  candidate = Sequence.starting_with(first_counts)
+  stride = @period() / period
+  for start in 0..stride {
+    if candidate.section(start, stride) != @sequences[period * start + remainder] { return none }
+  }
+
+  candidate
+}
+
 // Returns the same counts with a longer period, which is a multiple of this one.
 fn Parts.spread(self, period: Period) -> Parts {
   Parts { sequences: List.filled_by(period, remainder => @part(remainder, period)) }
@@ -87,6 +121,19 @@ fn Parts.part(self, remainder: Size, period: Period) -> Sequence {
 // Returns the least one.
 fn common_multiple(a: Period, b: Period, max_period: Size) -> Period {
   allowed(Integer.from_int(a / a.gcd(b)).mul_int(b), max_period)
+}
+
+// Returns each prime once.
+fn prime_factors(number: Period) -> List<Period> {
+  var primes = List<Period>(), rest = number, candidate = 2
+  while candidate * candidate <= rest {
+    if rest % candidate == 0 { primes.push(candidate) }
+    while rest % candidate == 0 { rest /= candidate }
+    candidate += 1
+  }
+
+  if rest > 1 { primes.push(rest) }
+  primes
 }
 
 fn allowed(needed: Integer, max_period: Size) -> Period {

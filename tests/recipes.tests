@@ -82,3 +82,20 @@ fn rounded(count: Integer, divisor: Divisor, rounding: Round) -> Integer {
 pub fn counted(recipe: [Step], how_many: Size) -> List<Integer> {
   counted_at(recipe, List.filled_by(how_many, size => Integer.from_int(size)))
 }
+
+// A number that the degree of the recipe's polynomials can't exceed.
+pub fn degree_limit(recipe: [Step]) -> Size {
+  var first: Size = 1, second: Size = 1
+  for step in recipe {
+    match step {
+      :swap => swap(edit first, edit second)
+      :constant(_) | :floor_mod(_) => first = 0
+      :add | :sub => first = max(first, second)
+      :mul => first += second
+      :pow(exponent) => first *= exponent
+      :neg | :add_int(_) | :sub_int(_) | :mul_int(_) | :floor_div(_) | :ceil_div(_) => {}
+    }
+  }
+
+  first
+}

@@ -1,0 +1,63 @@
+// A formula is stored with its shortest period.
+
+import big { Integer }
+import quasipoly { constant, n }
+import ./recipes { Recipe, counted, degree_limit, formula_of }
+
+// Counts that are `period` apart lie on a polynomial of this degree just if taking their gaps one
+// more time than the degree leaves 0.
+fn fits_period(counts: [Integer], period: Size, degree: Size) -> Bool {
+  for start in 0..counts.size - period * (degree + 1) {
+    var row = List.filled_by(degree + 2, i => counts[start + period * i])
+    while row.size > 1 {
+      row = List.filled_by(row.size - 1, i => row[i + 1].sub(row[i]))
+    }
+
+    if not row[0].is_zero() { return false }
+  }
+
+  true
+}
+
+test "the counts fit the formula's period, and no shorter one" (recipe: Recipe) {
+  period = formula_of(recipe).period()
+  degree = degree_limit(recipe)
+  counts = counted(recipe, 2 * period * (degree + 1) + 20)
+  expect fits_period(counts, period, degree)
+  for shorter in 1..period { expect not fits_period(counts, shorter, degree) }
+}
+
+test "a detour through a longer period comes back to the same formula" (recipe: Recipe) {
+  formula = formula_of(recipe)
+  detour = n().pow(2).floor_div(each(8, 9, 10))
+  expect formula.add(detour).sub(detour) == formula
+}
+
+test "the two halves of n make n" { expect n().floor_div(2).add(n().ceil_div(2)) == n() }
+
+test "Hermite's identity merges every remainder" {
+  divisor = each(1..=36)
+  var total = constant(0)
+  for offset in 0..divisor { total = total.add(n().add_int(offset).floor_div(divisor)) }
+  expect total == n()
+}
+
+test "a period can be shorter than the divisor, or longer" {
+  expect n().pow(2).floor_div(4).period() == 2
+  expect n().mul(n().add_int(1)).floor_div(2).period() == 1
+  expect n().mul(n().add_int(1)).floor_div(4).period() == 4
+  expect n().pow(3).sub(n()).floor_div(6).floor_div(2).period() == 4
+}
+
+test "every operation merges the cases that it makes agree" {
+  parity = n().floor_mod(2)
+  expect parity.mul_int(0) == constant(0)
+  expect parity.mul_int(2).sub_int(1).pow(2) == constant(1)
+  expect parity.mul(parity.sub_int(1)) == constant(0)
+  expect n().floor_mod(12).floor_div(12) == constant(0)
+  expect n().floor_mod(12).floor_mod(4) == n().floor_mod(4)
+}
+
+test "one case that differs keeps the whole period" {
+  expect n().floor_mod(30).floor_div(29).period() == 30
+}
