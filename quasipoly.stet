@@ -103,3 +103,9 @@ pub fn Formula.floor_mod(self, divisor: Int, max_period: Size = no_limit) -> For
     fails DivisionByZero | PeriodTooLong {
   @sub(@floor_div(divisor, max_period).mul_int(divisor), max_period)
 }
+
+// Returns the total of this formula's counts at the sizes `0..n`, which leaves out n itself.
+pub fn Formula.sum_below(self) -> Formula { formula_of(@parts.totals_below()) }
+
+// Returns the total of this formula's counts at the sizes `0..=n`.
+pub fn Formula.sum_through(self) -> Formula { formula_of(@parts.totals_through()) }

@@ -53,6 +53,26 @@ pub fn Parts.pow(self, exponent: Size) -> Parts {
   Parts { sequences: @sequences.map(sequence => sequence.pow(exponent)) }
 }
 
+// The sizes below `period * q + r` are q whole rounds of the parts, and then r more sizes.
+pub fn Parts.totals_below(self) -> Parts {
+  var round = Sequence.new([])
+  for sequence in @sequences { round = round.add(sequence) }
+
+  var sequences = List<Sequence>(), total = round.totals_below()
+  for sequence in @sequences {
+    next = total.add(sequence)
+    sequences.push(total)
+    total = next
+  }
+
+  Parts { sequences }
+}
+
+pub fn Parts.totals_through(self) -> Parts {
+  below = @totals_below()
+  Parts { sequences: List.filled_by(@period(), r => below.sequences[r].add(@sequences[r])) }
+}
+
 // Lengthens the period until each part leaves just one remainder, and then divides each. Every pass
 // lengthens it only by what's unavoidable, and there are no more passes than the degree.
 pub fn Parts.floor_div(take self, divisor: Divisor, max_period: Size) -> Parts {

@@ -92,6 +92,14 @@ pub fn Sequence.pow(self, exponent: Size) -> Sequence {
   Sequence.starting_with(powers)
 }
 
+// Returns the sequence of the totals of the values before each position. It starts at 0, and its
+// gaps are this sequence.
+pub fn Sequence.totals_below(self) -> Sequence {
+  var differences: List<Integer> = [Integer.from_int(0)]
+  differences.extend(@differences)
+  Sequence.new(differences)
+}
+
 // Returns the sequence of the values at `start`, `start + stride`, `start + 2 * stride` and so on.
 pub fn Sequence.section(self, start: Size, stride: Size) -> Sequence {
   if start == 0 and stride == 1 { return self }

@@ -22,6 +22,8 @@ pub type Step =
   | floor_div(Divisor)
   | ceil_div(Divisor)
   | floor_mod(Divisor)
+  | sum_below
+  | sum_through
 
 pub type Recipe = List<Step> where it.size <= 6
 
@@ -42,13 +44,16 @@ pub fn formula_of(recipe: [Step]) -> Formula {
       :floor_div(divisor) => first = first.floor_div(divisor)
       :ceil_div(divisor) => first = first.ceil_div(divisor)
       :floor_mod(divisor) => first = first.floor_mod(divisor)
+      :sum_below => first = first.sum_below()
+      :sum_through => first = first.sum_through()
     }
   }
 
   first
 }
 
-// Follows the recipe on plain numbers, without the package.
+// Follows the recipe on plain numbers, without the package. If it has a sum, the sizes have to be
+// 0, 1, 2 and so on.
 pub fn counted_at(recipe: [Step], sizes: [Integer]) -> List<Integer> {
   var first = copy sizes, second = copy sizes
   for step in recipe {
@@ -68,10 +73,19 @@ pub fn counted_at(recipe: [Step], sizes: [Integer]) -> List<Integer> {
       :floor_mod(divisor) => {
         first = first.map(count => count.sub(rounded(count, divisor, :floor).mul_int(divisor)))
       }
+      :sum_below => first = running_totals(first)[..sizes.size]
+      :sum_through => first = running_totals(first)[1..]
     }
   }
 
   first
+}
+
+// Starts with the total of none of them.
+fn running_totals(counts: [Integer]) -> List<Integer> {
+  var totals: List<Integer> = [Integer.from_int(0)]
+  for i, count in counts { totals.push(totals[i].add(count)) }
+  totals
 }
 
 fn rounded(count: Integer, divisor: Divisor, rounding: Round) -> Integer {
@@ -92,6 +106,7 @@ pub fn degree_limit(recipe: [Step]) -> Size {
       :constant(_) | :floor_mod(_) => first = 0
       :add | :sub => first = max(first, second)
       :mul => first += second
+      :sum_below | :sum_through => first += 1
       :pow(exponent) => first *= exponent
       :neg | :add_int(_) | :sub_int(_) | :mul_int(_) | :floor_div(_) | :ceil_div(_) => {}
     }
