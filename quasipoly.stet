@@ -23,6 +23,24 @@ pub DivisionByZero is Shown {
   fn text(self) -> Text { "a formula can't be divided by 0" }
 }
 
+// Whether one count ends up greater than another.
+pub type Overtaking =
+  // It's greater at this size and at every larger one, and that's true of no smaller size.
+  | from(Nat)
+  // However far you look, there are more sizes at which it isn't greater.
+  | not_for(Remainders)
+
+// The remainders for which one count doesn't overtake another. Each list is in order, and at least
+// one isn't empty. For all other remainders it does overtake.
+pub data Remainders {
+  // What the sizes are divided by. It's the period of the difference between the two counts.
+  period: Size,
+  // With these remainders, it's less at every size that's large enough.
+  behind: List<Size>,
+  // With these, the two are equal at every size.
+  level: List<Size>,
+}
+
 // A count that depends on a size. Each operation returns a new one.
 pub type Formula { parts: Parts }
 
@@ -109,3 +127,14 @@ pub fn Formula.sum_below(self) -> Formula { formula_of(@parts.totals_below()) }
 
 // Returns the total of this formula's counts at the sizes `0..=n`.
 pub fn Formula.sum_through(self) -> Formula { formula_of(@parts.totals_through()) }
+
+// Finds the size from which this count is always greater than the other, or else the remainders
+// that prevent it. To let a tie do, add 1 to this count first.
+pub fn Formula.overtakes(self, other: Formula, max_period: Size = no_limit) -> Overtaking
+    fails PeriodTooLong {
+  lead = @sub(other, max_period).parts
+  behind = lead.remainders_ending(-1)
+  level = lead.remainders_ending(0)
+  if behind.is_empty() and level.is_empty() { return :from(lead.positive_from().magnitude) }
+  :not_for(Remainders { period: lead.period(), behind, level })
+}

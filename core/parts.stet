@@ -2,6 +2,7 @@
 // at the size `period * q + r` is the value of part r at position q.
 
 import big { Integer }
+import ./search
 import ./sequence { Divisor, Sequence, divide }
 
 pub type Period = Int where 1 <= it <= Size.max_items()
@@ -27,6 +28,28 @@ pub fn Parts.at(self, size: Integer) -> Integer {
   division = divide(size, Integer.from_int(@period()))
   remainder = division.remainder.to_int() else panic("a remainder is less than the period")
   @sequences[remainder].at(division.quotient)
+}
+
+// Returns, in order, the remainders whose counts end up with this sign.
+pub fn Parts.remainders_ending(self, sign: Int) -> List<Size> {
+  var remainders = List<Size>()
+  for remainder, sequence in @sequences {
+    if sequence.final_sign() == sign { remainders.push(remainder) }
+  }
+
+  remainders
+}
+
+// Returns the first size from which every count is positive. Each part has to end up positive.
+pub fn Parts.positive_from(self) -> Integer {
+  var first = Integer.from_int(0)
+  for remainder, sequence in @sequences {
+    position = search.last_dip(sequence) else continue
+    after_dip = position.mul_int(@period()).add_int(remainder + 1)
+    if after_dip.compare(first) > 0 { first = after_dip }
+  }
+
+  first
 }
 
 pub fn Parts.add(self, other: Parts, max_period: Size) -> Parts {

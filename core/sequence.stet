@@ -35,6 +35,9 @@ fn replace_by_gaps(edit values: [Integer]) {
 // The number of differences, which is one more than the degree. That many values settle the rest.
 pub fn Sequence.size(self) -> Size { @differences.size }
 
+// The sign that the values end up with, as -1, 0 or 1. If it's 0, they're all 0.
+pub fn Sequence.final_sign(self) -> Int { @differences.last()?.sign() else 0 }
+
 // Returns the value at a position, which isn't negative.
 pub fn Sequence.at(self, position: Integer) -> Integer { evaluate(@differences, position) }
 
