@@ -11,6 +11,7 @@ pub module
 import big { Integer, Nat }
 import system { no_limit }
 import ./core/parts { Parts }
+import ./core/polynomial
 import ./core/sequence { Divisor, Sequence }
 
 pub type NonNegative = Int where it >= 0
@@ -40,6 +41,12 @@ pub data Remainders {
   // With these, the two are equal at every size.
   level: List<Size>,
 }
+
+// A polynomial in n: `coefficients[k]` multiplies n^k, and the total is divided by `denominator`.
+pub type Polynomial = polynomial.Polynomial
+
+// A polynomial, and in order, all the remainders that use it.
+pub data Case { polynomial: Polynomial, remainders: List<Size> }
 
 // A count that depends on a size. Each operation returns a new one.
 pub type Formula { parts: Parts }
@@ -137,4 +144,46 @@ pub fn Formula.overtakes(self, other: Formula, max_period: Size = no_limit) -> O
   level = lead.remainders_ending(0)
   if behind.is_empty() and level.is_empty() { return :from(lead.positive_from().magnitude) }
   :not_for(Remainders { period: lead.period(), behind, level })
+}
+
+// Returns the polynomial that gives the count at this size, and at all others with its remainder.
+pub fn Formula.polynomial_for(self, size: NonNegative) -> Polynomial {
+  remainder = size % @period()
+  polynomial.of_part(@parts.sequences[remainder], remainder, @period())
+}
+
+// Returns each of the formula's polynomials once, in the order of their first remainders.
+pub fn Formula.cases(self) -> List<Case> {
+  var users = Map<Polynomial, List<Size>>()
+  for remainder in 0..@period() {
+    users.get_or_insert(@polynomial_for(remainder), []).push(remainder)
+  }
+
+  users.map((shared, remainders) => Case { polynomial: shared, remainders })
+}
+
+// A line for each case, as in "(n + 1)/2 if n mod 2 is 1".
+pub Formula is Shown {
+  fn text(self) -> Text {
+    if @period() == 1 { return "{@polynomial_for(0)}" }
+    lines = @cases().map(case => {
+      "{case.polynomial} if n mod {@period()} is {alternatives(case.remainders)}"
+    })
+
+    lines.join("\n")
+  }
+}
+
+// As in "1, 5 or 7".
+fn alternatives(numbers: [Size]) -> Text {
+  var text = ""
+  for i, number in numbers {
+    if i > 0 {
+      text.add(if i == numbers.size - 1 { " or " } else { ", " })
+    }
+
+    text.add_int(number)
+  }
+
+  text
 }

@@ -1,0 +1,62 @@
+// The polynomials that are shown give the same counts as the formula.
+
+import big { Integer }
+import quasipoly { constant, n }
+import ./recipes { Recipe, counted, formula_of }
+
+test "each remainder is in one case, whose polynomial gives its counts" (recipe: Recipe) {
+  formula = formula_of(recipe)
+  cases = formula.cases()
+  period = formula.period()
+  expect cases.flat_map(case => case.remainders).sorted() == List.filled_by(period, i => i)
+
+  counts = counted(recipe, 8 * period)
+  for case in cases {
+    for remainder in case.remainders {
+      for round in 0..8 {
+        size = period * round + remainder
+        var numerator = Integer.from_int(0)
+        for power, coefficient in case.polynomial.coefficients {
+          numerator = numerator.add(coefficient.mul(Integer.from_int(size).pow(power)))
+        }
+
+        expect numerator == counts[size].mul(case.polynomial.denominator)
+        expect formula.polynomial_for(size) == case.polynomial
+      }
+    }
+  }
+}
+
+test "polynomials are in lowest terms, and none is listed twice" (recipe: Recipe) {
+  polynomials = formula_of(recipe).cases().map(case => case.polynomial)
+  expect Set.of(polynomials).size == polynomials.size
+  for polynomial in polynomials {
+    var common = polynomial.denominator.magnitude
+    for coefficient in polynomial.coefficients { common = common.gcd(coefficient.magnitude) }
+    expect common.to_u64() == 1 and not polynomial.denominator.negative
+    expect polynomial.coefficients.last() != Integer.from_int(0)
+  }
+}
+
+test "one polynomial is shown by itself" {
+  expect "{constant(0)}" == "0"
+  expect "{constant(-1)}" == "-1"
+  expect "{n().neg().add_int(1)}" == "-n + 1"
+  expect "{n().pow(3).mul_int(-2).sub(n())}" == "-2n^3 - n"
+  expect "{n().pow(2).sum_through()}" == "(2n^3 + 3n^2 + n)/6"
+}
+
+test "several are shown with their remainders" {
+  expect "{n().ceil_div(2)}" == "n/2 if n mod 2 is 0\n(n + 1)/2 if n mod 2 is 1"
+}
+
+test "remainders that agree share a line" {
+  expect "{n().pow(2).floor_div(12)}" == """
+    n^2/12 if n mod 6 is 0
+    (n^2 - 1)/12 if n mod 6 is 1 or 5
+    (n^2 - 4)/12 if n mod 6 is 2 or 4
+    (n^2 - 9)/12 if n mod 6 is 3
+    """
+
+  expect "{n().floor_mod(4).ceil_div(4)}" == "0 if n mod 4 is 0\n1 if n mod 4 is 1, 2 or 3"
+}
