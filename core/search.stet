@@ -30,7 +30,7 @@ fn past_dips(differences: [Integer]) -> Integer {
 // Searches `low..=high`, over which this level keeps its sign.
 fn last_dip_between(differences: [Integer], level: Size, low: Integer, high: Integer) -> Integer? {
   if level == 0 {
-    return if is_positive(differences, high) { none } else { high }
+    return if is_positive(differences, high) { none } else { copy high }
   }
 
   one_way = differences[level - 1..]
