@@ -6,6 +6,7 @@
 // Unlike coefficients, differences are always whole numbers, so nothing here needs a fraction.
 
 import big { Integer }
+import ./newton { Natural, exact }
 
 pub type Divisor = Int where it != 0
 
@@ -13,8 +14,22 @@ pub type Divisor = Int where it != 0
 pub type Sequence { pub readonly differences: List<Integer> }
   where differences.size == 0 or not differences[differences.size - 1].is_zero()
 
+pub spec fn Sequence.value(self, q: Int) -> Int { newton.value(exact(@differences), q) }
+
 pub fn Sequence.new(take differences: List<Integer>) -> Sequence {
+  claim result.size() <= (old differences).size
+  claim every q: Natural {
+    result.value(q.value) == newton.value(exact(old differences), q.value)
+  } by {
+    newton.linear(exact(result.differences), 1, exact(old differences), 0, [], q.value)
+  }
+
   while differences.size > 0 and differences[differences.size - 1].is_zero() {
+    invariant differences.size <= (old differences).size
+    invariant every k in 0..(old differences).size {
+      newton.entry(exact(differences), k) == (old differences)[k].value()
+    }
+
     _ = differences.pop()
   }
 
@@ -23,13 +38,43 @@ pub fn Sequence.new(take differences: List<Integer>) -> Sequence {
 
 // Returns the sequence of the lowest degree that starts with these values.
 pub fn Sequence.starting_with(take values: List<Integer>) -> Sequence {
-  for done in 0..values.size { replace_by_gaps(edit values[done..]) }
+  spec given = exact(old values)
+  claim result.size() <= given.size
+  claim every i in 0..given.size { result.value(i) == given[i] } by {
+    newton.leads_back(given, i)
+    prove result.value(Natural { value: i }.value) == newton.value(newton.differences_of(given), i)
+  }
+
+  for done in 0..values.size {
+    invariant values.size == given.size
+    invariant exact(values[..done]) + newton.differences_of(exact(values[done..]))
+      == newton.differences_of(given)
+
+    spec before = values
+    replace_by_gaps(edit values[done..])
+    prove exact(values[done + 1..]) == newton.gaps(exact(before[done..]))
+    prove exact(values[..done + 1]) == exact(before[..done]) + [before[done].value()]
+  }
+
+  prove exact(values) == newton.differences_of(given)
   Sequence.new(values)
 }
 
 // Replaces each value but the first with its gap from the one before.
 fn replace_by_gaps(edit values: [Integer]) {
-  for i in reverse 1..values.size { values[i] = values[i].sub(values[i - 1]) }
+  claim if values.size > 0 { values[0] == (old values)[0] }
+  claim every i in 1..values.size {
+    values[i].value() == (old values)[i].value() - (old values)[i - 1].value()
+  }
+
+  for i in reverse 1..values.size {
+    invariant every j in 0..min(i, values.size) { values[j] == (old values)[j] }
+    invariant every j in i..values.size {
+      values[j].value() == (old values)[j].value() - (old values)[j - 1].value()
+    }
+
+    values[i] = values[i].sub(values[i - 1])
+  }
 }
 
 // The number of differences, which is one more than the degree. That many values settle the rest.
@@ -39,29 +84,61 @@ pub fn Sequence.size(self) -> Size { @differences.size }
 pub fn Sequence.final_sign(self) -> Int { @differences.last()?.sign() else 0 }
 
 // Returns the value at a position, which isn't negative.
-pub fn Sequence.at(self, position: Integer) -> Integer { evaluate(@differences, position) }
+pub fn Sequence.at(self, position: Integer) -> Integer {
+  claim if position.value() >= 0 { result.value() == @value(position.value()) }
+
+  evaluate(@differences, position)
+}
 
 // Newton's formula: difference k counts once for each way to choose k things out of `position`.
 pub fn evaluate(differences: [Integer], position: Integer) -> Integer {
+  spec q = position.value()
+  claim if q >= 0 { result.value() == newton.value(exact(differences), q) } by {
+    newton.newtons_formula(exact(differences), q)
+  }
+
   var total = differences.first() else Integer.from_int(0)
   var ways = position
+  prove if q >= 0 { q == newton.choose(q, 1) } by { newton.next_choice(q, 0) }
   for k in 1..differences.size {
-    if k > 1 {
-      ways = divide(ways.mul(position.sub_int(k - 1)), Integer.from_int(k)).quotient
-    }
+    invariant if q >= 0 { total.value() == newton.terms(exact(differences), q, k) }
+    invariant if q >= 0 { ways.value() == newton.choose(q, max(k - 1, 1)) }
 
+    if k > 1 { ways = next_ways(ways, position, k) }
+    prove if q >= 0 { ways.value() == newton.choose(q, k) }
     total = total.add(differences[k].mul(ways))
   }
 
   total
 }
 
+// Goes from the ways to choose `k - 1` things to the ways to choose k.
+fn next_ways(ways: Integer, position: Integer, k: Size) -> Integer {
+  require k >= 1
+  spec q = position.value()
+  claim if q >= 0 and ways.value() == newton.choose(q, k - 1) {
+    result.value() == newton.choose(q, k)
+  } by {
+    newton.next_choice(q, k - 1)
+    newton.quotient_is_unique(ways.value() * (q - (k - 1)), k, newton.choose(q, k), 0)
+  }
+
+  divide(ways.mul(position.sub_int(k - 1)), Integer.from_int(k)).quotient
+}
+
 // Rounds the quotient down.
 pub fn divide(dividend: Integer, divisor: Integer) -> big.Division {
+  claim result.quotient.value() == dividend.value().floor_div(divisor.value())
+  claim result.remainder.value() == dividend.value().floor_mod(divisor.value())
+
   dividend.div_rem_floor(divisor) else panic("the divisor is never 0")
 }
 
 pub fn Sequence.add(self, other: Sequence) -> Sequence {
+  claim every q: Natural {
+    result.value(q.value) == @value(q.value) + other.value(q.value)
+  }
+
   sums = List.filled_by(max(@size(), other.size()), k => {
     if k >= other.size() {
       @differences[k]
@@ -72,11 +149,26 @@ pub fn Sequence.add(self, other: Sequence) -> Sequence {
     }
   })
 
+  prove every q: Natural {
+    newton.value(exact(sums), q.value) == @value(q.value) + other.value(q.value)
+  } by {
+    newton.linear(exact(sums), 1, exact(@differences), 1, exact(other.differences), q.value)
+  }
+
   Sequence.new(sums)
 }
 
 pub fn Sequence.scale(self, factor: Integer) -> Sequence {
-  Sequence.new(@differences.map(difference => difference.mul(factor)))
+  claim every q: Natural { result.value(q.value) == factor.value() * @value(q.value) }
+
+  scaled = @differences.map(difference => difference.mul(factor))
+  prove every q: Natural {
+    newton.value(exact(scaled), q.value) == factor.value() * @value(q.value)
+  } by {
+    newton.linear(exact(scaled), factor.value(), exact(@differences), 0, [], q.value)
+  }
+
+  Sequence.new(scaled)
 }
 
 pub fn Sequence.mul(self, other: Sequence) -> Sequence {

@@ -1,0 +1,172 @@
+// What a list of differences means, and the facts about that which the code relies on. Nothing here
+// is compiled, and its numbers have no limit.
+
+import big { Integer }
+
+// Any whole number from 0 up. `every x: Int` would stop at 64 bits.
+pub spec data Natural { value: Int } where value >= 0
+
+pub spec fn exact(numbers: [Integer]) -> [Int] { numbers.map(number => number.value()) }
+
+// The value at position q. It starts as the first difference, and the rest describe its gaps.
+pub spec fn value(differences: [Int], q: Int) -> Int {
+  decreases q
+
+  if differences.size == 0 { return 0 }
+  if q <= 0 { return differences[0] }
+  value(differences, q - 1) + value(differences[1..], q - 1)
+}
+
+// The differences go on as zeros after the list ends.
+pub spec fn entry(differences: [Int], k: Int) -> Int {
+  if 0 <= k < differences.size { differences[k] } else { 0 }
+}
+
+pub spec fn rest(differences: [Int]) -> [Int] {
+  claim result.size == max(differences.size - 1, 0)
+
+  if differences.size == 0 { differences } else { differences[1..] }
+}
+
+pub proof fn one_step(differences: [Int], q: Int) {
+  require q >= 0
+  claim value(differences, q + 1) == value(differences, q) + value(rest(differences), q)
+}
+
+// Scaling and adding differences does the same to the values.
+pub proof fn linear(total: [Int], x: Int, a: [Int], y: Int, b: [Int], q: Int) {
+  require every k in 0..max(total.size, max(a.size, b.size)) {
+    entry(total, k) == x * entry(a, k) + y * entry(b, k)
+  }
+
+  decreases q
+  claim value(total, q) == x * value(a, q) + y * value(b, q)
+
+  prove entry(total, 0) == x * entry(a, 0) + y * entry(b, 0)
+
+  if q > 0 {
+    linear(total, x, a, y, b, q - 1)
+    prove every k in 0..max(total.size, max(a.size, b.size)) {
+      entry(rest(total), k) == x * entry(rest(a), k) + y * entry(rest(b), k)
+    } by {
+      prove entry(total, k + 1) == x * entry(a, k + 1) + y * entry(b, k + 1)
+    }
+
+    linear(rest(total), x, rest(a), y, rest(b), q - 1)
+    one_step(total, q - 1)
+    one_step(a, q - 1)
+    one_step(b, q - 1)
+  }
+}
+
+// The ways to choose k things out of q, by Pascal's triangle.
+pub spec fn choose(q: Int, k: Int) -> Int {
+  decreases q
+
+  if k <= 0 { 1 } else if q <= 0 { 0 } else { choose(q - 1, k - 1) + choose(q - 1, k) }
+}
+
+pub proof fn next_choice(q: Int, k: Int) {
+  require q >= 0, k >= 0
+  decreases q
+  claim choose(q, k + 1) * (k + 1) == choose(q, k) * (q - k)
+
+  if q > 0 {
+    next_choice(q - 1, k)
+    if k > 0 { next_choice(q - 1, k - 1) }
+  }
+}
+
+// The first terms of Newton's formula.
+pub spec fn terms(differences: [Int], q: Int, count: Int) -> Int {
+  decreases count
+
+  if count <= 0 { return 0 }
+  terms(differences, q, count - 1) + entry(differences, count - 1) * choose(q, count - 1)
+}
+
+proof fn terms_step(differences: [Int], q: Int, count: Int) {
+  require q >= 0, count >= 1
+  decreases count
+  claim terms(differences, q + 1, count)
+    == terms(differences, q, count) + terms(rest(differences), q, count - 1)
+
+  if count > 1 { terms_step(differences, q, count - 1) }
+}
+
+proof fn terms_at_start(differences: [Int], count: Int) {
+  require count >= 1
+  decreases count
+  claim terms(differences, 0, count) == entry(differences, 0)
+
+  if count > 1 { terms_at_start(differences, count - 1) }
+}
+
+pub proof fn newtons_formula(differences: [Int], q: Int) {
+  require q >= 0
+  decreases q
+  claim value(differences, q) == terms(differences, q, differences.size)
+
+  if differences.size > 0 {
+    if q == 0 {
+      terms_at_start(differences, differences.size)
+    } else {
+      newtons_formula(differences, q - 1)
+      newtons_formula(rest(differences), q - 1)
+      terms_step(differences, q - 1, differences.size)
+    }
+  }
+}
+
+pub spec fn gaps(values: [Int]) -> [Int] {
+  claim result.size == max(values.size - 1, 0)
+  claim every i in 0..result.size { result[i] == values[i + 1] - values[i] }
+
+  range_list(0, values.size - 1).map(i => entry(values, i + 1) - entry(values, i))
+}
+
+pub spec fn differences_of(values: [Int]) -> [Int] {
+  decreases values.size
+  claim result.size == values.size
+
+  if values.size == 0 { [] } else { [values[0]] + differences_of(gaps(values)) }
+}
+
+// The differences of some values lead back to those values.
+pub proof fn leads_back(values: [Int], i: Int) {
+  require 0 <= i < values.size
+  decreases i
+  claim value(differences_of(values), i) == values[i]
+
+  if i > 0 {
+    leads_back(values, i - 1)
+    leads_back(gaps(values), i - 1)
+    prove differences_of(values)[1..] == differences_of(gaps(values))
+  }
+}
+
+// With at most `count` differences, the first `count` values settle all the others.
+pub proof fn settled(a: [Int], b: [Int], count: Int, q: Int) {
+  require a.size <= count, b.size <= count, q >= 0
+  require every i in 0..count { value(a, i) == value(b, i) }
+  decreases q
+  claim value(a, q) == value(b, q)
+
+  if count > 0 and q > 0 {
+    settled(a, b, count, q - 1)
+    prove every i in 0..count - 1 { value(rest(a), i) == value(rest(b), i) } by {
+      one_step(a, i)
+      one_step(b, i)
+    }
+
+    settled(rest(a), rest(b), count - 1, q - 1)
+    one_step(a, q - 1)
+    one_step(b, q - 1)
+  }
+}
+
+pub proof fn quotient_is_unique(dividend: Int, divisor: Int, quotient: Int, remainder: Int) {
+  require 0 <= remainder < divisor or divisor < remainder <= 0
+  require dividend == quotient * divisor + remainder
+  claim dividend.floor_div(divisor) == quotient and dividend.floor_mod(divisor) == remainder
+}
