@@ -33,6 +33,14 @@ pub proof fn one_step(differences: [Int], q: Int) {
   claim value(differences, q + 1) == value(differences, q) + value(rest(differences), q)
 }
 
+pub proof fn constant_value(differences: [Int], q: Int) {
+  require differences.size <= 1
+  decreases q
+  claim value(differences, q) == entry(differences, 0)
+
+  if q > 0 { constant_value(differences, q - 1) }
+}
+
 // Scaling and adding differences does the same to the values.
 pub proof fn linear(total: [Int], x: Int, a: [Int], y: Int, b: [Int], q: Int) {
   require every k in 0..max(total.size, max(a.size, b.size)) {

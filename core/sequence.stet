@@ -6,6 +6,7 @@
 // Unlike coefficients, differences are always whole numbers, so nothing here needs a fraction.
 
 import big { Integer }
+import ./closure
 import ./newton { Natural, exact }
 
 pub type Divisor = Int where it != 0
@@ -172,6 +173,19 @@ pub fn Sequence.scale(self, factor: Integer) -> Sequence {
 }
 
 pub fn Sequence.mul(self, other: Sequence) -> Sequence {
+  claim every q: Natural {
+    result.value(q.value) == @value(q.value) * other.value(q.value)
+  } by {
+    if @size() > 0 and other.size() > 0 {
+      closure.fits_product(
+        exact(result.differences),
+        exact(@differences),
+        exact(other.differences),
+        q.value,
+      )
+    }
+  }
+
   if @size() == 0 or other.size() == 0 { return Sequence.new([]) }
   products = List.filled_by(@size() + other.size() - 1, i => {
     position = Integer.from_int(i)
@@ -182,6 +196,18 @@ pub fn Sequence.mul(self, other: Sequence) -> Sequence {
 }
 
 pub fn Sequence.pow(self, exponent: Size) -> Sequence {
+  claim every q: Natural {
+    result.value(q.value) == big.power(@value(q.value), exponent)
+  } by {
+    closure.fits_power(
+      exact(result.differences),
+      exact(@differences),
+      exponent,
+      max(@size() - 1, 0) * exponent + 1,
+      q.value,
+    )
+  }
+
   degree = max(@size() - 1, 0)
   powers = List.filled_by(degree * exponent + 1, i => @at(Integer.from_int(i)).pow(exponent))
   Sequence.starting_with(powers)
@@ -197,6 +223,10 @@ pub fn Sequence.totals_below(self) -> Sequence {
 
 // Returns the sequence of the values at `start`, `start + stride`, `start + 2 * stride` and so on.
 pub fn Sequence.section(self, start: Size, stride: Size) -> Sequence {
+  claim every q: Natural { result.value(q.value) == @value(stride * q.value + start) } by {
+    closure.fits_section(exact(result.differences), exact(@differences), start, stride, q.value)
+  }
+
   if start == 0 and stride == 1 { return self }
   values = List.filled_by(@size(), i => @at(Integer.from_i128(i128(stride) * i + start)))
   Sequence.starting_with(values)
