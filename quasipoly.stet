@@ -10,11 +10,15 @@ pub module
 
 import big { Integer, Nat }
 import system { no_limit }
+import ./core/newton
 import ./core/parts { Parts }
 import ./core/polynomial
 import ./core/sequence { Divisor, Sequence }
 
 pub type NonNegative = Int where it >= 0
+
+// For claims: any whole number from 0 up, however large.
+pub type Natural = newton.Natural
 
 pub type PeriodTooLong = parts.PeriodTooLong
 
@@ -54,18 +58,39 @@ pub type Formula { parts: Parts }
 // Two formulas are equal just if they give the same count at every size.
 pub Formula is Equal
 
+// For claims: the count at a size, both without any limit.
+pub spec fn Formula.count(self, size: Int) -> Int { @parts.count(size) }
+
 // Every formula is made here, so that it has its shortest period.
-fn formula_of(take any_parts: Parts) -> Formula { Formula { parts: any_parts.shortest() } }
+fn formula_of(take any_parts: Parts) -> Formula {
+  claim every size: Natural {
+    result.count(size.value) == (old any_parts).count(size.value)
+  }
+
+  Formula { parts: any_parts.shortest() }
+}
 
 // The size itself, which other formulas are built from.
 pub fn n() -> Formula {
+  claim every size: Natural { result.count(size.value) == size.value } by {
+    newton.identity_value(size.value)
+  }
+
   formula_of(Parts.single(Sequence.new([Integer.from_int(0), Integer.from_int(1)])))
 }
 
 // The same count at every size.
-pub fn constant(count: Int) -> Formula { big_constant(Integer.from_int(count)) }
+pub fn constant(count: Int) -> Formula {
+  claim every size: Natural { result.count(size.value) == count }
+
+  big_constant(Integer.from_int(count))
+}
 
 pub fn big_constant(take count: Integer) -> Formula {
+  claim every size: Natural { result.count(size.value) == (old count).value() } by {
+    newton.constant_value(newton.exact([old count]), size.value)
+  }
+
   formula_of(Parts.single(Sequence.new([count])))
 }
 
@@ -73,46 +98,95 @@ pub fn big_constant(take count: Integer) -> Formula {
 pub fn Formula.period(self) -> Size { @parts.period() }
 
 // Returns the count at a size.
-pub fn Formula.at(self, size: NonNegative) -> Integer { @at_big(Nat.from_u64(u64(size))) }
+pub fn Formula.at(self, size: NonNegative) -> Integer {
+  claim result.value() == @count(size)
+
+  @at_big(Nat.from_u64(u64(size)))
+}
 
 // Returns the count at a size with any number of digits.
-pub fn Formula.at_big(self, size: Nat) -> Integer { @parts.at(size.to_integer()) }
+pub fn Formula.at_big(self, size: Nat) -> Integer {
+  claim result.value() == @count(size.value())
+
+  @parts.at(size.to_integer())
+}
 
 pub fn Formula.add(self, other: Formula, max_period: Size = no_limit) -> Formula
     fails PeriodTooLong {
+  claim if succeeds {
+    every size: Natural {
+      result.count(size.value) == @count(size.value) + other.count(size.value)
+    }
+  }
+
   formula_of(@parts.add(other.parts, max_period))
 }
 
 pub fn Formula.sub(self, other: Formula, max_period: Size = no_limit) -> Formula
     fails PeriodTooLong {
+  claim if succeeds {
+    every size: Natural {
+      result.count(size.value) == @count(size.value) - other.count(size.value)
+    }
+  }
+
   @add(other.neg(), max_period)
 }
 
 pub fn Formula.mul(self, other: Formula, max_period: Size = no_limit) -> Formula
     fails PeriodTooLong {
+  claim if succeeds {
+    every size: Natural {
+      result.count(size.value) == @count(size.value) * other.count(size.value)
+    }
+  }
+
   formula_of(@parts.mul(other.parts, max_period))
 }
 
-pub fn Formula.neg(self) -> Formula { @mul_int(-1) }
+pub fn Formula.neg(self) -> Formula {
+  claim every size: Natural { result.count(size.value) == -@count(size.value) }
+
+  @mul_int(-1)
+}
 
 pub fn Formula.add_int(self, amount: Int) -> Formula {
+  claim every size: Natural { result.count(size.value) == @count(size.value) + amount }
+
   formula_of(@parts.raise(Integer.from_int(amount)))
 }
 
 pub fn Formula.sub_int(self, amount: Int) -> Formula {
+  claim every size: Natural { result.count(size.value) == @count(size.value) - amount }
+
   formula_of(@parts.raise(Integer.from_int(amount).neg()))
 }
 
 pub fn Formula.mul_int(self, factor: Int) -> Formula {
+  claim every size: Natural { result.count(size.value) == @count(size.value) * factor }
+
   formula_of(@parts.scale(Integer.from_int(factor)))
 }
 
 // Anything to the power 0 is 1.
-pub fn Formula.pow(self, exponent: Size) -> Formula { formula_of(@parts.pow(exponent)) }
+pub fn Formula.pow(self, exponent: Size) -> Formula {
+  claim every size: Natural {
+    result.count(size.value) == big.power(@count(size.value), exponent)
+  }
+
+  formula_of(@parts.pow(exponent))
+}
 
 // Divides and rounds down, so -7 divided by 2 is -4.
 pub fn Formula.floor_div(self, divisor: Int, max_period: Size = no_limit) -> Formula
     fails DivisionByZero | PeriodTooLong {
+  claim (fails DivisionByZero) == (divisor == 0)
+  claim if succeeds {
+    every size: Natural {
+      result.count(size.value) == @count(size.value).floor_div(divisor)
+    }
+  }
+
   nonzero = Divisor.of(divisor) else fail DivisionByZero {}
   formula_of(@parts.floor_div(nonzero, max_period))
 }
@@ -120,20 +194,52 @@ pub fn Formula.floor_div(self, divisor: Int, max_period: Size = no_limit) -> For
 // Divides and rounds up, as in counting the pages that some lines need.
 pub fn Formula.ceil_div(self, divisor: Int, max_period: Size = no_limit) -> Formula
     fails DivisionByZero | PeriodTooLong {
+  claim if succeeds {
+    every size: Natural {
+      is_rounded_up(result.count(size.value), @count(size.value), divisor)
+    }
+  }
+
   @neg().floor_div(divisor, max_period).neg()
+}
+
+spec fn is_rounded_up(quotient: Int, dividend: Int, divisor: Int) -> Bool {
+  if divisor > 0 {
+    (quotient - 1) * divisor < dividend <= quotient * divisor
+  } else {
+    quotient * divisor <= dividend < (quotient - 1) * divisor
+  }
 }
 
 // What `floor_div` leaves over, which is 0 or has the divisor's sign.
 pub fn Formula.floor_mod(self, divisor: Int, max_period: Size = no_limit) -> Formula
     fails DivisionByZero | PeriodTooLong {
+  claim if succeeds {
+    every size: Natural {
+      result.count(size.value) == @count(size.value).floor_mod(divisor)
+    }
+  }
+
   @sub(@floor_div(divisor, max_period).mul_int(divisor), max_period)
 }
 
 // Returns the total of this formula's counts at the sizes `0..n`, which leaves out n itself.
-pub fn Formula.sum_below(self) -> Formula { formula_of(@parts.totals_below()) }
+pub fn Formula.sum_below(self) -> Formula {
+  claim every size: Natural {
+    result.count(size.value) == range_list(0, size.value).sum(i => @count(i))
+  }
+
+  formula_of(@parts.totals_below())
+}
 
 // Returns the total of this formula's counts at the sizes `0..=n`.
-pub fn Formula.sum_through(self) -> Formula { formula_of(@parts.totals_through()) }
+pub fn Formula.sum_through(self) -> Formula {
+  claim every size: Natural {
+    result.count(size.value) == range_list(0, size.value + 1).sum(i => @count(i))
+  }
+
+  formula_of(@parts.totals_through())
+}
 
 // Finds the size from which this count is always greater than the other, or else the remainders
 // that prevent it. To let a tie do, add 1 to this count first.

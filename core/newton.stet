@@ -41,6 +41,17 @@ pub proof fn constant_value(differences: [Int], q: Int) {
   if q > 0 { constant_value(differences, q - 1) }
 }
 
+pub proof fn identity_value(q: Int) {
+  require q >= 0
+  decreases q
+  claim value([0, 1], q) == q
+
+  if q > 0 {
+    identity_value(q - 1)
+    constant_value(rest([0, 1]), q - 1)
+  }
+}
+
 // Scaling and adding differences does the same to the values.
 pub proof fn linear(total: [Int], x: Int, a: [Int], y: Int, b: [Int], q: Int) {
   require every k in 0..max(total.size, max(a.size, b.size)) {
@@ -177,4 +188,21 @@ pub proof fn quotient_is_unique(dividend: Int, divisor: Int, quotient: Int, rema
   require 0 <= remainder < divisor or divisor < remainder <= 0
   require dividend == quotient * divisor + remainder
   claim dividend.floor_div(divisor) == quotient and dividend.floor_mod(divisor) == remainder
+}
+
+// All the differences but the first are multiples of the divisor.
+pub spec fn divides_gaps(divisor: Int, differences: [Int]) -> Bool {
+  divisor != 0 and every k in 1..differences.size { differences[k].floor_mod(divisor) == 0 }
+}
+
+// Then dividing the differences divides the values, which all leave the first one's remainder.
+pub proof fn divided(quotients: [Int], differences: [Int], divisor: Int, q: Int) {
+  require divides_gaps(divisor, differences), quotients.size == differences.size
+  require every k in 0..differences.size { quotients[k] == differences[k].floor_div(divisor) }
+  claim value(quotients, q) == value(differences, q).floor_div(divisor)
+
+  remainder = entry(differences, 0).floor_mod(divisor)
+  linear(differences, divisor, quotients, 1, [remainder], q)
+  constant_value([remainder], q)
+  quotient_is_unique(value(differences, q), divisor, value(quotients, q), remainder)
 }

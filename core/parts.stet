@@ -1,7 +1,10 @@
 // A formula's *parts* are a sequence for each remainder, so their number is its period. The count
 // at the size `period * q + r` is the value of part r at position q.
 
+part lemmas/parts
+
 import big { Integer }
+import ./newton { Natural }
 import ./search
 import ./sequence { Divisor, Sequence, divide }
 
@@ -18,13 +21,48 @@ pub PeriodTooLong is Shown {
 
 pub type Parts { pub readonly sequences: List<Sequence> } where sequences.size > 0
 
+pub spec fn Parts.count(self, size: Int) -> Int {
+  @sequences[size.floor_mod(@sequences.size)].value(size.floor_div(@sequences.size))
+}
+
+pub spec fn Parts.total_below(self, size: Int) -> Int {
+  decreases size
+  claim result == range_list(0, size).sum(i => @count(i))
+
+  if size <= 0 { 0 } else { @total_below(size - 1) + @count(size - 1) }
+}
+
+// The sequence gives the counts at the sizes that leave this remainder.
+spec fn Parts.has_part(self, sequence: Sequence, remainder: Int, period: Int) -> Bool {
+  every q: Natural {
+    sequence.value(q.value) == @count(period * q.value + remainder)
+  }
+}
+
+// The sequence gives the totals below the sizes that leave this remainder.
+spec fn Parts.has_totals(self, sequence: Sequence, remainder: Int) -> Bool {
+  every q: Natural {
+    sequence.value(q.value) == @total_below(@sequences.size * q.value + remainder)
+  }
+}
+
+spec fn Parts.same_counts(self, other: Parts) -> Bool {
+  every n: Natural { @count(n.value) == other.count(n.value) }
+}
+
 // The parts of a formula that's one polynomial.
-pub fn Parts.single(take sequence: Sequence) -> Parts { Parts { sequences: [sequence] } }
+pub fn Parts.single(take sequence: Sequence) -> Parts {
+  claim every n: Natural { result.count(n.value) == (old sequence).value(n.value) }
+
+  Parts { sequences: [sequence] }
+}
 
 pub fn Parts.period(self) -> Period { @sequences.size }
 
 // Returns the count at a size, which isn't negative.
 pub fn Parts.at(self, size: Integer) -> Integer {
+  claim if size.value() >= 0 { result.value() == @count(size.value()) }
+
   division = divide(size, Integer.from_int(@period()))
   remainder = division.remainder.to_int() else panic("a remainder is less than the period")
   @sequences[remainder].at(division.quotient)
@@ -53,36 +91,82 @@ pub fn Parts.positive_from(self) -> Integer {
 }
 
 pub fn Parts.add(self, other: Parts, max_period: Size) -> Parts {
+  claim if succeeds {
+    every n: Natural {
+      result.count(n.value) == @count(n.value) + other.count(n.value)
+    }
+  }
+
   period = common_multiple(@period(), other.period(), max_period)
   Parts { sequences: List.filled_by(period, r => @part(r, period).add(other.part(r, period))) }
 }
 
 pub fn Parts.mul(self, other: Parts, max_period: Size) -> Parts {
+  claim if succeeds {
+    every n: Natural {
+      result.count(n.value) == @count(n.value) * other.count(n.value)
+    }
+  }
+
   period = common_multiple(@period(), other.period(), max_period)
   Parts { sequences: List.filled_by(period, r => @part(r, period).mul(other.part(r, period))) }
 }
 
 // Adds the same amount to every count.
 pub fn Parts.raise(self, take amount: Integer) -> Parts {
+  claim every n: Natural {
+    result.count(n.value) == @count(n.value) + (old amount).value()
+  }
+
   constant = Sequence.new([amount])
+  prove every q: Natural { constant.value(q.value) == (old amount).value() } by {
+    newton.constant_value(newton.exact([old amount]), q.value)
+  }
+
   Parts { sequences: @sequences.map(sequence => sequence.add(constant)) }
 }
 
 pub fn Parts.scale(self, factor: Integer) -> Parts {
+  claim every n: Natural { result.count(n.value) == factor.value() * @count(n.value) }
+
   Parts { sequences: @sequences.map(sequence => sequence.scale(factor)) }
 }
 
 pub fn Parts.pow(self, exponent: Size) -> Parts {
+  claim every n: Natural {
+    result.count(n.value) == big.power(@count(n.value), exponent)
+  }
+
   Parts { sequences: @sequences.map(sequence => sequence.pow(exponent)) }
 }
 
 // The sizes below `period * q + r` are q whole rounds of the parts, and then r more sizes.
 pub fn Parts.totals_below(self) -> Parts {
+  claim result.period() == @period()
+  claim every n: Natural { result.count(n.value) == @total_below(n.value) }
+
   var round = Sequence.new([])
-  for sequence in @sequences { round = round.add(sequence) }
+  for remainder, sequence in @sequences {
+    invariant every q: Natural {
+      round.value(q.value)
+        == @total_below(@period() * q.value + remainder) - @total_below(@period() * q.value)
+    }
+
+    proof own_part(self, remainder)
+    round = round.add(sequence)
+  }
 
   var sequences = List<Sequence>(), total = round.totals_below()
-  for sequence in @sequences {
+  prove every q: Natural { total.value(q.value) == @total_below(@period() * q.value) } by {
+    whole_rounds(self, round, total, q.value)
+  }
+
+  for remainder, sequence in @sequences {
+    invariant sequences.size == remainder
+    invariant @has_totals(total, remainder)
+    invariant every r in 0..remainder { @has_totals(sequences[r], r) }
+
+    proof own_part(self, remainder)
     next = total.add(sequence)
     sequences.push(total)
     total = next
@@ -92,6 +176,8 @@ pub fn Parts.totals_below(self) -> Parts {
 }
 
 pub fn Parts.totals_through(self) -> Parts {
+  claim every n: Natural { result.count(n.value) == @total_below(n.value + 1) }
+
   below = @totals_below()
   Parts { sequences: List.filled_by(@period(), r => below.sequences[r].add(@sequences[r])) }
 }
@@ -99,6 +185,12 @@ pub fn Parts.totals_through(self) -> Parts {
 // Lengthens the period until each part leaves just one remainder, and then divides each. Every pass
 // lengthens it only by what's unavoidable, and there are no more passes than the degree.
 pub fn Parts.floor_div(take self, divisor: Divisor, max_period: Size) -> Parts {
+  claim if succeeds {
+    every n: Natural {
+      result.count(n.value) == (old self).count(n.value).floor_div(divisor)
+    }
+  }
+
   var parts = self
   while not parts.sequences.all(sequence => sequence.has_one_remainder(divisor)) {
     parts = parts.spread(parts.period_needed(divisor, max_period))
@@ -108,6 +200,8 @@ pub fn Parts.floor_div(take self, divisor: Divisor, max_period: Size) -> Parts {
 }
 
 fn Parts.period_needed(self, divisor: Divisor, max_period: Size) -> Period {
+  claim if succeeds { result % @period() == 0 }
+
   var period = @period()
   for sequence in @sequences {
     needed = allowed(sequence.stride_needed(divisor).mul_int(@period()), max_period)
@@ -120,6 +214,8 @@ fn Parts.period_needed(self, divisor: Divisor, max_period: Size) -> Period {
 // Returns the same counts with their shortest period. That divides every other period, so it's
 // reached by taking out one prime factor at a time.
 pub fn Parts.shortest(take self) -> Parts {
+  claim result.same_counts(old self)
+
   var parts = self
   for prime in prime_factors(parts.period()) {
     while parts.period() % prime == 0 { parts = parts.merged(parts.period() / prime) else break }
@@ -130,6 +226,9 @@ pub fn Parts.shortest(take self) -> Parts {
 
 // Returns the same counts with a period that divides this one, or none if they don't have it.
 fn Parts.merged(self, period: Period) -> Parts? {
+  proved require @period() % period == 0
+  claim if result is some(fewer) { fewer.same_counts(self) }
+
   var sequences = List<Sequence>()
   for remainder in 0..period { sequences.push(try @merged_part(remainder, period)) }
   Parts { sequences }
@@ -138,6 +237,9 @@ fn Parts.merged(self, period: Period) -> Parts? {
 // Only one sequence could stand for all the parts that share this remainder: the one that starts
 // with the right counts. So this makes it, and sees whether it splits back into those parts.
 fn Parts.merged_part(self, remainder: Size, period: Period) -> Sequence? {
+  proved require @period() % period == 0 and remainder < period
+  claim if result is some(sequence) { @has_part(sequence, remainder, period) }
+
   first_counts = List.filled_by(@sequences[remainder].size(), i => {
     @at(Integer.from_int(period).mul_int(i).add_int(remainder))
   })
@@ -145,7 +247,17 @@ fn Parts.merged_part(self, remainder: Size, period: Period) -> Sequence? {
   candidate = Sequence.starting_with(first_counts)
   stride = @period() / period
   for start in 0..stride {
+    invariant every done in 0..start {
+      is_section(@sequences[period * done + remainder], candidate, done, stride)
+    }
+
     if candidate.section(start, stride) != @sequences[period * start + remainder] { return none }
+  }
+
+  prove every q: Natural {
+    candidate.value(q.value) == @count(period * q.value + remainder)
+  } by {
+    interleaved(self, candidate, remainder, period, q.value)
   }
 
   candidate
@@ -153,16 +265,24 @@ fn Parts.merged_part(self, remainder: Size, period: Period) -> Sequence? {
 
 // Returns the same counts with a longer period, which is a multiple of this one.
 fn Parts.spread(self, period: Period) -> Parts {
+  proved require period % @period() == 0
+  claim result.same_counts(self)
+
   Parts { sequences: List.filled_by(period, remainder => @part(remainder, period)) }
 }
 
 // Returns the part for one remainder of a longer period, which is a multiple of this one.
 fn Parts.part(self, remainder: Size, period: Period) -> Sequence {
+  proved require period % @period() == 0
+  claim @has_part(result, remainder, period)
+
   @sequences[remainder % @period()].section(remainder / @period(), period / @period())
 }
 
 // Returns the least one.
 fn common_multiple(a: Period, b: Period, max_period: Size) -> Period {
+  claim if succeeds { result % a == 0 and result % b == 0 }
+
   allowed(Integer.from_int(a / a.gcd(b)).mul_int(b), max_period)
 }
 
@@ -180,6 +300,8 @@ fn prime_factors(number: Period) -> List<Period> {
 }
 
 fn allowed(needed: Integer, max_period: Size) -> Period {
+  claim if succeeds { result == needed.value() }
+
   limit = min(max_period, Size.max_items())
   if needed.to_int() is some(period) and period <= limit { return period }
   fail PeriodTooLong { needed, max_period: limit }

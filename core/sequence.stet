@@ -216,8 +216,18 @@ pub fn Sequence.pow(self, exponent: Size) -> Sequence {
 // Returns the sequence of the totals of the values before each position. It starts at 0, and its
 // gaps are this sequence.
 pub fn Sequence.totals_below(self) -> Sequence {
+  claim result.value(0) == 0
+  claim every q: Natural {
+    result.value(q.value + 1) == result.value(q.value) + @value(q.value)
+  } by {
+    prove result.value(Natural { value: q.value + 1 }.value)
+      == newton.value([0] + exact(@differences), q.value + 1)
+    prove ([0] + exact(@differences))[1..] == exact(@differences)
+  }
+
   var differences: List<Integer> = [Integer.from_int(0)]
   differences.extend(@differences)
+  prove exact(differences) == [0] + exact(@differences)
   Sequence.new(differences)
 }
 
@@ -234,15 +244,25 @@ pub fn Sequence.section(self, start: Size, stride: Size) -> Sequence {
 
 // Returns true if dividing leaves the same remainder at every position.
 pub fn Sequence.has_one_remainder(self, divisor: Divisor) -> Bool {
+  claim result == newton.divides_gaps(divisor, exact(@differences))
+
   @last_indivisible(divisor) is none
 }
 
 // Divides each value and rounds down. That's only a polynomial if they all leave one remainder.
 pub fn Sequence.floor_div(self, divisor: Divisor) -> Sequence {
-  proved require @has_one_remainder(divisor)
+  proved require newton.divides_gaps(divisor, exact(@differences))
+  claim every q: Natural { result.value(q.value) == @value(q.value).floor_div(divisor) }
 
   exact_divisor = Integer.from_int(divisor)
-  Sequence.new(@differences.map(difference => divide(difference, exact_divisor).quotient))
+  quotients = @differences.map(difference => divide(difference, exact_divisor).quotient)
+  prove every q: Natural {
+    newton.value(exact(quotients), q.value) == @value(q.value).floor_div(divisor)
+  } by {
+    newton.divided(exact(quotients), exact(@differences), divisor, q.value)
+  }
+
+  Sequence.new(quotients)
 }
 
 // The values' remainders repeat only after a multiple of this many positions. It's more than 1
@@ -258,8 +278,12 @@ pub fn Sequence.stride_needed(self, divisor: Divisor) -> Integer {
 
 // The first difference is left out, since it only sets the remainder that the values start with.
 fn Sequence.last_indivisible(self, divisor: Divisor) -> Size? {
+  claim (result is none) == newton.divides_gaps(divisor, exact(@differences))
+
   exact_divisor = Integer.from_int(divisor)
   for k in reverse 1..@size() {
+    invariant every j in k..@size() { exact(@differences)[j].floor_mod(divisor) == 0 }
+
     if not divide(@differences[k], exact_divisor).remainder.is_zero() { return k }
   }
 

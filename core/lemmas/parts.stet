@@ -1,0 +1,78 @@
+// Steps for the proofs in parts.stet.
+
+part of parts
+
+proof fn count_at(parts: Parts, q: Int, remainder: Int) {
+  require 0 <= remainder < parts.sequences.size
+  claim parts.count(parts.sequences.size * q + remainder) == parts.sequences[remainder].value(q)
+
+  newton.quotient_is_unique(
+    parts.sequences.size * q + remainder,
+    parts.sequences.size,
+    q,
+    remainder,
+  )
+}
+
+proof fn own_part(parts: Parts, remainder: Int) {
+  require 0 <= remainder < parts.sequences.size
+  claim parts.has_part(parts.sequences[remainder], remainder, parts.sequences.size) by {
+    prove every q: Natural {
+      parts.count(parts.sequences.size * q.value + remainder)
+        == parts.sequences[remainder].value(q.value)
+    } by {
+      count_at(parts, q.value, remainder)
+    }
+  }
+}
+
+// Adding up the totals of q rounds gives the total of all their sizes.
+proof fn whole_rounds(parts: Parts, round: Sequence, total: Sequence, q: Int) {
+  require q >= 0, total.value(0) == 0
+  require every i: Natural {
+    total.value(i.value + 1) == total.value(i.value) + round.value(i.value)
+  }
+
+  require every i: Natural {
+    round.value(i.value)
+      == parts.total_below(parts.sequences.size * i.value + parts.sequences.size)
+        - parts.total_below(parts.sequences.size * i.value)
+  }
+
+  decreases q
+  claim total.value(q) == parts.total_below(parts.sequences.size * q)
+
+  if q > 0 {
+    whole_rounds(parts, round, total, q - 1)
+    before = Natural { value: q - 1 }
+    prove total.value(before.value + 1) == total.value(before.value) + round.value(before.value)
+    prove parts.sequences.size * before.value + parts.sequences.size == parts.sequences.size * q
+  }
+}
+
+spec fn is_section(section: Sequence, whole: Sequence, start: Int, stride: Int) -> Bool {
+  every q: Natural {
+    section.value(q.value) == whole.value(stride * q.value + start)
+  }
+}
+
+// A sequence that splits into the parts with one remainder gives their counts.
+proof fn interleaved(parts: Parts, whole: Sequence, remainder: Int, period: Int, q: Int) {
+  spec stride = parts.sequences.size / period
+
+  require 0 <= remainder < period, parts.sequences.size % period == 0, q >= 0
+  require every start in 0..stride {
+    is_section(parts.sequences[period * start + remainder], whole, start, stride)
+  }
+
+  claim whole.value(q) == parts.count(period * q + remainder)
+
+  prove parts.sequences.size == period * stride and stride > 0
+  start = q % stride
+  round = Natural { value: q / stride }
+  prove q == stride * round.value + start
+  prove period * start + remainder < parts.sequences.size
+  prove parts.sequences[period * start + remainder].value(round.value) == whole.value(q)
+  prove period * q + remainder == parts.sequences.size * round.value + (period * start + remainder)
+  count_at(parts, round.value, period * start + remainder)
+}
