@@ -245,6 +245,16 @@ pub fn Formula.sum_through(self) -> Formula {
 // that prevent it. To let a tie do, add 1 to this count first.
 pub fn Formula.overtakes(self, other: Formula, max_period: Size = no_limit) -> Overtaking
     fails PeriodTooLong {
+  claim if succeeds and result is :from(first) {
+    every size: Natural {
+      if size.value >= first.value() { @count(size.value) > other.count(size.value) }
+    }
+  }
+
+  claim if succeeds and result is :from(first) and first.value() > 0 {
+    @count(first.value() - 1) <= other.count(first.value() - 1)
+  }
+
   lead = @sub(other, max_period).parts
   behind = lead.remainders_ending(-1)
   level = lead.remainders_ending(0)

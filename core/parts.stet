@@ -80,9 +80,20 @@ pub fn Parts.remainders_ending(self, sign: Int) -> List<Size> {
 
 // Returns the first size from which every count is positive. Each part has to end up positive.
 pub fn Parts.positive_from(self) -> Integer {
+  claim result.value() == 0 or (result.value() > 0 and @count(result.value() - 1) <= 0)
+  claim every n: Natural {
+    if n.value >= result.value() { @count(n.value) > 0 }
+  }
+
   var first = Integer.from_int(0)
   for remainder, sequence in @sequences {
+    invariant first.value() == 0 or (first.value() > 0 and @count(first.value() - 1) <= 0)
+    invariant every n: Natural {
+      if n.value >= first.value() and n.value % @period() < remainder { @count(n.value) > 0 }
+    }
+
     position = search.last_dip(sequence) else continue
+    proof count_at(self, position.value(), remainder)
     after_dip = position.mul_int(@period()).add_int(remainder + 1)
     if after_dip.compare(first) > 0 { first = after_dip }
   }

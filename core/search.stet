@@ -6,48 +6,110 @@
 // counts as negative.
 
 import big { Integer }
+import ./newton { Natural, exact, value }
 import ./sequence { Sequence, evaluate }
+import ./signs { is_positive_from, keeps_sign }
+
+// `dip` is the last position in `low..=high` whose value isn't positive, or none if they all are.
+spec fn is_last_dip(dip: Integer?, differences: [Int], low: Int, high: Int) -> Bool {
+  if dip is some(position) {
+    low <= position.value() <= high
+      and value(differences, position.value()) <= 0
+      and every q in position.value() + 1..high + 1 { value(differences, q) > 0 }
+  } else {
+    every q in low..high + 1 { value(differences, q) > 0 }
+  }
+}
 
 // Returns the last position whose value isn't positive, or none if they all are.
 pub fn last_dip(sequence: Sequence) -> Integer? {
   require sequence.final_sign() > 0
+  claim if result is some(dip) { dip.value() >= 0 and sequence.value(dip.value()) <= 0 }
+  claim every q: Natural {
+    if sequence.value(q.value) <= 0 { result is some(dip) and q.value <= dip.value() }
+  }
 
   differences = sequence.differences
-  last_dip_between(differences, differences.size - 1, Integer.from_int(0), past_dips(differences))
+  top = differences.size - 1
+  end = past_dips(differences)
+  prove every q in 0..end.value() + 1 {
+    value(exact(differences[top..]), q) == differences[top].value()
+  } by {
+    newton.constant_value(exact(differences[top..]), q)
+  }
+
+  last_dip_between(differences, top, Integer.from_int(0), end)
 }
 
 // Returns a position from which every value is positive. The last level is a positive constant, and
 // once a level stays positive, the one before it climbs until it does too.
 fn past_dips(differences: [Integer]) -> Integer {
+  claim result.value() > 0
+  claim if differences.size > 0 { is_positive_from(exact(differences), result.value()) }
+
   var position = Integer.from_int(1)
   for level in reverse 0..differences.size {
-    while not is_positive(differences[level..], position) { position = position.mul_int(2) }
+    invariant position.value() > 0
+    invariant level == differences.size
+      or is_positive_from(exact(differences[level..]), position.value())
+
+    spec before = position.value()
+    while not is_positive(differences[level..], position) {
+      invariant position.value() >= before
+
+      position = position.mul_int(2)
+    }
+
+    prove newton.rest(exact(differences[level..])) == exact(differences[level + 1..])
+    proof signs.stays_positive(exact(differences[level..]), position.value())
   }
 
   position
 }
 
 // Searches `low..=high`, over which this level keeps its sign.
+// allow(deep-input): It goes one call deeper for each degree, and no further.
 fn last_dip_between(differences: [Integer], level: Size, low: Integer, high: Integer) -> Integer? {
+  proved require level < differences.size and 0 <= low.value() <= high.value()
+  proved require keeps_sign(exact(differences[level..]), low.value(), high.value())
+  decreases level
+  claim is_last_dip(result, exact(differences), low.value(), high.value())
+
   if level == 0 {
     return if is_positive(differences, high) { none } else { copy high }
   }
 
   one_way = differences[level - 1..]
+  prove newton.rest(exact(one_way)) == exact(differences[level..])
   if is_positive(one_way, low) == is_positive(one_way, high) {
+    proof signs.no_turn(exact(one_way), low.value(), high.value(), low.value(), high.value())
     return last_dip_between(differences, level - 1, low, high)
   }
 
   turn = last_before_turn(one_way, low, high)
+  proof signs.no_turn(exact(one_way), low.value(), high.value(), low.value(), turn.value())
+  proof signs.no_turn(exact(one_way), low.value(), high.value(), turn.value() + 1, high.value())
   last_dip_between(differences, level - 1, turn.add_int(1), high)
     else last_dip_between(differences, level - 1, low, turn)
 }
 
 // The values change sign just once in `low..=high`. Returns the last position with the first sign.
 fn last_before_turn(differences: [Integer], low: Integer, high: Integer) -> Integer {
+  spec values = exact(differences)
+  proved require 0 <= low.value() <= high.value()
+  proved require (value(values, low.value()) > 0) != (value(values, high.value()) > 0)
+  claim low.value() <= result.value() < high.value()
+  claim (value(values, result.value()) > 0) == (value(values, low.value()) > 0)
+  claim (value(values, result.value() + 1) > 0) == (value(values, high.value()) > 0)
+
   starts_positive = is_positive(differences, low)
   var before = low, after = high
   while before.add_int(1).compare(after) < 0 {
+    invariant low.value() <= before.value() < after.value() <= high.value()
+    invariant (value(exact(differences), before.value()) > 0) == starts_positive
+    invariant (value(exact(differences), after.value()) > 0) != starts_positive
+    decreases after.value() - before.value()
+
     middle = before.add(after).shr(1)
     if is_positive(differences, middle) == starts_positive {
       before = middle
@@ -60,5 +122,7 @@ fn last_before_turn(differences: [Integer], low: Integer, high: Integer) -> Inte
 }
 
 fn is_positive(differences: [Integer], position: Integer) -> Bool {
+  claim if position.value() >= 0 { result == (value(exact(differences), position.value()) > 0) }
+
   evaluate(differences, position).sign() > 0
 }

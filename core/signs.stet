@@ -1,0 +1,69 @@
+// How the signs of a sequence's values follow from those of its gaps. Nothing here is compiled.
+
+import ./newton { Natural, rest, value }
+
+// The values at `low..=high` are all positive, or none is.
+pub spec fn keeps_sign(differences: [Int], low: Int, high: Int) -> Bool {
+  every q in low..high + 1 {
+    (value(differences, q) > 0) == (value(differences, high) > 0)
+  }
+}
+
+pub spec fn is_positive_from(differences: [Int], start: Int) -> Bool {
+  every q: Natural {
+    if q.value >= start { value(differences, q.value) > 0 }
+  }
+}
+
+// While the gaps keep their sign, the values move only one way.
+proof fn one_way(differences: [Int], low: Int, high: Int, a: Int, b: Int) {
+  require keeps_sign(rest(differences), low, high), 0 <= low <= a <= b <= high
+  decreases b - a
+  claim if value(rest(differences), high) > 0 {
+    value(differences, a) <= value(differences, b)
+  } else {
+    value(differences, a) >= value(differences, b)
+  }
+
+  if a < b {
+    one_way(differences, low, high, a, b - 1)
+    newton.one_step(differences, b - 1)
+  }
+}
+
+// So between two values of the same sign, they all have that sign.
+pub proof fn no_turn(differences: [Int], low: Int, high: Int, a: Int, b: Int) {
+  require keeps_sign(rest(differences), low, high), 0 <= low <= a <= b <= high
+  require (value(differences, a) > 0) == (value(differences, b) > 0)
+  claim keeps_sign(differences, a, b)
+
+  prove every q in a..b + 1 { (value(differences, q) > 0) == (value(differences, b) > 0) } by {
+    one_way(differences, low, high, a, q)
+    one_way(differences, low, high, q, b)
+  }
+}
+
+// A positive value stays positive if no gap after it is negative.
+pub proof fn stays_positive(differences: [Int], start: Int) {
+  require start >= 0, value(differences, start) > 0
+  require differences.size == 1 or is_positive_from(rest(differences), start)
+  claim is_positive_from(differences, start)
+
+  prove every q: Natural {
+    if q.value >= start { value(differences, q.value) > 0 }
+  } by {
+    climbs(differences, start, q.value)
+  }
+}
+
+proof fn climbs(differences: [Int], start: Int, q: Int) {
+  require 0 <= start <= q
+  require differences.size == 1 or is_positive_from(rest(differences), start)
+  decreases q
+  claim value(differences, q) >= value(differences, start)
+
+  if q > start {
+    climbs(differences, start, q - 1)
+    newton.one_step(differences, Natural { value: q - 1 }.value)
+  }
+}
