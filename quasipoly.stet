@@ -8,12 +8,15 @@
 
 pub module
 
+part core/lemmas/quasipoly
+
 import big { Integer, Nat }
 import system { no_limit }
 import ./core/newton
 import ./core/parts { Parts }
 import ./core/polynomial
 import ./core/sequence { Divisor, Sequence }
+import ./core/signs
 
 pub type NonNegative = Int where it >= 0
 
@@ -255,11 +258,50 @@ pub fn Formula.overtakes(self, other: Formula, max_period: Size = no_limit) -> O
     @count(first.value() - 1) <= other.count(first.value() - 1)
   }
 
+  claim if succeeds and result is :not_for(remainders) { @disagrees(other, remainders) }
+
   lead = @sub(other, max_period).parts
   behind = lead.remainders_ending(-1)
   level = lead.remainders_ending(0)
   if behind.is_empty() and level.is_empty() { return :from(lead.positive_from().magnitude) }
+  prove every r in 0..lead.period() {
+    match lead.sequences[r].final_sign() {
+      -1 => other.ends_ahead(self, lead.period(), r)
+      0 => @stays_level(other, lead.period(), r)
+      else => @ends_ahead(other, lead.period(), r)
+    }
+  } by {
+    lead_decides(self, other, lead, r)
+  }
+
   :not_for(Remainders { period: lead.period(), behind, level })
+}
+
+// Some remainders are listed, each listed one is as its list says, and the others overtake.
+pub spec fn Formula.disagrees(self, other: Formula, remainders: Remainders) -> Bool {
+  Remainders { period, behind, level } = remainders
+  behind.size + level.size > 0
+    and (every r in behind { r < period and other.ends_ahead(self, period, r) })
+    and (every r in level { r < period and @stays_level(other, period, r) })
+    and every r in 0..period {
+      behind.has(r) or level.has(r) or @ends_ahead(other, period, r)
+    }
+}
+
+// This count is the greater at every size that has this remainder and is large enough.
+pub spec fn Formula.ends_ahead(self, other: Formula, period: Int, remainder: Int) -> Bool {
+  any start: Natural {
+    every q: Natural {
+      q.value < start.value
+        or @count(period * q.value + remainder) > other.count(period * q.value + remainder)
+    }
+  }
+}
+
+pub spec fn Formula.stays_level(self, other: Formula, period: Int, remainder: Int) -> Bool {
+  every q: Natural {
+    @count(period * q.value + remainder) == other.count(period * q.value + remainder)
+  }
 }
 
 // Returns the polynomial that gives the count at this size, and at all others with its remainder.

@@ -70,6 +70,14 @@ pub fn Parts.at(self, size: Integer) -> Integer {
 
 // Returns, in order, the remainders whose counts end up with this sign.
 pub fn Parts.remainders_ending(self, sign: Int) -> List<Size> {
+  claim every remainder in result {
+    remainder < @period() and @sequences[remainder].final_sign() == sign
+  }
+
+  claim every remainder in 0..@period() {
+    if @sequences[remainder].final_sign() == sign { result.has(remainder) }
+  }
+
   var remainders = List<Size>()
   for remainder, sequence in @sequences {
     if sequence.final_sign() == sign { remainders.push(remainder) }

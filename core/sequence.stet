@@ -8,6 +8,7 @@
 import big { Integer }
 import ./closure
 import ./newton { Natural, exact }
+import ./signs
 
 pub type Divisor = Int where it != 0
 
@@ -82,7 +83,18 @@ fn replace_by_gaps(edit values: [Integer]) {
 pub fn Sequence.size(self) -> Size { @differences.size }
 
 // The sign that the values end up with, as -1, 0 or 1. If it's 0, they're all 0.
-pub fn Sequence.final_sign(self) -> Int { @differences.last()?.sign() else 0 }
+pub fn Sequence.final_sign(self) -> Int {
+  claim -1 <= result <= 1
+  claim every q: Natural {
+    if result == 0 or q.value >= signs.settling_point(exact(@differences)) {
+      signs.sign(@value(q.value)) == result
+    }
+  } by {
+    if @differences.size > 0 { signs.final_sign(exact(@differences), q.value) }
+  }
+
+  @differences.last()?.sign() else 0
+}
 
 // Returns the value at a position, which isn't negative.
 pub fn Sequence.at(self, position: Integer) -> Integer {

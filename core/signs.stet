@@ -2,6 +2,10 @@
 
 import ./newton { Natural, rest, value }
 
+pub spec fn sign(number: Int) -> Int {
+  if number > 0 { 1 } else if number < 0 { -1 } else { 0 }
+}
+
 // The values at `low..=high` are all positive, or none is.
 pub spec fn keeps_sign(differences: [Int], low: Int, high: Int) -> Bool {
   every q in low..high + 1 {
@@ -65,5 +69,58 @@ proof fn climbs(differences: [Int], start: Int, q: Int) {
   if q > start {
     climbs(differences, start, q - 1)
     newton.one_step(differences, Natural { value: q - 1 }.value)
+  }
+}
+
+// A position from which the values have the sign of the last difference. Once the gaps have it,
+// each takes the values at least 1 that way.
+pub spec fn settling_point(differences: [Int]) -> Int {
+  decreases differences.size
+  claim result >= 0
+
+  if differences.size <= 1 { return 0 }
+  start = settling_point(rest(differences))
+  start + max(value(differences, start), -value(differences, start)) + 1
+}
+
+pub proof fn final_sign(differences: [Int], q: Int) {
+  require differences.size > 0, q >= settling_point(differences)
+
+  spec last = differences[differences.size - 1]
+
+  decreases differences.size
+
+  claim if last > 0 { value(differences, q) > 0 }
+  claim if last < 0 { value(differences, q) < 0 }
+
+  if differences.size == 1 {
+    newton.constant_value(differences, q)
+  } else {
+    start = settling_point(rest(differences))
+    prove every i in start..q {
+      (last <= 0 or value(rest(differences), i) > 0)
+        and (last >= 0 or value(rest(differences), i) < 0)
+    } by {
+      final_sign(rest(differences), i)
+    }
+
+    drifts(differences, start, q)
+  }
+}
+
+proof fn drifts(differences: [Int], start: Int, q: Int) {
+  require 0 <= start <= q
+  decreases q
+  claim if every i in start..q { value(rest(differences), i) > 0 } {
+    value(differences, q) >= value(differences, start) + (q - start)
+  }
+
+  claim if every i in start..q { value(rest(differences), i) < 0 } {
+    value(differences, q) <= value(differences, start) - (q - start)
+  }
+
+  if q > start {
+    drifts(differences, start, q - 1)
+    newton.one_step(differences, q - 1)
   }
 }

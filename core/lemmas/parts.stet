@@ -2,7 +2,7 @@
 
 part of parts
 
-proof fn count_at(parts: Parts, q: Int, remainder: Int) {
+pub proof fn count_at(parts: Parts, q: Int, remainder: Int) {
   require 0 <= remainder < parts.sequences.size
   claim parts.count(parts.sequences.size * q + remainder) == parts.sequences[remainder].value(q)
 

@@ -1,0 +1,32 @@
+// Steps for the proofs in quasipoly.stet.
+
+part of quasipoly
+
+// Each part of the difference between two counts says how they end up for its remainder.
+proof fn lead_decides(a: Formula, b: Formula, lead: Parts, remainder: Int) {
+  require every size: Natural {
+    lead.count(size.value) == a.count(size.value) - b.count(size.value)
+  }
+
+  require 0 <= remainder < lead.sequences.size
+
+  spec period = lead.sequences.size
+  spec sequence = lead.sequences[remainder]
+  claim if sequence.final_sign() > 0 { a.ends_ahead(b, period, remainder) }
+  claim if sequence.final_sign() < 0 { b.ends_ahead(a, period, remainder) }
+  claim if sequence.final_sign() == 0 { a.stays_level(b, period, remainder) }
+
+  prove every q: Natural {
+    sequence.value(q.value)
+      == a.count(period * q.value + remainder) - b.count(period * q.value + remainder)
+  } by {
+    parts.count_at(lead, q.value, remainder)
+    size = Natural { value: period * q.value + remainder }
+    prove lead.count(size.value) == a.count(size.value) - b.count(size.value)
+  }
+
+  start = Natural { value: signs.settling_point(newton.exact(sequence.differences)) }
+  prove every q: Natural {
+    q.value < start.value or signs.sign(sequence.value(q.value)) == sequence.final_sign()
+  }
+}
