@@ -231,13 +231,20 @@ fn Parts.period_needed(self, divisor: Divisor, max_period: Size) -> Period {
 }
 
 // Returns the same counts with their shortest period. That divides every other period, so it's
-// reached by taking out one prime factor at a time.
+// reached by taking out one factor at a time. If a factor can't be taken out, nor can its
+// multiples, so only primes are ever tried.
 pub fn Parts.shortest(take self) -> Parts {
   claim result.same_counts(old self)
 
-  var parts = self
-  for prime in prime_factors(parts.period()) {
-    while parts.period() % prime == 0 { parts = parts.merged(parts.period() / prime) else break }
+  var parts = self, factor = 2, refused = List<Int>()
+  while factor <= parts.period() {
+    if parts.period() % factor != 0 or refused.any(smaller => factor % smaller == 0) {
+      factor += 1
+    } else if parts.merged(parts.period() / factor) is some(fewer) {
+      parts = fewer
+    } else {
+      refused.push(factor)
+    }
   }
 
   parts
@@ -303,19 +310,6 @@ fn common_multiple(a: Period, b: Period, max_period: Size) -> Period {
   claim if succeeds { result % a == 0 and result % b == 0 }
 
   allowed(Integer.from_int(a / a.gcd(b)).mul_int(b), max_period)
-}
-
-// Returns each prime once.
-fn prime_factors(number: Period) -> List<Period> {
-  var primes = List<Period>(), rest = number, candidate = 2
-  while candidate * candidate <= rest {
-    if rest % candidate == 0 { primes.push(candidate) }
-    while rest % candidate == 0 { rest /= candidate }
-    candidate += 1
-  }
-
-  if rest > 1 { primes.push(rest) }
-  primes
 }
 
 fn allowed(needed: Integer, max_period: Size) -> Period {
