@@ -76,7 +76,7 @@ fn formula_of(take any_parts: Parts) -> Formula {
 // The size itself, which other formulas are built from.
 pub fn n() -> Formula {
   claim every size: Natural { result.count(size.value) == size.value } by {
-    newton.identity_value(size.value)
+    newton.line_value(0, size.value)
   }
 
   formula_of(Parts.single(Sequence.new([Integer.from_int(0), Integer.from_int(1)])))

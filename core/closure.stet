@@ -5,14 +5,14 @@
 import big
 import ./newton { entry, rest, value }
 
-spec fn plus(a: [Int], b: [Int]) -> [Int] {
+pub spec fn plus(a: [Int], b: [Int]) -> [Int] {
   claim result.size == max(a.size, b.size)
   claim every k in 0..result.size { result[k] == entry(a, k) + entry(b, k) }
 
   range_list(0, max(a.size, b.size)).map(k => entry(a, k) + entry(b, k))
 }
 
-proof fn plus_value(a: [Int], b: [Int], q: Int) {
+pub proof fn plus_value(a: [Int], b: [Int], q: Int) {
   claim value(plus(a, b), q) == value(a, q) + value(b, q)
 
   newton.linear(plus(a, b), 1, a, 1, b, q)
@@ -39,7 +39,7 @@ pub proof fn shifted_value(a: [Int], start: Int, q: Int) {
 }
 
 // The gaps of a product follow a rule like the one for derivatives.
-spec fn product(a: [Int], b: [Int]) -> [Int] {
+pub spec fn product(a: [Int], b: [Int]) -> [Int] {
   decreases a.size + b.size
   claim result.size == if a.size == 0 or b.size == 0 { 0 } else { a.size + b.size - 1 }
 
@@ -47,7 +47,7 @@ spec fn product(a: [Int], b: [Int]) -> [Int] {
   [a[0] * b[0]] + plus(product(rest(a), shifted(b, 1)), product(a, rest(b)))
 }
 
-proof fn product_value(a: [Int], b: [Int], q: Int) {
+pub proof fn product_value(a: [Int], b: [Int], q: Int) {
   require q >= 0
   decreases q
   claim value(product(a, b), q) == value(a, q) * value(b, q)

@@ -41,14 +41,14 @@ pub proof fn constant_value(differences: [Int], q: Int) {
   if q > 0 { constant_value(differences, q - 1) }
 }
 
-pub proof fn identity_value(q: Int) {
+pub proof fn line_value(first: Int, q: Int) {
   require q >= 0
   decreases q
-  claim value([0, 1], q) == q
+  claim value([first, 1], q) == first + q
 
   if q > 0 {
-    identity_value(q - 1)
-    constant_value(rest([0, 1]), q - 1)
+    line_value(first, q - 1)
+    constant_value(rest([first, 1]), q - 1)
   }
 }
 
