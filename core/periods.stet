@@ -1,0 +1,205 @@
+// Which periods some counts can be given, however they're stored. Nothing here is compiled.
+
+import ./newton { Natural, exact, value }
+import ./parts { Parts }
+import ./ratio { Ratio }
+
+// For each remainder, some polynomial in n gives the counts.
+pub spec fn fits_period(counts: Parts, period: Int) -> Bool {
+  every remainder in 0..period {
+    any polynomial: Ratio { follows(counts, polynomial, remainder, period) }
+  }
+}
+
+// The polynomial gives the counts at the sizes `stride * q + start`.
+pub spec fn follows(counts: Parts, polynomial: Ratio, start: Int, stride: Int) -> Bool {
+  every q: Natural { gives(counts, polynomial, stride * q.value + start) }
+}
+
+pub spec fn gives(counts: Parts, polynomial: Ratio, n: Int) -> Bool {
+  value(polynomial.numerator, n) == polynomial.denominator * counts.count(n)
+}
+
+// A part, as a polynomial in n.
+spec fn own(counts: Parts, remainder: Int) -> Ratio {
+  require 0 <= remainder < counts.sequences.size
+
+  ratio.stretched(exact(counts.sequences[remainder].differences), remainder, counts.sequences.size)
+}
+
+proof fn follows_own(counts: Parts, remainder: Int) {
+  spec period = counts.sequences.size
+
+  require 0 <= remainder < period
+
+  claim follows(counts, own(counts, remainder), remainder, period)
+
+  prove every q: Natural {
+    gives(counts, own(counts, remainder), period * q.value + remainder)
+  } by {
+    ratio.stretched_value(
+      exact(counts.sequences[remainder].differences),
+      remainder,
+      period,
+      q.value,
+    )
+    parts.count_at(counts, q.value, remainder)
+  }
+}
+
+pub proof fn fits_own_period(counts: Parts) {
+  claim fits_period(counts, counts.sequences.size)
+
+  prove every remainder in 0..counts.sequences.size {
+    any polynomial: Ratio {
+      follows(counts, polynomial, remainder, counts.sequences.size)
+    }
+  } by {
+    follows_own(counts, remainder)
+  }
+}
+
+// A polynomial that gives the counts at some evenly spaced sizes gives them at any evenly spaced
+// few of those.
+proof fn thinned(
+  counts: Parts,
+  polynomial: Ratio,
+  start: Int,
+  stride: Int,
+  skip: Int,
+  factor: Int,
+) {
+  require follows(counts, polynomial, start, stride), skip >= 0, factor >= 0
+  claim follows(counts, polynomial, stride * skip + start, stride * factor)
+
+  prove every q: Natural {
+    gives(counts, polynomial, stride * factor * q.value + (stride * skip + start))
+  } by {
+    position = Natural { value: factor * q.value + skip }
+    prove gives(counts, polynomial, stride * position.value + start)
+    prove stride * position.value + start == stride * factor * q.value + (stride * skip + start)
+  }
+}
+
+// Two polynomials that give the counts at the same sizes can stand in for each other.
+proof fn stands_in(counts: Parts, a: Ratio, b: Ratio, start: Int, stride: Int, n: Int) {
+  require start >= 0, stride > 0, n >= 0
+  require follows(counts, a, start, stride), follows(counts, b, start, stride), gives(counts, b, n)
+  claim gives(counts, a, n)
+
+  prove every q: Natural { ratio.agree_at(a, b, stride * q.value + start) } by {
+    prove gives(counts, a, stride * q.value + start) and gives(counts, b, stride * q.value + start)
+  }
+
+  ratio.agree_everywhere(a, b, start, stride, n)
+  prove b.denominator * value(a.numerator, n) == b.denominator * (a.denominator * counts.count(n))
+}
+
+// So one that gives the counts from `start` by any stride also gives those with the same remainder
+// as `start`, for any period that fits.
+proof fn spreads(counts: Parts, polynomial: Ratio, start: Int, stride: Int, period: Int) {
+  require start >= 0, stride > 0, period > 0
+  require follows(counts, polynomial, start, stride), fits_period(counts, period)
+  claim follows(counts, polynomial, start % period, period)
+
+  remainder = start % period
+  prove every other: Ratio {
+    if follows(counts, other, remainder, period) { follows(counts, polynomial, remainder, period) }
+  } by {
+    thinned(counts, polynomial, start, stride, 0, period)
+    thinned(counts, other, remainder, period, start / period, stride)
+    prove period * (start / period) + remainder == start
+    prove every q: Natural { gives(counts, polynomial, period * q.value + remainder) } by {
+      stands_in(counts, polynomial, other, start, stride * period, period * q.value + remainder)
+    }
+  }
+}
+
+// With two periods that fit, a polynomial can step forward by the longer and back by the shorter.
+proof fn steps(counts: Parts, polynomial: Ratio, start: Int, short: Int, long: Int, q: Int) {
+  require 0 < short < long, start >= 0, q >= 0
+  require fits_period(counts, short), fits_period(counts, long)
+  require follows(counts, polynomial, start, short)
+  decreases q
+  claim follows(counts, polynomial, (long - short) * q + start, short)
+
+  if q > 0 {
+    from = (long - short) * (q - 1) + start
+    to = from + long - short
+    steps(counts, polynomial, start, short, long, q - 1)
+    spreads(counts, polynomial, from, short, long)
+    thinned(counts, polynomial, from % long, long, from / long + 1, 1)
+    prove long * (from / long + 1) + from % long == from + long
+    spreads(counts, polynomial, from + long, long, short)
+    newton.quotient_is_unique(from + long, short, to / short + 1, to % short)
+    thinned(counts, polynomial, to % short, short, to / short, 1)
+    prove short * (to / short) + to % short == (long - short) * q + start
+  }
+}
+
+proof fn difference_fits(counts: Parts, short: Int, long: Int) {
+  require 0 < short < long, fits_period(counts, short), fits_period(counts, long)
+  claim fits_period(counts, long - short)
+
+  prove every start in 0..long - short {
+    any polynomial: Ratio { follows(counts, polynomial, start, long - short) }
+  } by {
+    prove every polynomial: Ratio {
+      if follows(counts, polynomial, start % short, short) {
+        follows(counts, polynomial, start, long - short)
+      }
+    } by {
+      thinned(counts, polynomial, start % short, short, start / short, 1)
+      prove short * (start / short) + start % short == start
+      prove every q: Natural { gives(counts, polynomial, (long - short) * q.value + start) } by {
+        steps(counts, polynomial, start, short, long, q.value)
+        prove gives(
+          counts,
+          polynomial,
+          short * Natural { value: 0 }.value + ((long - short) * q.value + start),
+        )
+      }
+    }
+  }
+}
+
+pub spec fn common_divisor(a: Int, b: Int) -> Int {
+  require a > 0, b > 0
+  decreases a + b
+  claim 0 < result <= min(a, b) and a % result == 0 and b % result == 0
+
+  if a == b { a } else if a < b { common_divisor(a, b - a) } else { common_divisor(a - b, b) }
+}
+
+// If two periods fit, then by Euclid's algorithm, so does their greatest common divisor.
+pub proof fn divisor_fits(counts: Parts, a: Int, b: Int) {
+  require a > 0, b > 0, fits_period(counts, a), fits_period(counts, b)
+  decreases a + b
+  claim fits_period(counts, common_divisor(a, b))
+
+  if a < b {
+    difference_fits(counts, a, b)
+    divisor_fits(counts, a, b - a)
+  } else if b < a {
+    difference_fits(counts, b, a)
+    divisor_fits(counts, a - b, b)
+  }
+}
+
+pub proof fn multiple_fits(counts: Parts, period: Int, factor: Int) {
+  require period > 0, factor > 0, fits_period(counts, period)
+  claim fits_period(counts, period * factor)
+
+  prove every start in 0..period * factor {
+    any polynomial: Ratio { follows(counts, polynomial, start, period * factor) }
+  } by {
+    prove every polynomial: Ratio {
+      if follows(counts, polynomial, start % period, period) {
+        follows(counts, polynomial, start, period * factor)
+      }
+    } by {
+      thinned(counts, polynomial, start % period, period, start / period, factor)
+      prove period * (start / period) + start % period == start
+    }
+  }
+}
