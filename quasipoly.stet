@@ -14,6 +14,7 @@ import big { Integer, Nat }
 import system { no_limit }
 import ./core/newton
 import ./core/parts { Parts }
+import ./core/periods
 import ./core/polynomial
 import ./core/sequence { Divisor, Sequence }
 import ./core/signs
@@ -57,6 +58,7 @@ pub data Case { polynomial: Polynomial, remainders: List<Size> }
 
 // A count that depends on a size. Each operation returns a new one.
 pub type Formula { parts: Parts }
+  claim periods.has_shortest_period(@parts)
 
 // Two formulas are equal just if they give the same count at every size.
 pub Formula is Equal

@@ -206,3 +206,21 @@ pub proof fn divided(quotients: [Int], differences: [Int], divisor: Int, q: Int)
   constant_value([remainder], q)
   quotient_is_unique(value(differences, q), divisor, value(quotients, q), remainder)
 }
+
+// Lists that give the same values have the same differences.
+pub proof fn same_entry(a: [Int], b: [Int], k: Int) {
+  require k >= 0, every i in 0..k + 1 { value(a, i) == value(b, i) }
+  decreases k
+  claim entry(a, k) == entry(b, k)
+
+  prove value(a, 0) == value(b, 0)
+
+  if k > 0 {
+    prove every i in 0..k { value(rest(a), i) == value(rest(b), i) } by {
+      one_step(a, i)
+      one_step(b, i)
+    }
+
+    same_entry(rest(a), rest(b), k - 1)
+  }
+}

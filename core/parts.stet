@@ -5,6 +5,7 @@ part lemmas/parts
 
 import big { Integer }
 import ./newton { Natural }
+import ./periods { fits_period, has_shortest_period, keeps_factor }
 import ./search
 import ./sequence { Divisor, Sequence, divide }
 
@@ -46,7 +47,7 @@ spec fn Parts.has_totals(self, sequence: Sequence, remainder: Int) -> Bool {
   }
 }
 
-spec fn Parts.same_counts(self, other: Parts) -> Bool {
+pub spec fn Parts.same_counts(self, other: Parts) -> Bool {
   every n: Natural { @count(n.value) == other.count(n.value) }
 }
 
@@ -234,26 +235,56 @@ fn Parts.period_needed(self, divisor: Divisor, max_period: Size) -> Period {
 // reached by taking out one factor at a time. If a factor can't be taken out, nor can its
 // multiples, so only primes are ever tried.
 pub fn Parts.shortest(take self) -> Parts {
-  claim result.same_counts(old self)
+  claim result.same_counts(old self) and has_shortest_period(result)
 
   var parts = self, factor = 2, refused = List<Int>()
   while factor <= parts.period() {
+    invariant parts.same_counts(old self) and factor >= 2
+    invariant every tried in 2..factor { keeps_factor(old self, parts.period(), tried) }
+    invariant every tried in refused {
+      2 <= tried <= factor and keeps_factor(old self, parts.period(), tried)
+    }
+
+    spec period = parts.period()
     if parts.period() % factor != 0 or refused.any(smaller => factor % smaller == 0) {
+      prove every tried in refused {
+        if factor % tried == 0 { keeps_factor(old self, period, factor) }
+      } by {
+        periods.still_keeps(old self, period, tried, period, factor)
+      }
+
       factor += 1
     } else if parts.merged(parts.period() / factor) is some(fewer) {
+      prove every tried in 2..factor + 1 {
+        if keeps_factor(old self, period, tried) { keeps_factor(old self, period / factor, tried) }
+      } by {
+        periods.still_keeps(old self, period, tried, period / factor, tried)
+      }
+
       parts = fewer
     } else {
+      prove not fits_period(old self, period / factor) by {
+        if fits_period(old self, period / factor) {
+          periods.same_counts_fit(old self, parts, period / factor)
+        }
+      }
+
       refused.push(factor)
     }
   }
 
+  proof periods.is_shortest(parts, old self)
   parts
 }
 
 // Returns the same counts with a period that divides this one, or none if they don't have it.
 fn Parts.merged(self, period: Period) -> Parts? {
   proved require @period() % period == 0
-  claim if result is some(fewer) { fewer.same_counts(self) }
+  claim if result is some(fewer) {
+    fewer.same_counts(self) and fewer.period() == period
+  } else {
+    not fits_period(self, period)
+  }
 
   var sequences = List<Sequence>()
   for remainder in 0..period { sequences.push(try @merged_part(remainder, period)) }
@@ -264,20 +295,37 @@ fn Parts.merged(self, period: Period) -> Parts? {
 // with the right counts. So this makes it, and sees whether it splits back into those parts.
 fn Parts.merged_part(self, remainder: Size, period: Period) -> Sequence? {
   proved require @period() % period == 0 and remainder < period
-  claim if result is some(sequence) { @has_part(sequence, remainder, period) }
+  claim if result is some(sequence) {
+    @has_part(sequence, remainder, period)
+  } else {
+    not fits_period(self, period)
+  }
 
   first_counts = List.filled_by(@sequences[remainder].size(), i => {
     @at(Integer.from_int(period).mul_int(i).add_int(remainder))
   })
 
   candidate = Sequence.starting_with(first_counts)
+  prove if fits_period(self, period) { @has_part(candidate, remainder, period) } by {
+    prove every q: Natural {
+      candidate.value(q.value) == @count(period * q.value + remainder)
+    } by {
+      periods.goes_on(self, candidate, remainder, period, q.value)
+    }
+  }
+
   stride = @period() / period
   for start in 0..stride {
     invariant every done in 0..start {
       is_section(@sequences[period * done + remainder], candidate, done, stride)
     }
 
-    if candidate.section(start, stride) != @sequences[period * start + remainder] { return none }
+    section = candidate.section(start, stride)
+    prove if fits_period(self, period) { section == @sequences[period * start + remainder] } by {
+      splits_back(self, candidate, section, remainder, period, start)
+    }
+
+    if section != @sequences[period * start + remainder] { return none }
   }
 
   prove every q: Natural {

@@ -1,14 +1,21 @@
 // Which periods some counts can be given, however they're stored. Nothing here is compiled.
 
+import big
+import ./closure
 import ./newton { Natural, exact, value }
 import ./parts { Parts }
 import ./ratio { Ratio }
+import ./sequence { Sequence }
 
 // For each remainder, some polynomial in n gives the counts.
 pub spec fn fits_period(counts: Parts, period: Int) -> Bool {
   every remainder in 0..period {
     any polynomial: Ratio { follows(counts, polynomial, remainder, period) }
   }
+}
+
+pub spec fn has_shortest_period(counts: Parts) -> Bool {
+  every period in 1..counts.sequences.size { not fits_period(counts, period) }
 }
 
 // The polynomial gives the counts at the sizes `stride * q + start`.
@@ -200,6 +207,98 @@ pub proof fn multiple_fits(counts: Parts, period: Int, factor: Int) {
     } by {
       thinned(counts, polynomial, start % period, period, start / period, factor)
       prove period * (start / period) + start % period == start
+    }
+  }
+}
+
+pub proof fn same_counts_fit(a: Parts, b: Parts, period: Int) {
+  require a.same_counts(b), period > 0, fits_period(a, period)
+  claim fits_period(b, period)
+
+  prove every start in 0..period {
+    any polynomial: Ratio { follows(b, polynomial, start, period) }
+  } by {
+    prove every polynomial: Ratio {
+      if follows(a, polynomial, start, period) { follows(b, polynomial, start, period) }
+    } by {
+      prove every q: Natural { gives(b, polynomial, period * q.value + start) } by {
+        n = Natural { value: period * q.value + start }
+        prove gives(a, polynomial, n.value) and a.count(n.value) == b.count(n.value)
+      }
+    }
+  }
+}
+
+// If a shorter period fits, a sequence that starts with one remainder's counts goes on giving them.
+pub proof fn goes_on(counts: Parts, fit: Sequence, remainder: Int, period: Int, q: Int) {
+  require 0 <= remainder < period <= counts.sequences.size, q >= 0, fits_period(counts, period)
+
+  spec size = counts.sequences[remainder].differences.size
+
+  require fit.differences.size <= size
+  require every i in 0..size { fit.value(i) == counts.count(period * i + remainder) }
+
+  claim fit.value(q) == counts.count(period * q + remainder)
+
+  polynomial = own(counts, remainder)
+  follows_own(counts, remainder)
+  spreads(counts, polynomial, remainder, counts.sequences.size, period)
+  prove follows(counts, polynomial, remainder, period)
+  numerator = ratio.scaled(polynomial.denominator, exact(fit.differences))
+  prove every i in 0..size {
+    value(numerator, i) == value(polynomial.numerator, period * i + remainder)
+  } by {
+    ratio.scaled_value(polynomial.denominator, exact(fit.differences), i)
+    prove gives(counts, polynomial, period * Natural { value: i }.value + remainder)
+  }
+
+  closure.fits_section(numerator, polynomial.numerator, remainder, period, q)
+  ratio.scaled_value(polynomial.denominator, exact(fit.differences), q)
+  prove gives(counts, polynomial, period * Natural { value: q }.value + remainder)
+}
+
+// This factor can't be taken out of the period.
+pub spec fn keeps_factor(counts: Parts, period: Int, factor: Int) -> Bool {
+  factor > 0 and (period % factor != 0 or not fits_period(counts, period / factor))
+}
+
+// Then nor can a multiple of it, from this period or from one that divides it.
+pub proof fn still_keeps(counts: Parts, period: Int, factor: Int, shorter: Int, multiple: Int) {
+  require keeps_factor(counts, period, factor), period > 0
+  require shorter > 0, period % shorter == 0, multiple > 0, multiple % factor == 0
+  claim keeps_factor(counts, shorter, multiple)
+
+  if shorter % multiple == 0 and fits_period(counts, shorter / multiple) {
+    fitting = shorter / multiple
+    times = period / shorter * (multiple / factor)
+    prove shorter == fitting * multiple and multiple == multiple / factor * factor
+    prove period == period / shorter * shorter
+    prove period == fitting * times * factor
+    prove fitting > 0 and times > 0
+    multiple_fits(counts, fitting, times)
+    big.division_is_unique(period, factor, fitting * times, 0)
+  }
+}
+
+// A shorter period would share a divisor with this one, and that would fit too.
+pub proof fn is_shortest(counts: Parts, original: Parts) {
+  spec period = counts.sequences.size
+
+  require counts.same_counts(original)
+  require every factor in 2..period + 1 { keeps_factor(original, period, factor) }
+
+  claim has_shortest_period(counts)
+
+  prove every shorter in 1..period { not fits_period(counts, shorter) } by {
+    if fits_period(counts, shorter) {
+      divisor = common_divisor(shorter, period)
+      fits_own_period(counts)
+      divisor_fits(counts, shorter, period)
+      same_counts_fit(counts, original, divisor)
+      factor = period / divisor
+      prove period == divisor * factor and 2 <= factor <= period
+      big.division_is_unique(period, factor, divisor, 0)
+      prove keeps_factor(original, period, factor)
     }
   }
 }

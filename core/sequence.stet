@@ -301,3 +301,23 @@ fn Sequence.last_indivisible(self, divisor: Divisor) -> Size? {
 
   none
 }
+
+pub proof fn Sequence.equals_by_values(self, other: Sequence) {
+  require every q: Natural { @value(q.value) == other.value(q.value) }
+  claim self == other
+
+  prove every k in 0..max(@size(), other.size()) {
+    newton.entry(exact(@differences), k) == newton.entry(exact(other.differences), k)
+  } by {
+    prove every i in 0..k + 1 { @value(i) == other.value(i) } by {
+      prove @value(Natural { value: i }.value) == other.value(i)
+    }
+
+    newton.same_entry(exact(@differences), exact(other.differences), k)
+  }
+
+  prove @size() == other.size()
+  prove every k in 0..@size() { @differences[k] == other.differences[k] } by {
+    @differences[k].equals_by_value(other.differences[k])
+  }
+}

@@ -76,3 +76,36 @@ proof fn interleaved(parts: Parts, whole: Sequence, remainder: Int, period: Int,
   prove period * q + remainder == parts.sequences.size * round.value + (period * start + remainder)
   count_at(parts, round.value, period * start + remainder)
 }
+
+// If a shorter period fits, the sequence that starts with one remainder's counts splits back into
+// the parts with that remainder.
+proof fn splits_back(
+  parts: Parts,
+  whole: Sequence,
+  section: Sequence,
+  remainder: Int,
+  period: Int,
+  start: Int,
+) {
+  spec stride = parts.sequences.size / period
+
+  require 0 <= remainder < period, parts.sequences.size % period == 0, 0 <= start < stride
+  require parts.has_part(whole, remainder, period), is_section(section, whole, start, stride)
+
+  claim period * start + remainder < parts.sequences.size
+  claim section == parts.sequences[period * start + remainder]
+
+  prove parts.sequences.size == period * stride
+  index = period * start + remainder
+  prove index < parts.sequences.size
+  prove every q: Natural {
+    section.value(q.value) == parts.sequences[index].value(q.value)
+  } by {
+    position = Natural { value: stride * q.value + start }
+    prove section.value(q.value) == parts.count(period * position.value + remainder)
+    prove period * position.value + remainder == parts.sequences.size * q.value + index
+    count_at(parts, q.value, index)
+  }
+
+  section.equals_by_values(parts.sequences[index])
+}
