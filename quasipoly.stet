@@ -66,6 +66,12 @@ pub Formula is Equal
 // For claims: the count at a size, both without any limit.
 pub spec fn Formula.count(self, size: Int) -> Int { @parts.count(size) }
 
+pub proof fn Formula.equals_by_counts(self, other: Formula) {
+  claim (self == other) == every size: Natural { @count(size.value) == other.count(size.value) }
+
+  if @parts.same_counts(other.parts) { periods.shortest_is_unique(@parts, other.parts) }
+}
+
 // Every formula is made here, so that it has its shortest period.
 fn formula_of(take any_parts: Parts) -> Formula {
   claim every size: Natural {
@@ -100,7 +106,12 @@ pub fn big_constant(take count: Integer) -> Formula {
 }
 
 // The number of remainders, each of which has a polynomial. No shorter period would do.
-pub fn Formula.period(self) -> Size { @parts.period() }
+pub fn Formula.period(self) -> Size {
+  claim periods.fits_period(@parts, result) by { periods.fits_own_period(@parts) }
+  claim every shorter in 1..result { not periods.fits_period(@parts, shorter) }
+
+  @parts.period()
+}
 
 // Returns the count at a size.
 pub fn Formula.at(self, size: NonNegative) -> Integer {

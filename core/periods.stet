@@ -302,3 +302,28 @@ pub proof fn is_shortest(counts: Parts, original: Parts) {
     }
   }
 }
+
+// There's only one way to store some counts with their shortest period.
+pub proof fn shortest_is_unique(a: Parts, b: Parts) {
+  require a.same_counts(b), has_shortest_period(a), has_shortest_period(b)
+  claim a == b
+
+  period = a.sequences.size
+  fits_own_period(a)
+  fits_own_period(b)
+  same_counts_fit(a, b, period)
+  same_counts_fit(b, a, b.sequences.size)
+  prove b.sequences.size == period
+  prove every r in 0..period { a.sequences[r] == b.sequences[r] } by {
+    prove every q: Natural {
+      a.sequences[r].value(q.value) == b.sequences[r].value(q.value)
+    } by {
+      parts.count_at(a, q.value, r)
+      parts.count_at(b, q.value, r)
+      n = Natural { value: period * q.value + r }
+      prove a.count(n.value) == b.count(n.value)
+    }
+
+    a.sequences[r].equals_by_values(b.sequences[r])
+  }
+}
