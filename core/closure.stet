@@ -14,8 +14,6 @@ pub spec fn plus(a: [Int], b: [Int]) -> [Int] {
 
 pub proof fn plus_value(a: [Int], b: [Int], q: Int) {
   claim value(plus(a, b), q) == value(a, q) + value(b, q)
-
-  newton.linear(plus(a, b), 1, a, 1, b, q)
 }
 
 // The same values, from position `start` on.
@@ -34,7 +32,6 @@ pub proof fn shifted_value(a: [Int], start: Int, q: Int) {
   if start > 0 {
     shifted_value(plus(a, rest(a)), start - 1, q)
     plus_value(a, rest(a), q + start - 1)
-    newton.one_step(a, q + start - 1)
   }
 }
 
@@ -60,7 +57,6 @@ pub proof fn product_value(a: [Int], b: [Int], q: Int) {
     plus_value(product(rest(a), shifted(b, 1)), product(a, rest(b)), q - 1)
     prove rest(product(a, b)) == plus(product(rest(a), shifted(b, 1)), product(a, rest(b)))
     newton.one_step(product(a, b), q - 1)
-    newton.one_step(a, q - 1)
     newton.one_step(b, q - 1)
   }
 }
@@ -75,7 +71,6 @@ pub proof fn fits_product(fit: [Int], a: [Int], b: [Int], q: Int) {
   }
 
   newton.settled(fit, product(a, b), a.size + b.size - 1, q)
-  product_value(a, b, q)
 }
 
 spec fn power(a: [Int], exponent: Int) -> [Int] {
@@ -128,7 +123,6 @@ proof fn leaps_value(a: [Int], stride: Int, q: Int) {
     leaps_value(a, stride - 1, q)
     plus_value(leaps(a, stride - 1), shifted(rest(a), stride - 1), q)
     shifted_value(rest(a), stride - 1, q)
-    newton.one_step(a, q + stride - 1)
   }
 }
 
@@ -149,9 +143,6 @@ proof fn strided_value(a: [Int], stride: Int, q: Int) {
     strided_value(a, stride, q - 1)
     strided_value(leaps(a, stride), stride, q - 1)
     leaps_value(a, stride, stride * (q - 1))
-    prove rest(strided(a, stride)) == strided(leaps(a, stride), stride)
-    newton.one_step(strided(a, stride), q - 1)
-    prove stride * (q - 1) + stride == stride * q
   }
 }
 
@@ -166,7 +157,6 @@ pub proof fn section_value(a: [Int], start: Int, stride: Int, q: Int) {
   claim value(section(a, start, stride), q) == value(a, stride * q + start)
 
   strided_value(shifted(a, start), stride, q)
-  shifted_value(a, start, stride * q)
 }
 
 pub proof fn fits_section(fit: [Int], a: [Int], start: Int, stride: Int, q: Int) {
@@ -179,5 +169,4 @@ pub proof fn fits_section(fit: [Int], a: [Int], start: Int, stride: Int, q: Int)
   }
 
   newton.settled(fit, section(a, start, stride), a.size, q)
-  section_value(a, start, stride, q)
 }

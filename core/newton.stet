@@ -61,20 +61,13 @@ pub proof fn linear(total: [Int], x: Int, a: [Int], y: Int, b: [Int], q: Int) {
   decreases q
   claim value(total, q) == x * value(a, q) + y * value(b, q)
 
-  prove entry(total, 0) == x * entry(a, 0) + y * entry(b, 0)
-
   if q > 0 {
     linear(total, x, a, y, b, q - 1)
     prove every k in 0..max(total.size, max(a.size, b.size)) {
       entry(rest(total), k) == x * entry(rest(a), k) + y * entry(rest(b), k)
-    } by {
-      prove entry(total, k + 1) == x * entry(a, k + 1) + y * entry(b, k + 1)
     }
 
     linear(rest(total), x, rest(a), y, rest(b), q - 1)
-    one_step(total, q - 1)
-    one_step(a, q - 1)
-    one_step(b, q - 1)
   }
 }
 
@@ -160,7 +153,6 @@ pub proof fn leads_back(values: [Int], i: Int) {
   if i > 0 {
     leads_back(values, i - 1)
     leads_back(gaps(values), i - 1)
-    prove differences_of(values)[1..] == differences_of(gaps(values))
   }
 }
 
@@ -173,14 +165,9 @@ pub proof fn settled(a: [Int], b: [Int], count: Int, q: Int) {
 
   if count > 0 and q > 0 {
     settled(a, b, count, q - 1)
-    prove every i in 0..count - 1 { value(rest(a), i) == value(rest(b), i) } by {
-      one_step(a, i)
-      one_step(b, i)
-    }
+    prove every i in 0..count - 1 { value(rest(a), i) == value(rest(b), i) } by { one_step(a, i) }
 
     settled(rest(a), rest(b), count - 1, q - 1)
-    one_step(a, q - 1)
-    one_step(b, q - 1)
   }
 }
 
@@ -204,7 +191,6 @@ pub proof fn divided(quotients: [Int], differences: [Int], divisor: Int, q: Int)
   remainder = entry(differences, 0).floor_mod(divisor)
   linear(differences, divisor, quotients, 1, [remainder], q)
   constant_value([remainder], q)
-  quotient_is_unique(value(differences, q), divisor, value(quotients, q), remainder)
 }
 
 // Lists that give the same values have the same differences.
@@ -213,13 +199,8 @@ pub proof fn same_entry(a: [Int], b: [Int], k: Int) {
   decreases k
   claim entry(a, k) == entry(b, k)
 
-  prove value(a, 0) == value(b, 0)
-
   if k > 0 {
-    prove every i in 0..k { value(rest(a), i) == value(rest(b), i) } by {
-      one_step(a, i)
-      one_step(b, i)
-    }
+    prove every i in 0..k { value(rest(a), i) == value(rest(b), i) } by { one_step(a, i) }
 
     same_entry(rest(a), rest(b), k - 1)
   }

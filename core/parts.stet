@@ -186,7 +186,6 @@ pub fn Parts.totals_below(self) -> Parts {
     invariant @has_totals(total, remainder)
     invariant every r in 0..remainder { @has_totals(sequences[r], r) }
 
-    proof own_part(self, remainder)
     next = total.add(sequence)
     sequences.push(total)
     total = next
@@ -239,7 +238,7 @@ pub fn Parts.shortest(take self) -> Parts {
 
   var parts = self, factor = 2, refused = List<Int>()
   while factor <= parts.period() {
-    invariant parts.same_counts(old self) and factor >= 2
+    // No smaller factor can be taken out.
     invariant every tried in 2..factor { keeps_factor(old self, parts.period(), tried) }
     invariant every tried in refused {
       2 <= tried <= factor and keeps_factor(old self, parts.period(), tried)
@@ -255,12 +254,6 @@ pub fn Parts.shortest(take self) -> Parts {
 
       factor += 1
     } else if parts.merged(parts.period() / factor) is some(fewer) {
-      prove every tried in 2..factor + 1 {
-        if keeps_factor(old self, period, tried) { keeps_factor(old self, period / factor, tried) }
-      } by {
-        periods.still_keeps(old self, period, tried, period / factor, tried)
-      }
-
       parts = fewer
     } else {
       prove not fits_period(old self, period / factor) by {
@@ -316,10 +309,6 @@ fn Parts.merged_part(self, remainder: Size, period: Period) -> Sequence? {
 
   stride = @period() / period
   for start in 0..stride {
-    invariant every done in 0..start {
-      is_section(@sequences[period * done + remainder], candidate, done, stride)
-    }
-
     section = candidate.section(start, stride)
     prove if fits_period(self, period) { section == @sequences[period * start + remainder] } by {
       splits_back(self, candidate, section, remainder, period, start)

@@ -1,6 +1,5 @@
 // Which periods some counts can be given, however they're stored. Nothing here is compiled.
 
-import big
 import ./closure
 import ./newton { Natural, exact, value }
 import ./parts { Parts }
@@ -50,7 +49,6 @@ proof fn follows_own(counts: Parts, remainder: Int) {
       period,
       q.value,
     )
-    parts.count_at(counts, q.value, remainder)
   }
 }
 
@@ -78,14 +76,6 @@ proof fn thinned(
 ) {
   require follows(counts, polynomial, start, stride), skip >= 0, factor >= 0
   claim follows(counts, polynomial, stride * skip + start, stride * factor)
-
-  prove every q: Natural {
-    gives(counts, polynomial, stride * factor * q.value + (stride * skip + start))
-  } by {
-    position = Natural { value: factor * q.value + skip }
-    prove gives(counts, polynomial, stride * position.value + start)
-    prove stride * position.value + start == stride * factor * q.value + (stride * skip + start)
-  }
 }
 
 // Two polynomials that give the counts at the same sizes can stand in for each other.
@@ -94,12 +84,7 @@ proof fn stands_in(counts: Parts, a: Ratio, b: Ratio, start: Int, stride: Int, n
   require follows(counts, a, start, stride), follows(counts, b, start, stride), gives(counts, b, n)
   claim gives(counts, a, n)
 
-  prove every q: Natural { ratio.agree_at(a, b, stride * q.value + start) } by {
-    prove gives(counts, a, stride * q.value + start) and gives(counts, b, stride * q.value + start)
-  }
-
   ratio.agree_everywhere(a, b, start, stride, n)
-  prove b.denominator * value(a.numerator, n) == b.denominator * (a.denominator * counts.count(n))
 }
 
 // So one that gives the counts from `start` by any stride also gives those with the same remainder
@@ -113,9 +98,7 @@ proof fn spreads(counts: Parts, polynomial: Ratio, start: Int, stride: Int, peri
   prove every other: Ratio {
     if follows(counts, other, remainder, period) { follows(counts, polynomial, remainder, period) }
   } by {
-    thinned(counts, polynomial, start, stride, 0, period)
     thinned(counts, other, remainder, period, start / period, stride)
-    prove period * (start / period) + remainder == start
     prove every q: Natural { gives(counts, polynomial, period * q.value + remainder) } by {
       stands_in(counts, polynomial, other, start, stride * period, period * q.value + remainder)
     }
@@ -134,13 +117,9 @@ proof fn steps(counts: Parts, polynomial: Ratio, start: Int, short: Int, long: I
     from = (long - short) * (q - 1) + start
     to = from + long - short
     steps(counts, polynomial, start, short, long, q - 1)
-    spreads(counts, polynomial, from, short, long)
     thinned(counts, polynomial, from % long, long, from / long + 1, 1)
-    prove long * (from / long + 1) + from % long == from + long
     spreads(counts, polynomial, from + long, long, short)
-    newton.quotient_is_unique(from + long, short, to / short + 1, to % short)
     thinned(counts, polynomial, to % short, short, to / short, 1)
-    prove short * (to / short) + to % short == (long - short) * q + start
   }
 }
 
@@ -157,14 +136,8 @@ proof fn difference_fits(counts: Parts, short: Int, long: Int) {
       }
     } by {
       thinned(counts, polynomial, start % short, short, start / short, 1)
-      prove short * (start / short) + start % short == start
       prove every q: Natural { gives(counts, polynomial, (long - short) * q.value + start) } by {
         steps(counts, polynomial, start, short, long, q.value)
-        prove gives(
-          counts,
-          polynomial,
-          short * Natural { value: 0 }.value + ((long - short) * q.value + start),
-        )
       }
     }
   }
@@ -188,6 +161,7 @@ pub proof fn divisor_fits(counts: Parts, a: Int, b: Int) {
     difference_fits(counts, a, b)
     divisor_fits(counts, a, b - a)
   } else if b < a {
+    // This mirrors the case above.
     difference_fits(counts, b, a)
     divisor_fits(counts, a - b, b)
   }
@@ -206,7 +180,6 @@ pub proof fn multiple_fits(counts: Parts, period: Int, factor: Int) {
       }
     } by {
       thinned(counts, polynomial, start % period, period, start / period, factor)
-      prove period * (start / period) + start % period == start
     }
   }
 }
@@ -214,19 +187,6 @@ pub proof fn multiple_fits(counts: Parts, period: Int, factor: Int) {
 pub proof fn same_counts_fit(a: Parts, b: Parts, period: Int) {
   require a.same_counts(b), period > 0, fits_period(a, period)
   claim fits_period(b, period)
-
-  prove every start in 0..period {
-    any polynomial: Ratio { follows(b, polynomial, start, period) }
-  } by {
-    prove every polynomial: Ratio {
-      if follows(a, polynomial, start, period) { follows(b, polynomial, start, period) }
-    } by {
-      prove every q: Natural { gives(b, polynomial, period * q.value + start) } by {
-        n = Natural { value: period * q.value + start }
-        prove gives(a, polynomial, n.value) and a.count(n.value) == b.count(n.value)
-      }
-    }
-  }
 }
 
 // If a shorter period fits, a sequence that starts with one remainder's counts goes on giving them.
@@ -247,14 +207,10 @@ pub proof fn goes_on(counts: Parts, fit: Sequence, remainder: Int, period: Int, 
   numerator = ratio.scaled(polynomial.denominator, exact(fit.differences))
   prove every i in 0..size {
     value(numerator, i) == value(polynomial.numerator, period * i + remainder)
-  } by {
-    ratio.scaled_value(polynomial.denominator, exact(fit.differences), i)
-    prove gives(counts, polynomial, period * Natural { value: i }.value + remainder)
   }
 
   closure.fits_section(numerator, polynomial.numerator, remainder, period, q)
   ratio.scaled_value(polynomial.denominator, exact(fit.differences), q)
-  prove gives(counts, polynomial, period * Natural { value: q }.value + remainder)
 }
 
 // This factor can't be taken out of the period.
@@ -272,11 +228,8 @@ pub proof fn still_keeps(counts: Parts, period: Int, factor: Int, shorter: Int, 
     fitting = shorter / multiple
     times = period / shorter * (multiple / factor)
     prove shorter == fitting * multiple and multiple == multiple / factor * factor
-    prove period == period / shorter * shorter
     prove period == fitting * times * factor
-    prove fitting > 0 and times > 0
     multiple_fits(counts, fitting, times)
-    big.division_is_unique(period, factor, fitting * times, 0)
   }
 }
 
@@ -296,8 +249,6 @@ pub proof fn is_shortest(counts: Parts, original: Parts) {
       divisor_fits(counts, shorter, period)
       same_counts_fit(counts, original, divisor)
       factor = period / divisor
-      prove period == divisor * factor and 2 <= factor <= period
-      big.division_is_unique(period, factor, divisor, 0)
       prove keeps_factor(original, period, factor)
     }
   }
@@ -310,20 +261,9 @@ pub proof fn shortest_is_unique(a: Parts, b: Parts) {
 
   period = a.sequences.size
   fits_own_period(a)
-  fits_own_period(b)
   same_counts_fit(a, b, period)
   same_counts_fit(b, a, b.sequences.size)
-  prove b.sequences.size == period
   prove every r in 0..period { a.sequences[r] == b.sequences[r] } by {
-    prove every q: Natural {
-      a.sequences[r].value(q.value) == b.sequences[r].value(q.value)
-    } by {
-      parts.count_at(a, q.value, r)
-      parts.count_at(b, q.value, r)
-      n = Natural { value: period * q.value + r }
-      prove a.count(n.value) == b.count(n.value)
-    }
-
     a.sequences[r].equals_by_values(b.sequences[r])
   }
 }

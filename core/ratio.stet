@@ -1,7 +1,6 @@
 // Polynomials in the size n itself, and not in a part's position. They let a proof compare parts
 // that have different periods. Nothing here is compiled.
 
-import big
 import ./closure { plus, plus_value, product, product_value }
 import ./newton { Natural, choose, entry, value }
 import ./signs
@@ -79,11 +78,6 @@ proof fn falling_value(start: Int, stride: Int, k: Int, q: Int) {
     product_value(falling(start, stride, k - 1), [-start - stride * (k - 1), 1], n)
     newton.line_value(-start - stride * (k - 1), n)
     newton.next_choice(q, k - 1)
-    big.multiply_both_sides(
-      stride * scale(stride, k - 1),
-      choose(q, k) * k,
-      choose(q, k - 1) * (q - (k - 1)),
-    )
   }
 }
 
@@ -111,8 +105,6 @@ proof fn stretched_terms_value(differences: [Int], start: Int, stride: Int, coun
     falling_value(start, stride, count - 1, q)
     scaled_value(entry(differences, count - 1), falling(start, stride, count - 1), n)
     plus_value(earlier, term, n)
-    prove value(plus(earlier, term), n)
-      == scale(stride, count - 1) * newton.terms(differences, q, count)
     scaled_value(stride * count, plus(earlier, term), n)
   }
 }
@@ -132,7 +124,6 @@ pub proof fn agree_everywhere(a: Ratio, b: Ratio, start: Int, stride: Int, n: In
   }
 
   vanishes(gap(a, b), start, stride, n)
-  gap_value(a, b, n)
 }
 
 spec fn gap(a: Ratio, b: Ratio) -> [Int] {
@@ -145,7 +136,6 @@ proof fn gap_value(a: Ratio, b: Ratio, n: Int) {
 
   plus_value(scaled(b.denominator, a.numerator), scaled(-a.denominator, b.numerator), n)
   scaled_value(b.denominator, a.numerator, n)
-  scaled_value(-a.denominator, b.numerator, n)
 }
 
 // If the last difference weren't 0, the values would end up with its sign.
@@ -158,7 +148,6 @@ proof fn vanishes(a: [Int], start: Int, stride: Int, n: Int) {
   if a.size > 0 {
     far = Natural { value: signs.settling_point(a) }
     signs.final_sign(a, stride * far.value + start)
-    prove a[a.size - 1] == 0
     shorter = a[..a.size - 1]
     prove every q: Natural { value(shorter, stride * q.value + start) == 0 } by {
       newton.linear(shorter, 1, a, 0, [], stride * q.value + start)

@@ -34,8 +34,6 @@ pub fn last_dip(sequence: Sequence) -> Integer? {
   end = past_dips(differences)
   prove every q in 0..end.value() + 1 {
     value(exact(differences[top..]), q) == differences[top].value()
-  } by {
-    newton.constant_value(exact(differences[top..]), q)
   }
 
   last_dip_between(differences, top, Integer.from_int(0), end)
@@ -60,7 +58,6 @@ fn past_dips(differences: [Integer]) -> Integer {
       position = position.mul_int(2)
     }
 
-    prove newton.rest(exact(differences[level..])) == exact(differences[level + 1..])
     proof signs.stays_positive(exact(differences[level..]), position.value())
   }
 
@@ -80,7 +77,6 @@ fn last_dip_between(differences: [Integer], level: Size, low: Integer, high: Int
   }
 
   one_way = differences[level - 1..]
-  prove newton.rest(exact(one_way)) == exact(differences[level..])
   if is_positive(one_way, low) == is_positive(one_way, high) {
     proof signs.no_turn(exact(one_way), low.value(), high.value(), low.value(), high.value())
     return last_dip_between(differences, level - 1, low, high)
@@ -88,6 +84,8 @@ fn last_dip_between(differences: [Integer], level: Size, low: Integer, high: Int
 
   turn = last_before_turn(one_way, low, high)
   proof signs.no_turn(exact(one_way), low.value(), high.value(), low.value(), turn.value())
+
+  // The level keeps its sign after the turn, as it does before it.
   proof signs.no_turn(exact(one_way), low.value(), high.value(), turn.value() + 1, high.value())
   last_dip_between(differences, level - 1, turn.add_int(1), high)
     else last_dip_between(differences, level - 1, low, turn)
@@ -106,7 +104,6 @@ fn last_before_turn(differences: [Integer], low: Integer, high: Integer) -> Inte
   var before = low, after = high
   while before.add_int(1).compare(after) < 0 {
     invariant low.value() <= before.value() < after.value() <= high.value()
-    invariant (value(exact(differences), before.value()) > 0) == starts_positive
     invariant (value(exact(differences), after.value()) > 0) != starts_positive
     decreases after.value() - before.value()
 

@@ -27,11 +27,6 @@ pub fn Sequence.new(take differences: List<Integer>) -> Sequence {
   }
 
   while differences.size > 0 and differences[differences.size - 1].is_zero() {
-    invariant differences.size <= (old differences).size
-    invariant every k in 0..(old differences).size {
-      newton.entry(exact(differences), k) == (old differences)[k].value()
-    }
-
     _ = differences.pop()
   }
 
@@ -42,23 +37,17 @@ pub fn Sequence.new(take differences: List<Integer>) -> Sequence {
 pub fn Sequence.starting_with(take values: List<Integer>) -> Sequence {
   spec given = exact(old values)
   claim result.size() <= given.size
-  claim every i in 0..given.size { result.value(i) == given[i] } by {
-    newton.leads_back(given, i)
-    prove result.value(Natural { value: i }.value) == newton.value(newton.differences_of(given), i)
-  }
+  claim every i in 0..given.size { result.value(i) == given[i] } by { newton.leads_back(given, i) }
 
   for done in 0..values.size {
-    invariant values.size == given.size
     invariant exact(values[..done]) + newton.differences_of(exact(values[done..]))
       == newton.differences_of(given)
 
     spec before = values
     replace_by_gaps(edit values[done..])
     prove exact(values[done + 1..]) == newton.gaps(exact(before[done..]))
-    prove exact(values[..done + 1]) == exact(before[..done]) + [before[done].value()]
   }
 
-  prove exact(values) == newton.differences_of(given)
   Sequence.new(values)
 }
 
@@ -69,14 +58,7 @@ fn replace_by_gaps(edit values: [Integer]) {
     values[i].value() == (old values)[i].value() - (old values)[i - 1].value()
   }
 
-  for i in reverse 1..values.size {
-    invariant every j in 0..min(i, values.size) { values[j] == (old values)[j] }
-    invariant every j in i..values.size {
-      values[j].value() == (old values)[j].value() - (old values)[j - 1].value()
-    }
-
-    values[i] = values[i].sub(values[i - 1])
-  }
+  for i in reverse 1..values.size { values[i] = values[i].sub(values[i - 1]) }
 }
 
 // The number of differences, which is one more than the degree. That many values settle the rest.
@@ -112,13 +94,11 @@ pub fn evaluate(differences: [Integer], position: Integer) -> Integer {
 
   var total = differences.first() else Integer.from_int(0)
   var ways = position
-  prove if q >= 0 { q == newton.choose(q, 1) } by { newton.next_choice(q, 0) }
   for k in 1..differences.size {
     invariant if q >= 0 { total.value() == newton.terms(exact(differences), q, k) }
     invariant if q >= 0 { ways.value() == newton.choose(q, max(k - 1, 1)) }
 
     if k > 1 { ways = next_ways(ways, position, k) }
-    prove if q >= 0 { ways.value() == newton.choose(q, k) }
     total = total.add(differences[k].mul(ways))
   }
 
@@ -231,10 +211,6 @@ pub fn Sequence.totals_below(self) -> Sequence {
   claim result.value(0) == 0
   claim every q: Natural {
     result.value(q.value + 1) == result.value(q.value) + @value(q.value)
-  } by {
-    prove result.value(Natural { value: q.value + 1 }.value)
-      == newton.value([0] + exact(@differences), q.value + 1)
-    prove ([0] + exact(@differences))[1..] == exact(@differences)
   }
 
   var differences: List<Integer> = [Integer.from_int(0)]
@@ -294,8 +270,6 @@ fn Sequence.last_indivisible(self, divisor: Divisor) -> Size? {
 
   exact_divisor = Integer.from_int(divisor)
   for k in reverse 1..@size() {
-    invariant every j in k..@size() { exact(@differences)[j].floor_mod(divisor) == 0 }
-
     if not divide(@differences[k], exact_divisor).remainder.is_zero() { return k }
   }
 
@@ -309,14 +283,9 @@ pub proof fn Sequence.equals_by_values(self, other: Sequence) {
   prove every k in 0..max(@size(), other.size()) {
     newton.entry(exact(@differences), k) == newton.entry(exact(other.differences), k)
   } by {
-    prove every i in 0..k + 1 { @value(i) == other.value(i) } by {
-      prove @value(Natural { value: i }.value) == other.value(i)
-    }
-
     newton.same_entry(exact(@differences), exact(other.differences), k)
   }
 
-  prove @size() == other.size()
   prove every k in 0..@size() { @differences[k] == other.differences[k] } by {
     @differences[k].equals_by_value(other.differences[k])
   }

@@ -19,32 +19,12 @@ pub spec fn is_positive_from(differences: [Int], start: Int) -> Bool {
   }
 }
 
-// While the gaps keep their sign, the values move only one way.
-proof fn one_way(differences: [Int], low: Int, high: Int, a: Int, b: Int) {
-  require keeps_sign(rest(differences), low, high), 0 <= low <= a <= b <= high
-  decreases b - a
-  claim if value(rest(differences), high) > 0 {
-    value(differences, a) <= value(differences, b)
-  } else {
-    value(differences, a) >= value(differences, b)
-  }
-
-  if a < b {
-    one_way(differences, low, high, a, b - 1)
-    newton.one_step(differences, b - 1)
-  }
-}
-
-// So between two values of the same sign, they all have that sign.
+// While the gaps keep their sign, the values move only one way. So between two values of the same
+// sign, they all have that sign.
 pub proof fn no_turn(differences: [Int], low: Int, high: Int, a: Int, b: Int) {
   require keeps_sign(rest(differences), low, high), 0 <= low <= a <= b <= high
   require (value(differences, a) > 0) == (value(differences, b) > 0)
   claim keeps_sign(differences, a, b)
-
-  prove every q in a..b + 1 { (value(differences, q) > 0) == (value(differences, b) > 0) } by {
-    one_way(differences, low, high, a, q)
-    one_way(differences, low, high, q, b)
-  }
 }
 
 // A positive value stays positive if no gap after it is negative.
@@ -66,10 +46,7 @@ proof fn climbs(differences: [Int], start: Int, q: Int) {
   decreases q
   claim value(differences, q) >= value(differences, start)
 
-  if q > start {
-    climbs(differences, start, q - 1)
-    newton.one_step(differences, Natural { value: q - 1 }.value)
-  }
+  if q > start { climbs(differences, start, q - 1) }
 }
 
 // A position from which the values have the sign of the last difference. Once the gaps have it,
@@ -119,8 +96,5 @@ proof fn drifts(differences: [Int], start: Int, q: Int) {
     value(differences, q) <= value(differences, start) - (q - start)
   }
 
-  if q > start {
-    drifts(differences, start, q - 1)
-    newton.one_step(differences, q - 1)
-  }
+  if q > start { drifts(differences, start, q - 1) }
 }

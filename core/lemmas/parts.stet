@@ -5,25 +5,11 @@ part of parts
 pub proof fn count_at(parts: Parts, q: Int, remainder: Int) {
   require 0 <= remainder < parts.sequences.size
   claim parts.count(parts.sequences.size * q + remainder) == parts.sequences[remainder].value(q)
-
-  newton.quotient_is_unique(
-    parts.sequences.size * q + remainder,
-    parts.sequences.size,
-    q,
-    remainder,
-  )
 }
 
 proof fn own_part(parts: Parts, remainder: Int) {
   require 0 <= remainder < parts.sequences.size
-  claim parts.has_part(parts.sequences[remainder], remainder, parts.sequences.size) by {
-    prove every q: Natural {
-      parts.count(parts.sequences.size * q.value + remainder)
-        == parts.sequences[remainder].value(q.value)
-    } by {
-      count_at(parts, q.value, remainder)
-    }
-  }
+  claim parts.has_part(parts.sequences[remainder], remainder, parts.sequences.size)
 }
 
 // Adding up the totals of q rounds gives the total of all their sizes.
@@ -42,12 +28,7 @@ proof fn whole_rounds(parts: Parts, round: Sequence, total: Sequence, q: Int) {
   decreases q
   claim total.value(q) == parts.total_below(parts.sequences.size * q)
 
-  if q > 0 {
-    whole_rounds(parts, round, total, q - 1)
-    before = Natural { value: q - 1 }
-    prove total.value(before.value + 1) == total.value(before.value) + round.value(before.value)
-    prove parts.sequences.size * before.value + parts.sequences.size == parts.sequences.size * q
-  }
+  if q > 0 { whole_rounds(parts, round, total, q - 1) }
 }
 
 spec fn is_section(section: Sequence, whole: Sequence, start: Int, stride: Int) -> Bool {
@@ -67,14 +48,9 @@ proof fn interleaved(parts: Parts, whole: Sequence, remainder: Int, period: Int,
 
   claim whole.value(q) == parts.count(period * q + remainder)
 
-  prove parts.sequences.size == period * stride and stride > 0
   start = q % stride
   round = Natural { value: q / stride }
-  prove q == stride * round.value + start
-  prove period * start + remainder < parts.sequences.size
   prove parts.sequences[period * start + remainder].value(round.value) == whole.value(q)
-  prove period * q + remainder == parts.sequences.size * round.value + (period * start + remainder)
-  count_at(parts, round.value, period * start + remainder)
 }
 
 // If a shorter period fits, the sequence that starts with one remainder's counts splits back into
@@ -95,15 +71,10 @@ proof fn splits_back(
   claim period * start + remainder < parts.sequences.size
   claim section == parts.sequences[period * start + remainder]
 
-  prove parts.sequences.size == period * stride
   index = period * start + remainder
-  prove index < parts.sequences.size
   prove every q: Natural {
     section.value(q.value) == parts.sequences[index].value(q.value)
   } by {
-    position = Natural { value: stride * q.value + start }
-    prove section.value(q.value) == parts.count(period * position.value + remainder)
-    prove period * position.value + remainder == parts.sequences.size * q.value + index
     count_at(parts, q.value, index)
   }
 

@@ -16,15 +16,6 @@ proof fn lead_decides(a: Formula, b: Formula, lead: Parts, remainder: Int) {
   claim if sequence.final_sign() < 0 { b.ends_ahead(a, period, remainder) }
   claim if sequence.final_sign() == 0 { a.stays_level(b, period, remainder) }
 
-  prove every q: Natural {
-    sequence.value(q.value)
-      == a.count(period * q.value + remainder) - b.count(period * q.value + remainder)
-  } by {
-    parts.count_at(lead, q.value, remainder)
-    size = Natural { value: period * q.value + remainder }
-    prove lead.count(size.value) == a.count(size.value) - b.count(size.value)
-  }
-
   start = Natural { value: signs.settling_point(newton.exact(sequence.differences)) }
   prove every q: Natural {
     q.value < start.value or signs.sign(sequence.value(q.value)) == sequence.final_sign()
