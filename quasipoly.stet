@@ -107,6 +107,7 @@ pub fn big_constant(take count: Integer) -> Formula {
 
 // The number of remainders, each of which has a polynomial. No shorter period would do.
 pub fn Formula.period(self) -> Size {
+  claim result >= 1
   claim periods.fits_period(@parts, result) by { periods.fits_own_period(@parts) }
   claim every shorter in 1..result { not periods.fits_period(@parts, shorter) }
 
