@@ -210,6 +210,7 @@ pub fn Parts.floor_div(take self, divisor: Divisor, max_period: Size) -> Parts {
     }
   }
 
+  _ = allowed(Integer.from_int(@period()), max_period)
   var parts = self
   while not parts.sequences.all(sequence => sequence.has_one_remainder(divisor)) {
     parts = parts.spread(parts.period_needed(divisor, max_period))

@@ -50,6 +50,12 @@ test "max_period refuses a longer period, and accepts its own length" {
   expect sevenths.floor_mod(5, max_period: 34) fails PeriodTooLong { max_period: 34, .. }
 }
 
+test "max_period also refuses a formula whose period is too long already" {
+  sevenths = n().floor_div(7)
+  expect sevenths.floor_div(1, max_period: 6) fails PeriodTooLong { max_period: 6, .. }
+  expect sevenths.add(n(), max_period: 6) fails PeriodTooLong { max_period: 6, .. }
+}
+
 test "a period that no list could hold fails at once" {
   expect n().floor_div(each(Int.max_value(), Int.min_value())) fails PeriodTooLong { .. }
 }
