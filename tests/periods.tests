@@ -2,12 +2,15 @@
 
 import big { Integer }
 import quasipoly { constant, n }
-import ./recipes { Recipe, counted, degree_limit, formula_of }
+import ./recipes { Recipe, Step, counted, degree_limit, formula_of }
 
 // Counts that are `period` apart lie on a polynomial of this degree just if taking their gaps one
 // more time than the degree leaves 0.
 fn fits_period(counts: [Integer], period: Size, degree: Size) -> Bool {
-  for start in 0..counts.size - period * (degree + 1) {
+  starts = counts.size - period * (degree + 1)
+  for turn in 0..starts {
+    // A large prime visits every start in a scattered order, which finds a misfit much sooner.
+    start = turn * 2_654_435_761 % starts
     var row = List.filled_by(degree + 2, i => counts[start + period * i])
     while row.size > 1 {
       row = List.filled_by(row.size - 1, i => row[i + 1].sub(row[i]))
@@ -25,6 +28,14 @@ test "the counts fit the formula's period, and no shorter one" (recipe: Recipe) 
   counts = counted(recipe, 2 * period * (degree + 1) + 20)
   expect fits_period(counts, period, degree)
   for shorter in 1..period { expect not fits_period(counts, shorter, degree) }
+}
+
+test "dividing six times gives a long period, and no shorter one fits" {
+  recipe = List.filled(6, Step.floor_div(6))
+  expect formula_of(recipe).period() == 46_656
+  counts = counted(recipe, 4 * 46_656 + 20)
+  expect fits_period(counts, 46_656, 1)
+  for shorter in 1..46_656 { expect not fits_period(counts, shorter, 1) }
 }
 
 test "a detour through a longer period comes back to the same formula" (recipe: Recipe) {
