@@ -50,6 +50,16 @@ pub data Remainders {
   level: List<Size>,
 }
 
+// As in "behind if n mod 4 is 0 or 1, and level if n mod 4 is 2".
+pub Remainders is Shown {
+  fn text(self) -> Text {
+    var clauses = List<Text>()
+    if not @behind.is_empty() { clauses.push("behind{condition(@period, @behind)}") }
+    if not @level.is_empty() { clauses.push("level{condition(@period, @level)}") }
+    clauses.join(", and ")
+  }
+}
+
 // A polynomial in n: `coefficients[k]` multiplies n^k, and the total is divided by `denominator`.
 pub type Polynomial = polynomial.Polynomial
 
@@ -337,24 +347,20 @@ pub fn Formula.cases(self) -> List<Case> {
 // A line for each case, as in "(n + 1)/2 if n mod 2 is 1".
 pub Formula is Shown {
   fn text(self) -> Text {
-    if @period() == 1 { return "{@polynomial_for(0)}" }
-    lines = @cases().map(case => {
-      "{case.polynomial} if n mod {@period()} is {alternatives(case.remainders)}"
-    })
-
-    lines.join("\n")
+    @cases().map(case => "{case.polynomial}{condition(@period(), case.remainders)}").join("\n")
   }
 }
 
-// As in "1, 5 or 7".
-fn alternatives(numbers: [Size]) -> Text {
-  var text = ""
-  for i, number in numbers {
+// As in " if n mod 12 is 1, 5 or 7". A period of 1 needs no condition.
+fn condition(period: Size, remainders: [Size]) -> Text {
+  if period == 1 { return "" }
+  var text = " if n mod {period} is "
+  for i, remainder in remainders {
     if i > 0 {
-      text.add(if i == numbers.size - 1 { " or " } else { ", " })
+      text.add(if i == remainders.size - 1 { " or " } else { ", " })
     }
 
-    text.add_int(number)
+    text.add_int(remainder)
   }
 
   text

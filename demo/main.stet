@@ -7,10 +7,8 @@ import quasipoly { Formula, n }
 fn report(name: Str, count: Formula, other_name: Str, other: Formula) {
   match count.overtakes(other) {
     :from(size) => Console.print("{name} is more than {other_name} from n = {size} on.")
-    :not_for(remainders) => {
-      Console.print("{name} doesn't overtake {other_name}. For n mod {remainders.period},")
-      Console.print("it's behind for {remainders.behind} and level for {remainders.level}.")
-    }
+    :not_for(remainders) =>
+      Console.print("{name} doesn't overtake {other_name}: it's {remainders}.")
   }
 }
 

@@ -12,8 +12,7 @@ test "the demo prints its formulas and both kinds of answer" {
     At n = 10^30, that's 250000000000000000000000000000000000000000000000000000000000.
 
     The loop's cost is more than paging's from n = 237 on.
-    Dark doesn't overtake light. For n mod 2,
-    it's behind for [] and level for [0].
+    Dark doesn't overtake light: it's level if n mod 2 is 0.
 
     """
 }

@@ -31,6 +31,12 @@ test "the remainders that disagree are listed" {
   expect n().mul(n().floor_mod(4)).overtakes(n().mul_int(2)) == not_for(4, [0, 1], [2])
 }
 
+test "the remainders can be printed" {
+  mixed = Remainders { period: 4, behind: [0, 1], level: [2] }
+  expect "{mixed}" == "behind if n mod 4 is 0 or 1, and level if n mod 4 is 2"
+  expect "{Remainders { period: 1, behind: [0], level: [] }}" == "behind"
+}
+
 test "remainders are given for the shortest period that tells them apart" {
   shared = n().floor_div(7)
   expect shared.add(n().floor_mod(2)).overtakes(shared) == not_for(2, [], [0])
