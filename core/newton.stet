@@ -63,9 +63,6 @@ pub proof fn linear(total: [Int], x: Int, a: [Int], y: Int, b: [Int], q: Int) {
 
   if q > 0 {
     linear(total, x, a, y, b, q - 1)
-    prove every k in 0..max(total.size, max(a.size, b.size)) {
-      entry(rest(total), k) == x * entry(rest(a), k) + y * entry(rest(b), k)
-    }
 
     linear(rest(total), x, rest(a), y, rest(b), q - 1)
   }

@@ -47,16 +47,10 @@ fn past_dips(differences: [Integer]) -> Integer {
 
   var position = Integer.from_int(1)
   for level in reverse 0..differences.size {
-    invariant position.value() > 0
     invariant level == differences.size
       or is_positive_from(exact(differences[level..]), position.value())
 
-    spec before = position.value()
-    while not is_positive(differences[level..], position) {
-      invariant position.value() >= before
-
-      position = position.mul_int(2)
-    }
+    while not is_positive(differences[level..], position) { position = position.mul_int(2) }
 
     proof signs.stays_positive(exact(differences[level..]), position.value())
   }
@@ -83,9 +77,11 @@ fn last_dip_between(differences: [Integer], level: Size, low: Integer, high: Int
   }
 
   turn = last_before_turn(one_way, low, high)
+
+  // The level keeps one sign up to the turn,
   proof signs.no_turn(exact(one_way), low.value(), high.value(), low.value(), turn.value())
 
-  // The level keeps its sign after the turn, as it does before it.
+  // and the other after it.
   proof signs.no_turn(exact(one_way), low.value(), high.value(), turn.value() + 1, high.value())
   last_dip_between(differences, level - 1, turn.add_int(1), high)
     else last_dip_between(differences, level - 1, low, turn)

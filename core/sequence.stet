@@ -215,7 +215,6 @@ pub fn Sequence.totals_below(self) -> Sequence {
 
   var differences: List<Integer> = [Integer.from_int(0)]
   differences.extend(@differences)
-  prove exact(differences) == [0] + exact(@differences)
   Sequence.new(differences)
 }
 
