@@ -1,0 +1,73 @@
+// A call fails with PeriodTooLong just if `max_period` is less than the shortest period that suits
+// both the formulas that it's given and its answer.
+
+import big { Integer }
+import quasipoly { Formula, PeriodTooLong, n }
+import ./recipes { Divisor, Recipe, formula_of }
+
+// Tries each multiple of the longer period in turn.
+fn shared_period(a: Formula, b: Formula) -> Size {
+  longer = max(a.period(), b.period())
+  var period = longer
+  while period % a.period() != 0 or period % b.period() != 0 { period += longer }
+  period
+}
+
+pub fn expect_tight_arithmetic(a: Formula, b: Formula) {
+  needed = shared_period(a, b)
+  expect a.add(b, max_period: needed) succeeds
+  expect a.sub(b, max_period: needed) succeeds
+  expect a.mul(b, max_period: needed) succeeds
+
+  refusal = PeriodTooLong { needed: Integer.from_int(needed), max_period: needed - 1 }
+  expect a.add(b, max_period: needed - 1) fails error and error == refusal
+  expect a.sub(b, max_period: needed - 1) fails error and error == refusal
+  expect a.mul(b, max_period: needed - 1) fails error and error == refusal
+}
+
+pub fn expect_tight_division(formula: Formula, divisor: Int) {
+  needed = shared_period(formula, formula.floor_div(divisor))
+  expect formula.floor_div(divisor, max_period: needed) succeeds
+  expect formula.ceil_div(divisor, max_period: needed) succeeds
+  expect formula.floor_mod(divisor, max_period: needed) succeeds
+
+  expect formula.floor_div(divisor, max_period: needed - 1) fails PeriodTooLong { .. }
+  expect formula.ceil_div(divisor, max_period: needed - 1) fails PeriodTooLong { .. }
+  expect formula.floor_mod(divisor, max_period: needed - 1) fails PeriodTooLong { .. }
+}
+
+test "periods that share a factor need only their least common multiple" {
+  quarters = n().floor_div(4)
+  sixths = n().floor_div(6)
+  expect quarters.add(sixths, max_period: 12).period() == 12
+  expect quarters.overtakes(sixths, max_period: 12) succeeds
+  expect quarters.overtakes(sixths, max_period: 11) fails PeriodTooLong { .. }
+}
+
+test "a factor that cancels with the divisor doesn't count" {
+  expect n().mul_int(500).floor_div(1000, max_period: 2) == n().floor_div(2)
+  expect n().pow(2).floor_div(4096, max_period: 2048).period() == 2048
+  expect n().mul_int(1 << 62).floor_div(Int.min_value(), max_period: 2) == n().floor_div(-2)
+}
+
+test "a period counts even if the answer doesn't keep it" {
+  sevenths = n().floor_div(7)
+  expect sevenths.sub(sevenths, max_period: 6) fails PeriodTooLong { .. }
+  expect n().floor_mod(7).floor_div(7, max_period: 6) fails PeriodTooLong { .. }
+}
+
+test "no formula is within a max_period of 0" {
+  expect n().add(n(), max_period: 0) fails PeriodTooLong { max_period: 0, .. }
+  expect n().floor_div(1, max_period: 0) fails PeriodTooLong { max_period: 0, .. }
+}
+
+test "arithmetic needs just the period that its formulas share" (left: Recipe, right: Recipe) {
+  expect_tight_arithmetic(formula_of(left), formula_of(right))
+}
+
+test "division needs just the period that it shares with its answer" (
+  recipe: Recipe,
+  divisor: Divisor,
+) {
+  expect_tight_division(formula_of(recipe), divisor)
+}
