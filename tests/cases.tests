@@ -1,20 +1,18 @@
 // The polynomials that are shown give the same counts as the formula.
 
 import big { Integer }
-import quasipoly { constant, n }
+import quasipoly { Formula, constant, n }
 import ./recipes { Recipe, counted, formula_of }
 
-test "each remainder is in one case, whose polynomial gives its counts" (recipe: Recipe) {
-  formula = formula_of(recipe)
+// Checks the polynomials against some counts, which start at size 0.
+pub fn expect_cases_give(formula: Formula, counts: [Integer]) {
   cases = formula.cases()
   period = formula.period()
   expect cases.flat_map(case => case.remainders).sorted() == List.filled_by(period, i => i)
 
-  counts = counted(recipe, 8 * period)
   for case in cases {
     for remainder in case.remainders {
-      for round in 0..8 {
-        size = period * round + remainder
+      for size in remainder..counts.size by period {
         var numerator = Integer.from_int(0)
         for power, coefficient in case.polynomial.coefficients {
           numerator = numerator.add(coefficient.mul(Integer.from_int(size).pow(power)))
@@ -25,6 +23,11 @@ test "each remainder is in one case, whose polynomial gives its counts" (recipe:
       }
     }
   }
+}
+
+test "each remainder is in one case, whose polynomial gives its counts" (recipe: Recipe) {
+  formula = formula_of(recipe)
+  expect_cases_give(formula, counted(recipe, 8 * formula.period()))
 }
 
 test "polynomials are in lowest terms, and none is listed twice" (recipe: Recipe) {

@@ -6,7 +6,7 @@ import ./recipes { Recipe, Step, counted, degree_limit, formula_of }
 
 // Counts that are `period` apart lie on a polynomial of this degree just if taking their gaps one
 // more time than the degree leaves 0.
-fn fits_period(counts: [Integer], period: Size, degree: Size) -> Bool {
+pub fn fits_period(counts: [Integer], period: Size, degree: Size) -> Bool {
   starts = counts.size - period * (degree + 1)
   for turn in 0..starts {
     // A large prime visits every start in a scattered order, which finds a misfit much sooner.
