@@ -221,6 +221,7 @@ pub fn Formula.floor_div(self, divisor: Int, max_period: Size = no_limit) -> For
 // Divides and rounds up, as in counting the pages that some lines need.
 pub fn Formula.ceil_div(self, divisor: Int, max_period: Size = no_limit) -> Formula
     fails DivisionByZero | PeriodTooLong {
+  claim (fails DivisionByZero) == (divisor == 0)
   claim if succeeds {
     every size: Natural {
       is_rounded_up(result.count(size.value), @count(size.value), divisor)
@@ -241,6 +242,7 @@ spec fn is_rounded_up(quotient: Int, dividend: Int, divisor: Int) -> Bool {
 // What `floor_div` leaves over, which is 0 or has the divisor's sign.
 pub fn Formula.floor_mod(self, divisor: Int, max_period: Size = no_limit) -> Formula
     fails DivisionByZero | PeriodTooLong {
+  claim (fails DivisionByZero) == (divisor == 0)
   claim if succeeds {
     every size: Natural {
       result.count(size.value) == @count(size.value).floor_mod(divisor)
