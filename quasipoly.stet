@@ -12,8 +12,9 @@ part core/lemmas/quasipoly
 
 import big { Integer, Nat }
 import system { no_limit }
+import ./core/factors { divides }
 import ./core/newton
-import ./core/parts { Parts }
+import ./core/parts { Parts, period_limit }
 import ./core/periods
 import ./core/polynomial
 import ./core/sequence { Divisor, Sequence }
@@ -138,8 +139,20 @@ pub fn Formula.at_big(self, size: Nat) -> Integer {
   @parts.at(size.to_integer())
 }
 
+// Some period up to the limit is a multiple of both formulas' periods.
+pub spec fn Formula.combines_within(self, other: Formula, limit: Int) -> Bool {
+  any period in 1..limit + 1 {
+    divides(@period(), period) and divides(other.period(), period)
+  }
+}
+
 pub fn Formula.add(self, other: Formula, max_period: Size = no_limit) -> Formula
     fails PeriodTooLong {
+  claim succeeds == @combines_within(other, period_limit(max_period))
+  claim if fails PeriodTooLong(refusal) {
+    refusal.is_over(max_period) and not @combines_within(other, refusal.needed.value() - 1)
+  }
+
   claim if succeeds {
     every size: Natural {
       result.count(size.value) == @count(size.value) + other.count(size.value)
@@ -151,17 +164,27 @@ pub fn Formula.add(self, other: Formula, max_period: Size = no_limit) -> Formula
 
 pub fn Formula.sub(self, other: Formula, max_period: Size = no_limit) -> Formula
     fails PeriodTooLong {
+  claim succeeds == @combines_within(other, period_limit(max_period))
+  claim if fails PeriodTooLong(refusal) {
+    refusal.is_over(max_period) and not @combines_within(other, refusal.needed.value() - 1)
+  }
+
   claim if succeeds {
     every size: Natural {
       result.count(size.value) == @count(size.value) - other.count(size.value)
     }
   }
 
-  @add(other.neg(), max_period)
+  formula_of(@parts.add(other.parts.neg(), max_period))
 }
 
 pub fn Formula.mul(self, other: Formula, max_period: Size = no_limit) -> Formula
     fails PeriodTooLong {
+  claim succeeds == @combines_within(other, period_limit(max_period))
+  claim if fails PeriodTooLong(refusal) {
+    refusal.is_over(max_period) and not @combines_within(other, refusal.needed.value() - 1)
+  }
+
   claim if succeeds {
     every size: Natural {
       result.count(size.value) == @count(size.value) * other.count(size.value)
@@ -274,6 +297,11 @@ pub fn Formula.sum_through(self) -> Formula {
 // that prevent it. To let a tie do, add 1 to this count first.
 pub fn Formula.overtakes(self, other: Formula, max_period: Size = no_limit) -> Overtaking
     fails PeriodTooLong {
+  claim succeeds == @combines_within(other, period_limit(max_period))
+  claim if fails PeriodTooLong(refusal) {
+    refusal.is_over(max_period) and not @combines_within(other, refusal.needed.value() - 1)
+  }
+
   claim if succeeds and result is :from(first) {
     every size: Natural {
       if size.value >= first.value() { @count(size.value) > other.count(size.value) }

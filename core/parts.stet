@@ -4,6 +4,7 @@
 part lemmas/parts
 
 import big { Integer }
+import ./factors { divides }
 import ./newton { Natural }
 import ./periods { fits_period, has_shortest_period, keeps_factor }
 import ./search
@@ -18,6 +19,14 @@ pub PeriodTooLong is Shown {
   fn text(self) -> Text {
     "the formula needs a period of at least {@needed}, but max_period is {@max_period}"
   }
+}
+
+// The longest period that a call may work with.
+pub spec fn period_limit(max_period: Int) -> Int { min(max_period, Size.max_items()) }
+
+// The failure names the limit, and a period that's over it.
+pub spec fn PeriodTooLong.is_over(self, max_period: Int) -> Bool {
+  @max_period == period_limit(max_period) and @needed.value() > @max_period
 }
 
 pub type Parts { pub readonly sequences: List<Sequence> } where sequences.size > 0
@@ -49,6 +58,13 @@ spec fn Parts.has_totals(self, sequence: Sequence, remainder: Int) -> Bool {
 
 pub spec fn Parts.same_counts(self, other: Parts) -> Bool {
   every n: Natural { @count(n.value) == other.count(n.value) }
+}
+
+// Some period up to the limit is a multiple of both of theirs.
+pub spec fn Parts.combines_within(self, other: Parts, limit: Int) -> Bool {
+  any period in 1..limit + 1 {
+    divides(@sequences.size, period) and divides(other.sequences.size, period)
+  }
 }
 
 // The parts of a formula that's one polynomial.
@@ -111,25 +127,55 @@ pub fn Parts.positive_from(self) -> Integer {
 }
 
 pub fn Parts.add(self, other: Parts, max_period: Size) -> Parts {
+  claim succeeds == @combines_within(other, period_limit(max_period))
+  claim if fails PeriodTooLong(refusal) {
+    refusal.is_over(max_period) and not @combines_within(other, refusal.needed.value() - 1)
+  }
+
   claim if succeeds {
     every n: Natural {
       result.count(n.value) == @count(n.value) + other.count(n.value)
     }
   }
 
-  period = common_multiple(@period(), other.period(), max_period)
+  period = @shared_period(other, max_period)
   Parts { sequences: List.filled_by(period, r => @part(r, period).add(other.part(r, period))) }
 }
 
 pub fn Parts.mul(self, other: Parts, max_period: Size) -> Parts {
+  claim succeeds == @combines_within(other, period_limit(max_period))
+  claim if fails PeriodTooLong(refusal) {
+    refusal.is_over(max_period) and not @combines_within(other, refusal.needed.value() - 1)
+  }
+
   claim if succeeds {
     every n: Natural {
       result.count(n.value) == @count(n.value) * other.count(n.value)
     }
   }
 
-  period = common_multiple(@period(), other.period(), max_period)
+  period = @shared_period(other, max_period)
   Parts { sequences: List.filled_by(period, r => @part(r, period).mul(other.part(r, period))) }
+}
+
+fn Parts.shared_period(self, other: Parts, max_period: Size) -> Period {
+  claim succeeds == @combines_within(other, period_limit(max_period))
+  claim if succeeds { result % @period() == 0 and result % other.period() == 0 }
+  claim if fails PeriodTooLong(refusal) {
+    refusal.is_over(max_period) and not @combines_within(other, refusal.needed.value() - 1)
+  }
+
+  spec least = factors.least_multiple(@period(), other.period())
+  proof factors.is_least_multiple(@period(), other.period())
+  prove @combines_within(other, least)
+  common_multiple(@period(), other.period(), max_period)
+}
+
+pub fn Parts.neg(self) -> Parts {
+  claim result.period() == @period()
+  claim every n: Natural { result.count(n.value) == -@count(n.value) }
+
+  @scale(Integer.from_int(-1))
 }
 
 // Adds the same amount to every count.
@@ -147,6 +193,7 @@ pub fn Parts.raise(self, take amount: Integer) -> Parts {
 }
 
 pub fn Parts.scale(self, factor: Integer) -> Parts {
+  claim result.period() == @period()
   claim every n: Natural { result.count(n.value) == factor.value() * @count(n.value) }
 
   Parts { sequences: @sequences.map(sequence => sequence.scale(factor)) }
@@ -345,13 +392,27 @@ fn Parts.part(self, remainder: Size, period: Period) -> Sequence {
 
 // Returns the least one.
 fn common_multiple(a: Period, b: Period, max_period: Size) -> Period {
-  claim if succeeds { result % a == 0 and result % b == 0 }
+  spec least = factors.least_multiple(a, b)
+  claim succeeds == (least <= period_limit(max_period))
+  claim if succeeds {
+    result == least and divides(a, result) and divides(b, result)
+  }
 
+  claim if fails PeriodTooLong(refusal) {
+    refusal.is_over(max_period) and refusal.needed.value() == least
+  }
+
+  proof factors.is_euclid(a, b)
+  proof factors.is_least_multiple(a, b)
   allowed(Integer.from_int(a / a.gcd(b)).mul_int(b), max_period)
 }
 
 fn allowed(needed: Integer, max_period: Size) -> Period {
+  claim if needed.value() >= 1 { succeeds == (needed.value() <= period_limit(max_period)) }
   claim if succeeds { result == needed.value() }
+  claim if needed.value() >= 1 and fails PeriodTooLong(refusal) {
+    refusal.is_over(max_period) and refusal.needed == needed
+  }
 
   limit = min(max_period, Size.max_items())
   if needed.to_int() is some(period) and period <= limit { return period }

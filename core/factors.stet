@@ -1,0 +1,125 @@
+// Greatest common divisors, and the facts about multiples that the proofs rely on.
+
+pub spec fn divides(factor: Int, number: Int) -> Bool { factor != 0 and number % factor == 0 }
+
+// The greatest common divisor, by Euclid's algorithm.
+pub spec fn euclid(a: Int, b: Int) -> Int {
+  require a >= 0, b >= 0
+  decreases b
+  claim result >= 0 and (result == 0) == (a == 0 and b == 0)
+
+  if b == 0 { a } else { euclid(b, a % b) }
+}
+
+pub proof fn product_is_multiple(factor: Int, times: Int) {
+  require factor != 0
+  claim divides(factor, factor * times)
+}
+
+pub proof fn combination(factor: Int, x: Int, a: Int, y: Int, b: Int) {
+  require divides(factor, a), divides(factor, b)
+  claim divides(factor, x * a + y * b)
+
+  prove x * a + y * b == factor * (x * (a / factor) + y * (b / factor))
+
+  product_is_multiple(factor, x * (a / factor) + y * (b / factor))
+}
+
+pub proof fn chain(a: Int, b: Int, c: Int) {
+  require divides(a, b), divides(b, c)
+  claim divides(a, c)
+
+  combination(a, c / b, b, 0, b)
+}
+
+pub proof fn no_larger(factor: Int, number: Int) {
+  require divides(factor, number), number > 0
+  claim factor <= number
+}
+
+pub proof fn divides_both(a: Int, b: Int) {
+  require a >= 0, b >= 0, a + b > 0
+  decreases b
+  claim divides(euclid(a, b), a) and divides(euclid(a, b), b)
+
+  if b > 0 {
+    divides_both(b, a % b)
+    combination(euclid(a, b), a / b, b, 1, a % b)
+  }
+}
+
+// With `times` as 1, this says that every common divisor divides the greatest.
+pub proof fn divides_greatest(factor: Int, a: Int, b: Int, times: Int) {
+  require a >= 0, b >= 0, divides(factor, a * times), divides(factor, b * times)
+  decreases b
+  claim divides(factor, euclid(a, b) * times)
+
+  if b > 0 {
+    combination(factor, 1, a * times, -(a / b), b * times)
+    prove a % b * times == a * times + -(a / b) * (b * times)
+    divides_greatest(factor, b, a % b, times)
+  }
+}
+
+// Steps of b come full circle on a only after a multiple of `a / euclid(a, b)` of them.
+pub proof fn full_circle(a: Int, b: Int, steps: Int) {
+  require a > 0, b >= 0, divides(a, b * steps)
+  claim divides(a / euclid(a, b), steps)
+
+  common = euclid(a, b)
+  divides_both(a, b)
+  product_is_multiple(a, steps)
+  divides_greatest(a, a, b, steps)
+  turns = common * steps / a
+  prove common * steps == common * (a / common * turns)
+  prove steps == a / common * turns
+  product_is_multiple(a / common, turns)
+}
+
+pub proof fn is_euclid(a: Size, b: Size) {
+  require a > 0
+  claim a.gcd(b) == euclid(a, b)
+
+  divides_both(a, b)
+  no_larger(euclid(a, b), a)
+  divides_greatest(a.gcd(b), a, b, 1)
+  no_larger(a.gcd(b), euclid(a, b))
+  no_larger(euclid(a, b), a.gcd(b))
+}
+
+pub spec fn least_multiple(a: Int, b: Int) -> Int {
+  require a > 0, b > 0
+
+  a / euclid(a, b) * b
+}
+
+pub proof fn is_least_multiple(a: Int, b: Int) {
+  require a > 0, b > 0
+
+  spec least = least_multiple(a, b)
+  claim least > 0 and divides(a, least) and divides(b, least)
+  claim every smaller in 1..least { not (divides(a, smaller) and divides(b, smaller)) } by {
+    if divides(a, smaller) and divides(b, smaller) {
+      least_divides(a, b, smaller)
+      no_larger(least, smaller)
+    }
+  }
+
+  divides_both(a, b)
+  prove least == a * (b / euclid(a, b))
+  product_is_multiple(a, b / euclid(a, b))
+  product_is_multiple(b, a / euclid(a, b))
+}
+
+// Every common multiple is a multiple of the least one.
+pub proof fn least_divides(a: Int, b: Int, multiple: Int) {
+  require a > 0, b > 0, divides(a, multiple), divides(b, multiple)
+  claim divides(least_multiple(a, b), multiple)
+
+  steps = multiple / b
+  prove multiple == b * steps
+  full_circle(a, b, steps)
+  circle = a / euclid(a, b)
+  prove multiple == circle * b * (steps / circle)
+  product_is_multiple(circle * b, steps / circle)
+}
