@@ -227,10 +227,25 @@ pub fn Formula.pow(self, exponent: Size) -> Formula {
   formula_of(@parts.pow(exponent))
 }
 
+// Some period up to the limit is a multiple of this formula's, and counts that are that far apart
+// leave the same remainder when they're divided.
+pub spec fn Formula.divides_within(self, divisor: Int, limit: Int) -> Bool {
+  any period in 1..limit + 1 {
+    divides(@period(), period) and every size: Natural {
+      divides(divisor, @count(size.value + period) - @count(size.value))
+    }
+  }
+}
+
 // Divides and rounds down, so -7 divided by 2 is -4.
 pub fn Formula.floor_div(self, divisor: Int, max_period: Size = no_limit) -> Formula
     fails DivisionByZero | PeriodTooLong {
   claim (fails DivisionByZero) == (divisor == 0)
+  claim succeeds == (divisor != 0 and @divides_within(divisor, period_limit(max_period)))
+  claim if fails PeriodTooLong(refusal) {
+    refusal.is_over(max_period) and not @divides_within(divisor, refusal.needed.value() - 1)
+  }
+
   claim if succeeds {
     every size: Natural {
       result.count(size.value) == @count(size.value).floor_div(divisor)
@@ -245,13 +260,21 @@ pub fn Formula.floor_div(self, divisor: Int, max_period: Size = no_limit) -> For
 pub fn Formula.ceil_div(self, divisor: Int, max_period: Size = no_limit) -> Formula
     fails DivisionByZero | PeriodTooLong {
   claim (fails DivisionByZero) == (divisor == 0)
+  claim succeeds == (divisor != 0 and @divides_within(divisor, period_limit(max_period)))
+  claim if fails PeriodTooLong(refusal) {
+    refusal.is_over(max_period) and not @divides_within(divisor, refusal.needed.value() - 1)
+  }
+
   claim if succeeds {
     every size: Natural {
       is_rounded_up(result.count(size.value), @count(size.value), divisor)
     }
   }
 
-  @neg().floor_div(divisor, max_period).neg()
+  nonzero = Divisor.of(divisor) else fail DivisionByZero {}
+  negated = @parts.neg()
+  proof parts.negation_divides_alike(@parts, negated, divisor)
+  formula_of(negated.floor_div(nonzero, max_period).neg())
 }
 
 spec fn is_rounded_up(quotient: Int, dividend: Int, divisor: Int) -> Bool {
@@ -266,13 +289,21 @@ spec fn is_rounded_up(quotient: Int, dividend: Int, divisor: Int) -> Bool {
 pub fn Formula.floor_mod(self, divisor: Int, max_period: Size = no_limit) -> Formula
     fails DivisionByZero | PeriodTooLong {
   claim (fails DivisionByZero) == (divisor == 0)
+  claim succeeds == (divisor != 0 and @divides_within(divisor, period_limit(max_period)))
+  claim if fails PeriodTooLong(refusal) {
+    refusal.is_over(max_period) and not @divides_within(divisor, refusal.needed.value() - 1)
+  }
+
   claim if succeeds {
     every size: Natural {
       result.count(size.value) == @count(size.value).floor_mod(divisor)
     }
   }
 
-  @sub(@floor_div(divisor, max_period).mul_int(divisor), max_period)
+  nonzero = Divisor.of(divisor) else fail DivisionByZero {}
+  multiples = @parts.floor_div(nonzero, max_period).scale(Integer.from_int(divisor).neg())
+  prove @parts.combines_within(multiples, period_limit(max_period))
+  formula_of(@parts.add(multiples, max_period))
 }
 
 // Returns the total of this formula's counts at the sizes `0..n`, which leaves out n itself.

@@ -1,5 +1,7 @@
 // Greatest common divisors, and the facts about multiples that the proofs rely on.
 
+import big { Integer, Nat }
+
 pub spec fn divides(factor: Int, number: Int) -> Bool { factor != 0 and number % factor == 0 }
 
 // The greatest common divisor, by Euclid's algorithm.
@@ -9,6 +11,21 @@ pub spec fn euclid(a: Int, b: Int) -> Int {
   claim result >= 0 and (result == 0) == (a == 0 and b == 0)
 
   if b == 0 { a } else { euclid(b, a % b) }
+}
+
+// Nothing is proved about `Nat.gcd`, so this stands in for it.
+pub fn gcd(a: Nat, b: Nat) -> Integer {
+  claim result.value() == euclid(a.value(), b.value())
+
+  var larger = a, smaller = b
+  while larger.div_rem(smaller) is some(division) {
+    invariant euclid(larger.value(), smaller.value()) == euclid(a.value(), b.value())
+    decreases smaller.value()
+
+    (larger, smaller) = (smaller, division.remainder)
+  }
+
+  larger.to_integer()
 }
 
 pub proof fn product_is_multiple(factor: Int, times: Int) {
@@ -23,6 +40,20 @@ pub proof fn combination(factor: Int, x: Int, a: Int, y: Int, b: Int) {
   prove x * a + y * b == factor * (x * (a / factor) + y * (b / factor))
 
   product_is_multiple(factor, x * (a / factor) + y * (b / factor))
+}
+
+pub proof fn ignores_signs(factor: Int, number: Int, times: Int) {
+  require divides(factor, number * times)
+  claim divides(max(factor, -factor), max(number, -number) * times)
+
+  combination(factor, -1, number * times, 0, 0)
+}
+
+pub proof fn multiplied(factor: Int, number: Int, times: Int) {
+  require divides(factor, number), times != 0
+  claim divides(factor * times, number * times)
+
+  product_is_multiple(factor * times, number / factor)
 }
 
 pub proof fn chain(a: Int, b: Int, c: Int) {

@@ -5,6 +5,7 @@ part lemmas/parts
 
 import big { Integer }
 import ./factors { divides }
+import ./leftovers
 import ./newton { Natural }
 import ./periods { fits_period, has_shortest_period, keeps_factor }
 import ./search
@@ -64,6 +65,29 @@ pub spec fn Parts.same_counts(self, other: Parts) -> Bool {
 pub spec fn Parts.combines_within(self, other: Parts, limit: Int) -> Bool {
   any period in 1..limit + 1 {
     divides(@sequences.size, period) and divides(other.sequences.size, period)
+  }
+}
+
+// The period is a multiple of this one, and dividing leaves remainders that repeat with it.
+pub spec fn Parts.divides_with(self, divisor: Int, period: Int) -> Bool {
+  divides(@sequences.size, period)
+    and every n: Natural { divides(divisor, @count(n.value + period) - @count(n.value)) }
+}
+
+pub spec fn Parts.divides_within(self, divisor: Int, limit: Int) -> Bool {
+  any period in 1..limit + 1 { @divides_with(divisor, period) }
+}
+
+spec fn Parts.has_one_remainder_each(self, divisor: Int) -> Bool {
+  every sequence in @sequences {
+    newton.divides_gaps(divisor, newton.exact(sequence.differences))
+  }
+}
+
+// Every period that would do for dividing is a multiple of this factor.
+spec fn Parts.needs(self, divisor: Int, factor: Int) -> Bool {
+  every period: Natural {
+    if @divides_with(divisor, period.value) { divides(factor, period.value) }
   }
 }
 
@@ -248,31 +272,89 @@ pub fn Parts.totals_through(self) -> Parts {
   Parts { sequences: List.filled_by(@period(), r => below.sequences[r].add(@sequences[r])) }
 }
 
-// Lengthens the period until each part leaves just one remainder, and then divides each. Every pass
-// lengthens it only by what's unavoidable, and there are no more passes than the degree.
 pub fn Parts.floor_div(take self, divisor: Divisor, max_period: Size) -> Parts {
+  claim succeeds == (old self).divides_within(divisor, period_limit(max_period))
+  claim if fails PeriodTooLong(refusal) {
+    refusal.is_over(max_period)
+      and not (old self).divides_within(divisor, refusal.needed.value() - 1)
+  }
+
+  claim if succeeds {
+    result.period() <= period_limit(max_period) and divides((old self).period(), result.period())
+  }
+
   claim if succeeds {
     every n: Natural {
       result.count(n.value) == (old self).count(n.value).floor_div(divisor)
     }
   }
 
-  _ = allowed(Integer.from_int(@period()), max_period)
-  var parts = self
-  while not parts.sequences.all(sequence => sequence.has_one_remainder(divisor)) {
-    parts = parts.spread(parts.period_needed(divisor, max_period))
-  }
-
+  proof none_shorter(self, divisor)
+  parts = @spread_for(divisor, max_period)
+  proof divides_with_own_period(old self, parts, divisor)
   Parts { sequences: parts.sequences.map(sequence => sequence.floor_div(divisor)) }
 }
 
-fn Parts.period_needed(self, divisor: Divisor, max_period: Size) -> Period {
-  claim if succeeds { result % @period() == 0 }
+// Lengthens the period until each part leaves just one remainder. Every pass lengthens it only by
+// what's unavoidable, and there are no more passes than the degree.
+fn Parts.spread_for(take self, divisor: Divisor, max_period: Size) -> Parts {
+  claim if succeeds {
+    result.same_counts(old self) and result.has_one_remainder_each(divisor)
+  }
 
-  var period = @period()
-  for sequence in @sequences {
-    needed = allowed(sequence.stride_needed(divisor).mul_int(@period()), max_period)
-    period = common_multiple(period, needed, max_period)
+  claim if succeeds {
+    result.period() <= period_limit(max_period) and divides((old self).period(), result.period())
+  }
+
+  claim if fails PeriodTooLong(refusal) {
+    refusal.is_over(max_period) and (old self).needs(divisor, refusal.needed.value())
+  }
+
+  _ = allowed(Integer.from_int(@period()), max_period)
+  var parts = self
+  while not parts.sequences.all(sequence => sequence.has_one_remainder(divisor)) {
+    invariant parts.same_counts(old self) and (old self).needs(divisor, parts.period())
+    invariant parts.period() <= period_limit(max_period)
+    invariant divides((old self).period(), parts.period())
+    decreases Size.max_items() - parts.period()
+
+    proof needs_the_same(old self, parts, divisor)
+    period = parts.period_needed(divisor, max_period)
+    proof factors.chain((old self).period(), parts.period(), period)
+    parts = parts.spread(period)
+  }
+
+  parts
+}
+
+fn Parts.period_needed(self, divisor: Divisor, max_period: Size) -> Period {
+  claim if succeeds {
+    result <= period_limit(max_period) and divides(@period(), result)
+  }
+
+  claim if succeeds { @needs(divisor, result) }
+  claim if succeeds and not @has_one_remainder_each(divisor) { result > @period() }
+  claim if fails PeriodTooLong(refusal) {
+    refusal.is_over(max_period) and @needs(divisor, refusal.needed.value())
+  }
+
+  var period: Period = @period()
+  for remainder, sequence in @sequences {
+    invariant divides(@period(), period) and @needs(divisor, period)
+    invariant remainder == 0 or period <= period_limit(max_period)
+    invariant period > @period() or every r in 0..remainder {
+      newton.divides_gaps(divisor, newton.exact(@sequences[r].differences))
+    }
+
+    stride = sequence.stride_needed(divisor)
+    proof needs_stride(self, divisor, remainder, stride.value())
+    needed = allowed(stride.mul_int(@period()), max_period)
+    proof needs_both(self, divisor, period, needed)
+    longer = common_multiple(period, needed, max_period)
+    proof factors.chain(@period(), period, longer)
+    proof factors.no_larger(period, longer)
+    proof factors.no_larger(needed, longer)
+    period = longer
   }
 
   period
@@ -377,7 +459,7 @@ fn Parts.merged_part(self, remainder: Size, period: Period) -> Sequence? {
 // Returns the same counts with a longer period, which is a multiple of this one.
 fn Parts.spread(self, period: Period) -> Parts {
   proved require period % @period() == 0
-  claim result.same_counts(self)
+  claim result.same_counts(self) and result.period() == period
 
   Parts { sequences: List.filled_by(period, remainder => @part(remainder, period)) }
 }
@@ -408,11 +490,10 @@ fn common_multiple(a: Period, b: Period, max_period: Size) -> Period {
 }
 
 fn allowed(needed: Integer, max_period: Size) -> Period {
-  claim if needed.value() >= 1 { succeeds == (needed.value() <= period_limit(max_period)) }
+  proved require needed.value() >= 1
+  claim succeeds == (needed.value() <= period_limit(max_period))
   claim if succeeds { result == needed.value() }
-  claim if needed.value() >= 1 and fails PeriodTooLong(refusal) {
-    refusal.is_over(max_period) and refusal.needed == needed
-  }
+  claim if fails PeriodTooLong(refusal) { refusal.is_over(max_period) and refusal.needed == needed }
 
   limit = min(max_period, Size.max_items())
   if needed.to_int() is some(period) and period <= limit { return period }

@@ -7,6 +7,8 @@
 
 import big { Integer }
 import ./closure
+import ./factors { divides }
+import ./leftovers
 import ./newton { Natural, exact }
 import ./signs
 
@@ -258,14 +260,38 @@ pub fn Sequence.floor_div(self, divisor: Divisor) -> Sequence {
 // Take the last difference that the divisor doesn't divide. At each position, the remainder of the
 // difference before it moves on by that much, and nothing repeats until it has come full circle.
 pub fn Sequence.stride_needed(self, divisor: Divisor) -> Integer {
+  claim result.value() >= if newton.divides_gaps(divisor, exact(@differences)) { 1 } else { 2 }
+  claim every stride: Natural {
+    if leftovers.repeats(exact(@differences), divisor, stride.value) {
+      divides(result.value(), stride.value)
+    }
+  }
+
   k = @last_indivisible(divisor) else return Integer.from_int(1)
   circle = Integer.from_int(divisor).abs()
-  divide(circle, circle.magnitude.gcd(@differences[k].magnitude).to_integer()).quotient
+  step = @differences[k].magnitude
+  proof factors.divides_both(circle.value(), step.value())
+  spec lap = circle.value() / factors.euclid(circle.value(), step.value())
+  prove lap >= 2
+  prove every stride: Natural {
+    if leftovers.repeats(exact(@differences), divisor, stride.value) { divides(lap, stride.value) }
+  } by {
+    leftovers.comes_round(exact(@differences), divisor, k, stride.value)
+    factors.ignores_signs(divisor, @differences[k].value(), stride.value)
+    factors.full_circle(circle.value(), step.value(), stride.value)
+  }
+
+  divide(circle, factors.gcd(circle.magnitude, step)).quotient
 }
 
 // The first difference is left out, since it only sets the remainder that the values start with.
 fn Sequence.last_indivisible(self, divisor: Divisor) -> Size? {
   claim (result is none) == newton.divides_gaps(divisor, exact(@differences))
+  claim if result is some(k) {
+    1 <= k < @size()
+      and not divides(divisor, @differences[k].value())
+      and leftovers.divides_after(divisor, exact(@differences), k)
+  }
 
   exact_divisor = Integer.from_int(divisor)
   for k in reverse 1..@size() {

@@ -80,3 +80,118 @@ proof fn splits_back(
 
   section.equals_by_values(parts.sequences[index])
 }
+
+// If the counts' remainders repeat after some whole rounds, each part's do after that many
+// positions.
+proof fn needs_stride(parts: Parts, divisor: Int, remainder: Int, factor: Int) {
+  spec size = parts.sequences.size
+
+  require 0 <= remainder < size
+
+  spec differences = newton.exact(parts.sequences[remainder].differences)
+
+  require every stride: Natural {
+    if leftovers.repeats(differences, divisor, stride.value) { divides(factor, stride.value) }
+  }
+
+  claim parts.needs(divisor, factor * size)
+
+  prove every period: Natural {
+    if parts.divides_with(divisor, period.value) { divides(factor * size, period.value) }
+  } by {
+    stride = Natural { value: period.value / size }
+    prove period.value == stride.value * size
+    prove every q: Natural {
+      divides(
+        divisor,
+        newton.value(differences, q.value + stride.value) - newton.value(differences, q.value),
+      )
+    } by {
+      n = Natural { value: size * q.value + remainder }
+      count_at(parts, q.value, remainder)
+      count_at(parts, q.value + stride.value, remainder)
+      prove n.value + period.value == size * (q.value + stride.value) + remainder
+      prove divides(divisor, parts.count(n.value + period.value) - parts.count(n.value))
+    }
+
+    prove leftovers.repeats(differences, divisor, stride.value)
+    factors.multiplied(factor, stride.value, size)
+  }
+}
+
+proof fn needs_both(parts: Parts, divisor: Int, a: Int, b: Int) {
+  require a > 0, b > 0, parts.needs(divisor, a), parts.needs(divisor, b)
+  claim parts.needs(divisor, factors.least_multiple(a, b))
+
+  prove every period: Natural {
+    if parts.divides_with(divisor, period.value) {
+      divides(factors.least_multiple(a, b), period.value)
+    }
+  } by {
+    factors.least_divides(a, b, period.value)
+  }
+}
+
+// Spreading the parts over a period that's unavoidable rules out no period that would have done.
+proof fn needs_the_same(original: Parts, spread: Parts, divisor: Int) {
+  require spread.same_counts(original), original.needs(divisor, spread.sequences.size)
+  claim every period: Natural {
+    if original.divides_with(divisor, period.value) { spread.divides_with(divisor, period.value) }
+  } by {
+    prove every n: Natural {
+      spread.count(n.value + period.value) == original.count(n.value + period.value)
+    } by {
+      later = Natural { value: n.value + period.value }
+      prove spread.count(later.value) == original.count(later.value)
+    }
+  }
+}
+
+proof fn none_shorter(parts: Parts, divisor: Int) {
+  claim every factor: Natural {
+    if parts.needs(divisor, factor.value) { not parts.divides_within(divisor, factor.value - 1) }
+  } by {
+    prove every shorter in 1..factor.value { not parts.divides_with(divisor, shorter) } by {
+      period = Natural { value: shorter }
+      if parts.divides_with(divisor, period.value) { factors.no_larger(factor.value, period.value) }
+    }
+  }
+}
+
+// Once each part leaves one remainder, the counts' remainders repeat with the period.
+proof fn divides_with_own_period(original: Parts, spread: Parts, divisor: Int) {
+  spec period = spread.sequences.size
+
+  require spread.same_counts(original), spread.has_one_remainder_each(divisor)
+  require divides(original.sequences.size, period)
+
+  claim original.divides_with(divisor, period)
+
+  prove every n: Natural {
+    divides(divisor, original.count(n.value + period) - original.count(n.value))
+  } by {
+    q = n.value / period
+    later = Natural { value: n.value + period }
+    differences = newton.exact(spread.sequences[n.value % period].differences)
+    count_at(spread, q, n.value % period)
+    count_at(spread, q + 1, n.value % period)
+    prove original.count(later.value) == newton.value(differences, q + 1)
+    leftovers.divides_values(newton.rest(differences), divisor, q)
+  }
+}
+
+pub proof fn negation_divides_alike(parts: Parts, negated: Parts, divisor: Int) {
+  require negated.sequences.size == parts.sequences.size
+  require every n: Natural { negated.count(n.value) == -parts.count(n.value) }
+  claim every period: Natural {
+    negated.divides_with(divisor, period.value) == parts.divides_with(divisor, period.value)
+  } by {
+    prove every n: Natural {
+      divides(divisor, negated.count(n.value + period.value) - negated.count(n.value))
+        == divides(divisor, parts.count(n.value + period.value) - parts.count(n.value))
+    } by {
+      later = Natural { value: n.value + period.value }
+      prove negated.count(later.value) == -parts.count(later.value)
+    }
+  }
+}

@@ -1,0 +1,90 @@
+// How soon the remainders that a sequence leaves on division can repeat. Nothing here is compiled.
+
+import ./factors { combination, divides }
+import ./newton { Natural, rest, value }
+
+// Values that are `stride` positions apart leave the same remainder.
+pub spec fn repeats(differences: [Int], divisor: Int, stride: Int) -> Bool {
+  every q: Natural {
+    divides(divisor, value(differences, q.value + stride) - value(differences, q.value))
+  }
+}
+
+// The divisor divides every difference after this one.
+pub spec fn divides_after(divisor: Int, differences: [Int], k: Int) -> Bool {
+  every later in max(k + 1, 0)..differences.size { divides(divisor, differences[later]) }
+}
+
+pub proof fn divides_values(differences: [Int], divisor: Int, q: Int) {
+  require divisor != 0, divides_after(divisor, differences, -1)
+  decreases q
+  claim divides(divisor, value(differences, q))
+
+  if q > 0 and differences.size > 0 {
+    divides_values(differences, divisor, q - 1)
+    divides_values(rest(differences), divisor, q - 1)
+    combination(divisor, 1, value(differences, q - 1), 1, value(rest(differences), q - 1))
+  }
+}
+
+// If it divides all the gaps, every value leaves the first one's remainder.
+proof fn keeps_remainder(differences: [Int], divisor: Int, q: Int) {
+  require divisor != 0, divides_after(divisor, differences, 0), q >= 0
+  decreases q
+  claim divides(divisor, value(differences, q) - value(differences, 0))
+
+  if q > 0 {
+    keeps_remainder(differences, divisor, q - 1)
+    divides_values(rest(differences), divisor, q - 1)
+    moved = value(differences, q - 1) - value(differences, 0)
+    combination(divisor, 1, moved, 1, value(rest(differences), q - 1))
+  }
+}
+
+// If all the gaps leave one remainder, each position moves the value's remainder on by that.
+proof fn moves_evenly(differences: [Int], divisor: Int, q: Int) {
+  require divisor != 0, differences.size > 1, divides_after(divisor, differences, 1), q >= 0
+  decreases q
+  claim divides(divisor, value(differences, q) - differences[0] - q * differences[1])
+
+  if q > 0 {
+    moves_evenly(differences, divisor, q - 1)
+    keeps_remainder(rest(differences), divisor, q - 1)
+    drift = value(differences, q - 1) - differences[0] - (q - 1) * differences[1]
+    combination(divisor, 1, drift, 1, value(rest(differences), q - 1) - differences[1])
+  }
+}
+
+proof fn gaps_repeat(differences: [Int], divisor: Int, stride: Int) {
+  require stride >= 0, repeats(differences, divisor, stride)
+  claim repeats(rest(differences), divisor, stride)
+
+  prove every q: Natural {
+    divides(divisor, value(rest(differences), q.value + stride) - value(rest(differences), q.value))
+  } by {
+    next = Natural { value: q.value + 1 }
+    here = value(differences, q.value + stride) - value(differences, q.value)
+    there = value(differences, next.value + stride) - value(differences, next.value)
+    newton.one_step(differences, q.value)
+    newton.one_step(differences, q.value + stride)
+    combination(divisor, 1, there, -1, here)
+  }
+}
+
+// The remainders can't repeat until the last difference that leaves one has come full circle.
+pub proof fn comes_round(differences: [Int], divisor: Int, k: Int, stride: Int) {
+  require divisor != 0, 1 <= k < differences.size, divides_after(divisor, differences, k)
+  require stride >= 0, repeats(differences, divisor, stride)
+  decreases k
+  claim divides(divisor, differences[k] * stride)
+
+  if k > 1 {
+    gaps_repeat(differences, divisor, stride)
+    comes_round(rest(differences), divisor, k - 1, stride)
+  } else {
+    start = Natural { value: 0 }
+    moved = value(differences, start.value + stride) - value(differences, start.value)
+    moves_evenly(differences, divisor, stride)
+    combination(divisor, 1, moved, -1, moved - stride * differences[1])
+  }
+}
