@@ -14,7 +14,7 @@ import big { Integer, Nat }
 import system { no_limit }
 import ./core/factors { divides }
 import ./core/newton
-import ./core/parts { Parts, period_limit }
+import ./core/parts { Parts, is_rising, period_limit }
 import ./core/periods
 import ./core/polynomial
 import ./core/sequence { Divisor, Sequence }
@@ -40,10 +40,10 @@ pub type Overtaking =
   // However far you look, there are more sizes at which it isn't greater.
   | not_for(Remainders)
 
-// The remainders for which one count doesn't overtake another. Each list is in order, and at least
-// one isn't empty. For all other remainders it does overtake.
+// The remainders for which one count doesn't overtake another. Each list is in order with no
+// repeats, and at least one isn't empty. For all other remainders it does overtake.
 pub data Remainders {
-  // What the sizes are divided by. It's the period of the difference between the two counts.
+  // What the sizes are divided by. It's the shortest period of the difference between the counts.
   period: Size,
   // With these remainders, it's less at every size that's large enough.
   behind: List<Size>,
@@ -362,15 +362,28 @@ pub fn Formula.overtakes(self, other: Formula, max_period: Size = no_limit) -> O
   :not_for(Remainders { period: lead.period(), behind, level })
 }
 
-// Some remainders are listed, each listed one is as its list says, and the others overtake.
+// Some remainders of the difference's period are listed, each once and in order. Each listed one is
+// as its list says, and the others overtake.
 pub spec fn Formula.disagrees(self, other: Formula, remainders: Remainders) -> Bool {
   Remainders { period, behind, level } = remainders
   behind.size + level.size > 0
+    and @differs_with_period(other, period)
+    and is_rising(behind)
+    and is_rising(level)
     and (every r in behind { r < period and other.ends_ahead(self, period, r) })
     and (every r in level { r < period and @stays_level(other, period, r) })
     and every r in 0..period {
       behind.has(r) or level.has(r) or @ends_ahead(other, period, r)
     }
+}
+
+// This is the shortest period of the difference between the two counts.
+pub spec fn Formula.differs_with_period(self, other: Formula, period: Int) -> Bool {
+  any lead: Parts {
+    lead.sequences.size == period and periods.has_shortest_period(lead) and every size: Natural {
+      lead.count(size.value) == @count(size.value) - other.count(size.value)
+    }
+  }
 }
 
 // This count is the greater at every size that has this remainder and is large enough.

@@ -91,6 +91,11 @@ spec fn Parts.needs(self, divisor: Int, factor: Int) -> Bool {
   }
 }
 
+// They're in order, and none is repeated.
+pub spec fn is_rising(remainders: [Size]) -> Bool {
+  every i in 1..remainders.size { remainders[i - 1] < remainders[i] }
+}
+
 // The parts of a formula that's one polynomial.
 pub fn Parts.single(take sequence: Sequence) -> Parts {
   claim every n: Natural { result.count(n.value) == (old sequence).value(n.value) }
@@ -111,6 +116,7 @@ pub fn Parts.at(self, size: Integer) -> Integer {
 
 // Returns, in order, the remainders whose counts end up with this sign.
 pub fn Parts.remainders_ending(self, sign: Int) -> List<Size> {
+  claim is_rising(result)
   claim every remainder in result {
     remainder < @period() and @sequences[remainder].final_sign() == sign
   }
