@@ -402,9 +402,21 @@ pub spec fn Formula.stays_level(self, other: Formula, period: Int, remainder: In
   }
 }
 
+// The polynomial gives the count at every size with this remainder.
+pub spec fn Formula.follows(self, shown: Polynomial, remainder: Int) -> Bool {
+  every q: Natural {
+    shown.gives(@period() * q.value + remainder, @count(@period() * q.value + remainder))
+  }
+}
+
 // Returns the polynomial that gives the count at this size, and at all others with its remainder.
 pub fn Formula.polynomial_for(self, size: NonNegative) -> Polynomial {
+  claim result.gives(size, @count(size))
+  claim @follows(result, size % @period())
+
   remainder = size % @period()
+  spec round = Natural { value: size / @period() }
+  prove size == @period() * round.value + remainder
   polynomial.of_part(@parts.sequences[remainder], remainder, @period())
 }
 

@@ -17,7 +17,13 @@ pub spec fn euclid(a: Int, b: Int) -> Int {
 pub fn gcd(a: Nat, b: Nat) -> Integer {
   claim result.value() == euclid(a.value(), b.value())
 
-  var larger = a, smaller = b
+  // Most are small, and Ints need no memory.
+  if as_int(a) is some(x) and as_int(b) is some(y) {
+    proof is_euclid(x, y)
+    return Integer.from_int(x.gcd(y))
+  }
+
+  var larger = copy a, smaller = copy b
   while larger.div_rem(smaller) is some(division) {
     invariant euclid(larger.value(), smaller.value()) == euclid(a.value(), b.value())
     decreases smaller.value()
@@ -27,6 +33,8 @@ pub fn gcd(a: Nat, b: Nat) -> Integer {
 
   larger.to_integer()
 }
+
+fn as_int(number: Nat) -> Int? { Int.of(try number.to_u64()) }
 
 pub proof fn product_is_multiple(factor: Int, times: Int) {
   require factor != 0
@@ -107,15 +115,17 @@ pub proof fn full_circle(a: Int, b: Int, steps: Int) {
   product_is_multiple(a / common, turns)
 }
 
-pub proof fn is_euclid(a: Size, b: Size) {
-  require a > 0
+pub proof fn is_euclid(a: Int, b: Int) {
+  require 0 <= a <= Int.max_value(), 0 <= b <= Int.max_value()
   claim a.gcd(b) == euclid(a, b)
 
-  divides_both(a, b)
-  no_larger(euclid(a, b), a)
-  divides_greatest(a.gcd(b), a, b, 1)
-  no_larger(a.gcd(b), euclid(a, b))
-  no_larger(euclid(a, b), a.gcd(b))
+  if a + b > 0 {
+    divides_both(a, b)
+    no_larger(euclid(a, b), max(a, b))
+    divides_greatest(a.gcd(b), a, b, 1)
+    no_larger(a.gcd(b), euclid(a, b))
+    no_larger(euclid(a, b), a.gcd(b))
+  }
 }
 
 pub spec fn least_multiple(a: Int, b: Int) -> Int {

@@ -1,6 +1,9 @@
 // A part written out in powers of n, as people read it. No count is worked out from this form.
 
 import big { Integer }
+import ./factors { divides }
+import ./newton { Natural, exact }
+import ./powers
 import ./sequence { Sequence, divide }
 
 // A polynomial in n over one denominator, in lowest terms, so the same polynomial is always equal.
@@ -11,16 +14,73 @@ pub data Polynomial {
   denominator: Integer,
 }
 
+// For claims: with this for n, the polynomial comes to exactly this count.
+pub spec fn Polynomial.gives(self, n: Int, count: Int) -> Bool {
+  @denominator.value() > 0 and powers.total(exact(@coefficients), n) == count * @denominator.value()
+}
+
 // Writes out the sequence whose position is `(n - remainder) / period`.
 //
 // With the position q, Newton's formula nests as d0 + q/1 * (d1 + (q - 1)/2 * (d2 + ...)), and this
 // multiplies that out from the inside.
 pub fn of_part(sequence: Sequence, remainder: Size, period: Size) -> Polynomial {
+  proved require period > 0
+  claim every q: Natural {
+    result.gives(period * q.value + remainder, sequence.value(q.value))
+  }
+
+  spec differences = exact(sequence.differences)
   var coefficients = List<Integer>(), denominator = Integer.from_int(1)
   for k, difference in reverse sequence.differences {
+    invariant denominator.value() > 0
+    invariant every q: Natural {
+      powers.is_nested(
+        powers.total(exact(coefficients), period * q.value + remainder),
+        denominator.value(),
+        differences,
+        k,
+        q.value,
+      )
+    }
+
+    spec inner = exact(coefficients)
+    spec inner_denominator = denominator.value()
     denominator = denominator.mul_int(period).mul_int(k + 1)
     root = Integer.from_int(period).mul_int(k).add_int(remainder)
     multiply_and_add(edit coefficients, root, difference.mul(denominator))
+    prove every q: Natural {
+      powers.is_nested(
+        powers.total(exact(coefficients), period * q.value + remainder),
+        denominator.value(),
+        differences,
+        k,
+        q.value,
+      )
+    } by {
+      n = period * q.value + remainder
+      powers.product_total(
+        exact(coefficients),
+        inner,
+        root.value(),
+        difference.value() * denominator.value(),
+        n,
+      )
+      powers.nests_further(
+        powers.total(inner, n),
+        inner_denominator,
+        differences,
+        k,
+        period,
+        q.value,
+      )
+    }
+  }
+
+  prove every q: Natural {
+    powers.total(exact(coefficients), period * q.value + remainder)
+      == sequence.value(q.value) * denominator.value()
+  } by {
+    newton.newtons_formula(differences, q.value)
   }
 
   in_lowest_terms(coefficients, denominator)
@@ -28,22 +88,75 @@ pub fn of_part(sequence: Sequence, remainder: Size, period: Size) -> Polynomial 
 
 // Multiplies by `n - root`, and then adds a constant.
 fn multiply_and_add(edit coefficients: List<Integer>, root: Integer, take constant: Integer) {
+  claim powers.is_product(
+    exact(coefficients),
+    exact(old coefficients),
+    root.value(),
+    (old constant).value(),
+  )
+
   coefficients.insert(0, constant)
+  spec raised = coefficients
   for k in 1..coefficients.size {
+    invariant every i in 0..k - 1 {
+      coefficients[i].value() == raised[i].value() - raised[i + 1].value() * root.value()
+    }
+
+    invariant every i in k - 1..raised.size { coefficients[i] == raised[i] }
+
     coefficients[k - 1] = coefficients[k - 1].sub(coefficients[k].mul(root))
   }
 }
 
 fn in_lowest_terms(coefficients: [Integer], denominator: Integer) -> Polynomial {
-  var common = denominator
-  for coefficient in coefficients {
-    common = common.magnitude.gcd(coefficient.magnitude).to_integer()
+  proved require denominator.value() > 0
+  claim result.denominator.value() > 0
+  claim every n: Natural {
+    powers.total(exact(result.coefficients), n.value) * denominator.value()
+      == powers.total(exact(coefficients), n.value) * result.denominator.value()
   }
 
-  Polynomial {
+  common = common_factor(coefficients, denominator)
+  reduced = Polynomial {
     coefficients: coefficients.map(coefficient => divide(coefficient, common).quotient),
     denominator: divide(denominator, common).quotient,
   }
+
+  prove denominator.value() == common.value() * reduced.denominator.value()
+  prove every n: Natural {
+    powers.total(exact(coefficients), n.value)
+      == common.value() * powers.total(exact(reduced.coefficients), n.value)
+  } by {
+    powers.linear(exact(coefficients), common.value(), exact(reduced.coefficients), 0, [], n.value)
+  }
+
+  reduced
+}
+
+spec fn divides_all(factor: Int, coefficients: [Integer], denominator: Integer) -> Bool {
+  divides(factor, denominator.value())
+    and every coefficient in coefficients { divides(factor, coefficient.value()) }
+}
+
+// Returns the greatest one.
+fn common_factor(coefficients: [Integer], denominator: Integer) -> Integer {
+  proved require denominator.value() > 0
+  claim result.value() > 0 and divides_all(result.value(), coefficients, denominator)
+
+  var common = denominator
+  for k, coefficient in coefficients {
+    invariant common.value() > 0 and divides_all(common.value(), coefficients[..k], denominator)
+
+    spec before = common.value()
+    common = factors.gcd(common.magnitude, coefficient.magnitude)
+    proof factors.divides_both(before, coefficient.magnitude.value())
+    proof factors.chain(common.value(), before, denominator.value())
+    prove every earlier in coefficients[..k] { divides(common.value(), earlier.value()) } by {
+      factors.chain(common.value(), before, earlier.value())
+    }
+  }
+
+  common
 }
 
 // As in "(2n^2 - n + 3)/4".
