@@ -412,7 +412,7 @@ pub spec fn Formula.follows(self, shown: Polynomial, remainder: Int) -> Bool {
 // Returns the polynomial that gives the count at this size, and at all others with its remainder.
 pub fn Formula.polynomial_for(self, size: NonNegative) -> Polynomial {
   claim result.gives(size, @count(size))
-  claim @follows(result, size % @period())
+  claim @follows(result, size % @period()) and result.is_in_lowest_terms()
 
   remainder = size % @period()
   spec round = Natural { value: size / @period() }

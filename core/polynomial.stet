@@ -1,5 +1,7 @@
 // A part written out in powers of n, as people read it. No count is worked out from this form.
 
+part lemmas/polynomial
+
 import big { Integer }
 import ./factors { divides }
 import ./newton { Natural, exact }
@@ -19,12 +21,24 @@ pub spec fn Polynomial.gives(self, n: Int, count: Int) -> Bool {
   @denominator.value() > 0 and powers.total(exact(@coefficients), n) == count * @denominator.value()
 }
 
+// For claims: it has no needless coefficient, and no factor could be canceled.
+pub spec fn Polynomial.is_in_lowest_terms(self) -> Bool {
+  @denominator.value() > 0 and ends_nonzero(@coefficients) and every factor: Natural {
+    factor.value <= 1 or not divides_all(factor.value, @coefficients, @denominator)
+  }
+}
+
+spec fn ends_nonzero(coefficients: [Integer]) -> Bool {
+  coefficients.size == 0 or coefficients[coefficients.size - 1].value() != 0
+}
+
 // Writes out the sequence whose position is `(n - remainder) / period`.
 //
 // With the position q, Newton's formula nests as d0 + q/1 * (d1 + (q - 1)/2 * (d2 + ...)), and this
 // multiplies that out from the inside.
 pub fn of_part(sequence: Sequence, remainder: Size, period: Size) -> Polynomial {
   proved require period > 0
+  claim result.is_in_lowest_terms()
   claim every q: Natural {
     result.gives(period * q.value + remainder, sequence.value(q.value))
   }
@@ -33,6 +47,7 @@ pub fn of_part(sequence: Sequence, remainder: Size, period: Size) -> Polynomial 
   var coefficients = List<Integer>(), denominator = Integer.from_int(1)
   for k, difference in reverse sequence.differences {
     invariant denominator.value() > 0
+    invariant coefficients.size == differences.size - k and ends_nonzero(coefficients)
     invariant every q: Natural {
       powers.is_nested(
         powers.total(exact(coefficients), period * q.value + remainder),
@@ -109,8 +124,8 @@ fn multiply_and_add(edit coefficients: List<Integer>, root: Integer, take consta
 }
 
 fn in_lowest_terms(coefficients: [Integer], denominator: Integer) -> Polynomial {
-  proved require denominator.value() > 0
-  claim result.denominator.value() > 0
+  proved require denominator.value() > 0 and ends_nonzero(coefficients)
+  claim result.is_in_lowest_terms()
   claim every n: Natural {
     powers.total(exact(result.coefficients), n.value) * denominator.value()
       == powers.total(exact(coefficients), n.value) * result.denominator.value()
@@ -130,6 +145,23 @@ fn in_lowest_terms(coefficients: [Integer], denominator: Integer) -> Polynomial 
     powers.linear(exact(coefficients), common.value(), exact(reduced.coefficients), 0, [], n.value)
   }
 
+  prove every factor: Natural {
+    if factor.value > 1 {
+      not divides_all(factor.value, reduced.coefficients, reduced.denominator)
+    }
+  } by {
+    if divides_all(factor.value, reduced.coefficients, reduced.denominator) {
+      larger = Natural { value: factor.value * common.value() }
+      factors.multiplied(factor.value, reduced.denominator.value(), common.value())
+      prove every k in 0..coefficients.size { divides(larger.value, coefficients[k].value()) } by {
+        factors.multiplied(factor.value, reduced.coefficients[k].value(), common.value())
+      }
+
+      prove divides_all(larger.value, coefficients, denominator)
+      factors.no_larger(larger.value, common.value())
+    }
+  }
+
   reduced
 }
 
@@ -142,15 +174,33 @@ spec fn divides_all(factor: Int, coefficients: [Integer], denominator: Integer) 
 fn common_factor(coefficients: [Integer], denominator: Integer) -> Integer {
   proved require denominator.value() > 0
   claim result.value() > 0 and divides_all(result.value(), coefficients, denominator)
+  claim every factor: Natural {
+    if divides_all(factor.value, coefficients, denominator) {
+      divides(factor.value, result.value())
+    }
+  }
 
   var common = denominator
   for k, coefficient in coefficients {
     invariant common.value() > 0 and divides_all(common.value(), coefficients[..k], denominator)
+    invariant every factor: Natural {
+      if divides_all(factor.value, coefficients, denominator) {
+        divides(factor.value, common.value())
+      }
+    }
 
     spec before = common.value()
     common = factors.gcd(common.magnitude, coefficient.magnitude)
     proof factors.divides_both(before, coefficient.magnitude.value())
     proof factors.chain(common.value(), before, denominator.value())
+    prove every factor: Natural {
+      if divides_all(factor.value, coefficients, denominator) {
+        divides(factor.value, common.value())
+      }
+    } by {
+      factors.divides_greatest(factor.value, before, coefficient.magnitude.value(), 1)
+    }
+
     prove every earlier in coefficients[..k] { divides(common.value(), earlier.value()) } by {
       factors.chain(common.value(), before, earlier.value())
     }

@@ -1,7 +1,7 @@
 // What a list of coefficients means, and the facts about that which the code relies on. Nothing
 // here is compiled, and its numbers have no limit.
 
-import ./newton { choose, entry, terms }
+import ./newton { Natural, choose, entry, terms }
 
 // The total, with each coefficient multiplied by its power of n.
 pub spec fn total(coefficients: [Int], n: Int) -> Int {
@@ -67,4 +67,44 @@ pub proof fn nests_further(
   claim is_nested(period * (q - k) * numerator + differences[k] * wider, wider, differences, k, q)
 
   newton.next_choice(q, k)
+}
+
+// A polynomial that's 0 at endlessly many sizes has only zeros for its coefficients. The first is a
+// multiple of each of those sizes, and the rest follow in the same way.
+pub proof fn vanishes(coefficients: [Int], start: Int, stride: Int) {
+  require start > 0, stride > 0
+  require every q: Natural { total(coefficients, stride * q.value + start) == 0 }
+  decreases coefficients.size
+  claim every k in 0..coefficients.size { coefficients[k] == 0 }
+
+  if coefficients.size > 0 {
+    far = Natural { value: max(coefficients[0], -coefficients[0]) }
+    n = stride * far.value + start
+    prove n > far.value and coefficients[0] + n * total(coefficients[1..], n) == 0
+    prove coefficients[0] == 0
+    prove every q: Natural { total(coefficients[1..], stride * q.value + start) == 0 } by {
+      prove total(coefficients, stride * q.value + start) == 0
+    }
+
+    vanishes(coefficients[1..], start, stride)
+  }
+}
+
+// If two polynomials keep one proportion at endlessly many sizes, so do their coefficients.
+pub proof fn in_proportion(x: Int, a: [Int], y: Int, b: [Int], start: Int, stride: Int) {
+  require start >= 0, stride > 0
+  require every q: Natural {
+    x * total(a, stride * q.value + start) == y * total(b, stride * q.value + start)
+  }
+
+  claim every k in 0..max(a.size, b.size) { x * entry(a, k) == y * entry(b, k) }
+
+  gap = range_list(0, max(a.size, b.size)).map(k => x * entry(a, k) - y * entry(b, k))
+  prove every q: Natural { total(gap, stride * q.value + (start + stride)) == 0 } by {
+    next = Natural { value: q.value + 1 }
+    linear(gap, x, a, -y, b, stride * next.value + start)
+  }
+
+  vanishes(gap, start + stride, stride)
+  prove every k in 0..gap.size { x * entry(a, k) == y * entry(b, k) } by { prove gap[k] == 0 }
 }
