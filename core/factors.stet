@@ -17,13 +17,11 @@ pub spec fn euclid(a: Int, b: Int) -> Int {
 pub fn gcd(a: Nat, b: Nat) -> Integer {
   claim result.value() == euclid(a.value(), b.value())
 
-  // Most are small, and Ints need no memory.
-  if as_int(a) is some(x) and as_int(b) is some(y) {
-    proof is_euclid(x, y)
-    return Integer.from_int(x.gcd(y))
-  }
+  if as_int(a) is some(x) and as_int(b) is some(y) { return small_gcd(x, y) }
+  first = a.div_rem(b) else return a.to_integer()
+  if as_int(b) is some(x) and as_int(first.remainder) is some(y) { return small_gcd(x, y) }
 
-  var larger = copy a, smaller = copy b
+  var larger = copy b, smaller = first.remainder
   while larger.div_rem(smaller) is some(division) {
     invariant euclid(larger.value(), smaller.value()) == euclid(a.value(), b.value())
     decreases smaller.value()
@@ -32,6 +30,14 @@ pub fn gcd(a: Nat, b: Nat) -> Integer {
   }
 
   larger.to_integer()
+}
+
+// Most numbers are this small after at most one step, and Ints are much quicker to divide.
+fn small_gcd(a: Int, b: Int) -> Integer {
+  require a >= 0, b >= 0
+  claim result.value() == euclid(a, b) by { is_euclid(a, b) }
+
+  Integer.from_int(a.gcd(b))
 }
 
 fn as_int(number: Nat) -> Int? { Int.of(try number.to_u64()) }

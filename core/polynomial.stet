@@ -190,15 +190,15 @@ fn common_factor(coefficients: [Integer], denominator: Integer) -> Integer {
     }
 
     spec before = common.value()
-    common = factors.gcd(common.magnitude, coefficient.magnitude)
-    proof factors.divides_both(before, coefficient.magnitude.value())
+    common = factors.gcd(coefficient.magnitude, common.magnitude)
+    proof factors.divides_both(coefficient.magnitude.value(), before)
     proof factors.chain(common.value(), before, denominator.value())
     prove every factor: Natural {
       if divides_all(factor.value, coefficients, denominator) {
         divides(factor.value, common.value())
       }
     } by {
-      factors.divides_greatest(factor.value, before, coefficient.magnitude.value(), 1)
+      factors.divides_greatest(factor.value, coefficient.magnitude.value(), before, 1)
     }
 
     prove every earlier in coefficients[..k] { divides(common.value(), earlier.value()) } by {
