@@ -422,12 +422,51 @@ pub fn Formula.polynomial_for(self, size: NonNegative) -> Polynomial {
 
 // Returns each of the formula's polynomials once, in the order of their first remainders.
 pub fn Formula.cases(self) -> List<Case> {
+  claim every case in result { @has_case(case.polynomial, case.remainders) }
+  claim every r in 0..@period() {
+    any case in result { case.remainders.has(r) }
+  }
+
+  claim every i in 1..result.size { result[i - 1].remainders[0] < result[i].remainders[0] }
+
+  // Remainders that agree are merged: no case's polynomial would do for a remainder of another.
+  claim every i in 0..result.size {
+    every j in 0..result.size {
+      every r in result[j].remainders { i == j or not @follows(result[i].polynomial, r) }
+    }
+  } by {
+    if @follows(result[i].polynomial, r) {
+      follows_just_one(self, result[i].polynomial, result[j].polynomial, r)
+    }
+  }
+
   var users = Map<Polynomial, List<Size>>()
   for remainder in 0..@period() {
+    invariant every shared, remainders in users { @has_case(shared, remainders) }
+    invariant every _, remainders in users {
+      every r in remainders { r < remainder }
+    }
+
+    invariant every r in 0..remainder {
+      any entry in users.entry_list() { entry.value.has(r) }
+    }
+
+    invariant every i in 1..users.size {
+      users.entry_list()[i - 1].value[0] < users.entry_list()[i].value[0]
+    }
+
     users.get_or_insert(@polynomial_for(remainder), []).push(remainder)
   }
 
   users.map((shared, remainders) => Case { polynomial: shared, remainders })
+}
+
+// The polynomial is in lowest terms, and gives the counts for each of some remainders, in order.
+pub spec fn Formula.has_case(self, shared: Polynomial, remainders: [Size]) -> Bool {
+  shared.is_in_lowest_terms()
+    and remainders.size > 0
+    and is_rising(remainders)
+    and every r in remainders { r < @period() and @follows(shared, r) }
 }
 
 // A line for each case, as in "(n + 1)/2 if n mod 2 is 1".

@@ -21,3 +21,11 @@ proof fn lead_decides(a: Formula, b: Formula, lead: Parts, remainder: Int) {
     q.value < start.value or signs.sign(sequence.value(q.value)) == sequence.final_sign()
   }
 }
+
+proof fn follows_just_one(formula: Formula, a: Polynomial, b: Polynomial, remainder: Int) {
+  require remainder >= 0, a.is_in_lowest_terms(), b.is_in_lowest_terms()
+  require formula.follows(a, remainder), formula.follows(b, remainder)
+  claim a == b
+
+  polynomial.lowest_terms_are_unique(a, b, remainder, formula.period())
+}
