@@ -8,6 +8,8 @@
 
 pub module
 
+must terminate
+
 part core/lemmas/quasipoly
 
 import big { Integer, Nat }

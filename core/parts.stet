@@ -380,6 +380,9 @@ pub fn Parts.shortest(take self) -> Parts {
       2 <= tried <= factor and keeps_factor(old self, parts.period(), tried)
     }
 
+    // A factor that's refused is passed over on the next turn.
+    decreases (parts.period(), parts.period() - factor, if refused.has(factor) { 0 } else { 1 })
+
     spec period = parts.period()
     if parts.period() % factor != 0 or refused.any(smaller => factor % smaller == 0) {
       prove every tried in refused {

@@ -42,15 +42,27 @@ pub fn last_dip(sequence: Sequence) -> Integer? {
 // Returns a position from which every value is positive. The last level is a positive constant, and
 // once a level stays positive, the one before it climbs until it does too.
 fn past_dips(differences: [Integer]) -> Integer {
+  proved require differences.size > 0 and differences[differences.size - 1].value() > 0
   claim result.value() > 0
-  claim if differences.size > 0 { is_positive_from(exact(differences), result.value()) }
+  claim is_positive_from(exact(differences), result.value())
 
   var position = Integer.from_int(1)
   for level in reverse 0..differences.size {
     invariant level == differences.size
       or is_positive_from(exact(differences[level..]), position.value())
 
-    while not is_positive(differences[level..], position) { position = position.mul_int(2) }
+    while not is_positive(differences[level..], position) {
+      invariant position.value() > 0
+      decreases signs.settling_point(exact(differences[level..])) - position.value()
+
+      prove position.value() < signs.settling_point(exact(differences[level..])) by {
+        if position.value() >= signs.settling_point(exact(differences[level..])) {
+          signs.final_sign(exact(differences[level..]), position.value())
+        }
+      }
+
+      position = position.mul_int(2)
+    }
 
     proof signs.stays_positive(exact(differences[level..]), position.value())
   }
