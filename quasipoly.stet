@@ -8,6 +8,7 @@
 
 pub module
 
+must only panic explicitly
 must terminate
 
 part core/lemmas/quasipoly

@@ -110,7 +110,7 @@ pub fn Parts.at(self, size: Integer) -> Integer {
   claim if size.value() >= 0 { result.value() == @count(size.value()) }
 
   division = divide(size, Integer.from_int(@period()))
-  remainder = division.remainder.to_int() else panic("a remainder is less than the period")
+  remainder = division.remainder.to_int() else never
   @sequences[remainder].at(division.quotient)
 }
 
@@ -133,8 +133,9 @@ pub fn Parts.remainders_ending(self, sign: Int) -> List<Size> {
   remainders
 }
 
-// Returns the first size from which every count is positive. Each part has to end up positive.
+// Returns the first size from which every count is positive.
 pub fn Parts.positive_from(self) -> Integer {
+  proved require every sequence in @sequences { sequence.final_sign() > 0 }
   claim result.value() == 0 or (result.value() > 0 and @count(result.value() - 1) <= 0)
   claim every n: Natural {
     if n.value >= result.value() { @count(n.value) > 0 }
@@ -317,23 +318,24 @@ fn Parts.spread_for(take self, divisor: Divisor, max_period: Size) -> Parts {
   }
 
   _ = allowed(Integer.from_int(@period()), max_period)
-  var parts = self
-  while not parts.sequences.all(sequence => sequence.has_one_remainder(divisor)) {
-    invariant parts.same_counts(old self) and (old self).needs(divisor, parts.period())
-    invariant parts.period() <= period_limit(max_period)
-    invariant divides((old self).period(), parts.period())
-    decreases Size.max_items() - parts.period()
+  var parts = self, period = parts.period()
+  loop {
+    invariant parts.same_counts(old self) and parts.period() == period
+    invariant (old self).needs(divisor, period) and divides((old self).period(), period)
+    invariant period <= period_limit(max_period)
+    decreases Size.max_items() - period
 
     proof needs_the_same(old self, parts, divisor)
-    period = parts.period_needed(divisor, max_period)
-    proof factors.chain((old self).period(), parts.period(), period)
-    parts = parts.spread(period)
+    needed = parts.period_needed(divisor, max_period)
+    if needed <= period { return parts }
+    proof factors.chain((old self).period(), period, needed)
+    parts = parts.spread(needed)
+    period = needed
   }
-
-  parts
 }
 
 fn Parts.period_needed(self, divisor: Divisor, max_period: Size) -> Period {
+  proved require @period() <= period_limit(max_period)
   claim if succeeds {
     result <= period_limit(max_period) and divides(@period(), result)
   }
@@ -347,12 +349,12 @@ fn Parts.period_needed(self, divisor: Divisor, max_period: Size) -> Period {
   var period: Period = @period()
   for remainder, sequence in @sequences {
     invariant divides(@period(), period) and @needs(divisor, period)
-    invariant remainder == 0 or period <= period_limit(max_period)
+    invariant period <= period_limit(max_period)
     invariant period > @period() or every r in 0..remainder {
       newton.divides_gaps(divisor, newton.exact(@sequences[r].differences))
     }
 
-    stride = sequence.stride_needed(divisor)
+    stride = sequence.stride_needed(divisor) else continue
     proof needs_stride(self, divisor, remainder, stride.value())
     needed = allowed(stride.mul_int(@period()), max_period)
     proof needs_both(self, divisor, period, needed)
@@ -372,19 +374,19 @@ fn Parts.period_needed(self, divisor: Divisor, max_period: Size) -> Period {
 pub fn Parts.shortest(take self) -> Parts {
   claim result.same_counts(old self) and has_shortest_period(result)
 
-  var parts = self, factor = 2, refused = List<Int>()
-  while factor <= parts.period() {
+  var parts = self, period = parts.period(), factor = 2, refused = List<Int>()
+  while factor <= period {
+    invariant period == parts.period()
+
     // No smaller factor can be taken out.
-    invariant every tried in 2..factor { keeps_factor(old self, parts.period(), tried) }
+    invariant every tried in 2..factor { keeps_factor(old self, period, tried) }
     invariant every tried in refused {
-      2 <= tried <= factor and keeps_factor(old self, parts.period(), tried)
+      2 <= tried < factor and keeps_factor(old self, period, tried)
     }
 
-    // A factor that's refused is passed over on the next turn.
-    decreases (parts.period(), parts.period() - factor, if refused.has(factor) { 0 } else { 1 })
+    decreases period - factor
 
-    spec period = parts.period()
-    if parts.period() % factor != 0 or refused.any(smaller => factor % smaller == 0) {
+    if period % factor != 0 or refused.any(smaller => factor % smaller == 0) {
       prove every tried in refused {
         if factor % tried == 0 { keeps_factor(old self, period, factor) }
       } by {
@@ -392,8 +394,9 @@ pub fn Parts.shortest(take self) -> Parts {
       }
 
       factor += 1
-    } else if parts.merged(parts.period() / factor) is some(fewer) {
+    } else if parts.merged(period / factor) is some(fewer) {
       parts = fewer
+      period /= factor
     } else {
       prove not fits_period(old self, period / factor) by {
         if fits_period(old self, period / factor) {
@@ -402,6 +405,7 @@ pub fn Parts.shortest(take self) -> Parts {
       }
 
       refused.push(factor)
+      factor += 1
     }
   }
 

@@ -123,10 +123,11 @@ fn next_ways(ways: Integer, position: Integer, k: Size) -> Integer {
 
 // Rounds the quotient down.
 pub fn divide(dividend: Integer, divisor: Integer) -> big.Division {
+  proved require divisor.value() != 0
   claim result.quotient.value() == dividend.value().floor_div(divisor.value())
   claim result.remainder.value() == dividend.value().floor_mod(divisor.value())
 
-  dividend.div_rem_floor(divisor) else panic("the divisor is never 0")
+  dividend.div_rem_floor(divisor) else never
 }
 
 pub fn Sequence.add(self, other: Sequence) -> Sequence {
@@ -203,7 +204,8 @@ pub fn Sequence.pow(self, exponent: Size) -> Sequence {
   }
 
   degree = max(@size() - 1, 0)
-  powers = List.filled_by(degree * exponent + 1, i => @at(Integer.from_int(i)).pow(exponent))
+  count = Int.of(i128(degree) * exponent + 1) else panic("the power is too large for any memory")
+  powers = List.filled_by(count, i => @at(Integer.from_int(i)).pow(exponent))
   Sequence.starting_with(powers)
 }
 
@@ -231,13 +233,6 @@ pub fn Sequence.section(self, start: Size, stride: Size) -> Sequence {
   Sequence.starting_with(values)
 }
 
-// Returns true if dividing leaves the same remainder at every position.
-pub fn Sequence.has_one_remainder(self, divisor: Divisor) -> Bool {
-  claim result == newton.divides_gaps(divisor, exact(@differences))
-
-  @last_indivisible(divisor) is none
-}
-
 // Divides each value and rounds down. That's only a polynomial if they all leave one remainder.
 pub fn Sequence.floor_div(self, divisor: Divisor) -> Sequence {
   proved require newton.divides_gaps(divisor, exact(@differences))
@@ -254,20 +249,21 @@ pub fn Sequence.floor_div(self, divisor: Divisor) -> Sequence {
   Sequence.new(quotients)
 }
 
-// The values' remainders repeat only after a multiple of this many positions. It's more than 1
-// unless they're all the same.
+// The values' remainders repeat only after a multiple of this many positions. It's none if
+// they're all the same.
 //
 // Take the last difference that the divisor doesn't divide. At each position, the remainder of the
 // difference before it moves on by that much, and nothing repeats until it has come full circle.
-pub fn Sequence.stride_needed(self, divisor: Divisor) -> Integer {
-  claim result.value() >= if newton.divides_gaps(divisor, exact(@differences)) { 1 } else { 2 }
+pub fn Sequence.stride_needed(self, divisor: Divisor) -> Integer? {
+  claim (result is none) == newton.divides_gaps(divisor, exact(@differences))
+  claim if result is some(needed) { needed.value() > 1 }
   claim every stride: Natural {
-    if leftovers.repeats(exact(@differences), divisor, stride.value) {
-      divides(result.value(), stride.value)
+    if result is some(needed) and leftovers.repeats(exact(@differences), divisor, stride.value) {
+      divides(needed.value(), stride.value)
     }
   }
 
-  k = @last_indivisible(divisor) else return Integer.from_int(1)
+  k = try @last_indivisible(divisor)
   circle = Integer.from_int(divisor).abs()
   step = @differences[k].magnitude
   proof factors.divides_both(circle.value(), step.value())
