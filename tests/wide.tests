@@ -7,6 +7,7 @@ import ./cases { expect_cases_give }
 import ./limits { expect_tight_arithmetic, expect_tight_division }
 import ./periods { fits_period }
 import ./recipes { Step, rounded }
+import ./text { expect_text_gives }
 
 // Two of these usually share a factor, which two numbers drawn from a range seldom do.
 table Magnitude | value: Int {
@@ -125,6 +126,7 @@ test "a wide formula, its polynomials and its period agree with counting" (recip
   counts = counted(steps, period * (degree + 2) + 20)
   expect List.filled_by(counts.size, size => formula.at(size)) == counts
   expect_cases_give(formula, counts)
+  expect_text_gives("{formula}", counts[..2 * period])
   for shorter in 1..period { expect not fits_period(counts, shorter, degree) }
 }
 
