@@ -305,7 +305,6 @@ pub fn Formula.floor_mod(self, divisor: Int, max_period: Size = no_limit) -> For
 
   nonzero = Divisor.of(divisor) else fail DivisionByZero {}
   multiples = @parts.floor_div(nonzero, max_period).scale(Integer.from_int(divisor).neg())
-  prove @parts.combines_within(multiples, period_limit(max_period))
   formula_of(@parts.add(multiples, max_period))
 }
 
@@ -418,8 +417,6 @@ pub fn Formula.polynomial_for(self, size: NonNegative) -> Polynomial {
   claim @follows(result, size % @period()) and result.is_in_lowest_terms()
 
   remainder = size % @period()
-  spec round = Natural { value: size / @period() }
-  prove size == @period() * round.value + remainder
   polynomial.of_part(@parts.sequences[remainder], remainder, @period())
 }
 

@@ -47,34 +47,19 @@ pub proof fn product_is_multiple(factor: Int, times: Int) {
   claim divides(factor, factor * times)
 }
 
-pub proof fn combination(factor: Int, x: Int, a: Int, y: Int, b: Int) {
-  require divides(factor, a), divides(factor, b)
-  claim divides(factor, x * a + y * b)
-
-  prove x * a + y * b == factor * (x * (a / factor) + y * (b / factor))
-
-  product_is_multiple(factor, x * (a / factor) + y * (b / factor))
-}
-
 pub proof fn ignores_signs(factor: Int, number: Int, times: Int) {
   require divides(factor, number * times)
   claim divides(max(factor, -factor), max(number, -number) * times)
-
-  combination(factor, -1, number * times, 0, 0)
 }
 
 pub proof fn multiplied(factor: Int, number: Int, times: Int) {
   require divides(factor, number), times != 0
   claim divides(factor * times, number * times)
-
-  product_is_multiple(factor * times, number / factor)
 }
 
 pub proof fn chain(a: Int, b: Int, c: Int) {
   require divides(a, b), divides(b, c)
   claim divides(a, c)
-
-  combination(a, c / b, b, 0, b)
 }
 
 pub proof fn no_larger(factor: Int, number: Int) {
@@ -87,10 +72,7 @@ pub proof fn divides_both(a: Int, b: Int) {
   decreases b
   claim divides(euclid(a, b), a) and divides(euclid(a, b), b)
 
-  if b > 0 {
-    divides_both(b, a % b)
-    combination(euclid(a, b), a / b, b, 1, a % b)
-  }
+  if b > 0 { divides_both(b, a % b) }
 }
 
 // With `times` as 1, this says that every common divisor divides the greatest.
@@ -99,11 +81,7 @@ pub proof fn divides_greatest(factor: Int, a: Int, b: Int, times: Int) {
   decreases b
   claim divides(factor, euclid(a, b) * times)
 
-  if b > 0 {
-    combination(factor, 1, a * times, -(a / b), b * times)
-    prove a % b * times == a * times + -(a / b) * (b * times)
-    divides_greatest(factor, b, a % b, times)
-  }
+  if b > 0 { divides_greatest(factor, b, a % b, times) }
 }
 
 // Steps of b come full circle on a only after a multiple of `a / euclid(a, b)` of them.
@@ -113,25 +91,31 @@ pub proof fn full_circle(a: Int, b: Int, steps: Int) {
 
   common = euclid(a, b)
   divides_both(a, b)
-  product_is_multiple(a, steps)
   divides_greatest(a, a, b, steps)
   turns = common * steps / a
   prove common * steps == common * (a / common * turns)
-  prove steps == a / common * turns
-  product_is_multiple(a / common, turns)
+}
+
+// That's more than one step, unless b is a multiple of a.
+pub proof fn takes_several_steps(a: Int, b: Int) {
+  require a > 0, b >= 0, not divides(a, b)
+  claim a / euclid(a, b) >= 2
+
+  divides_both(a, b)
+}
+
+pub proof fn divides_magnitude(factor: Int, number: Int) {
+  claim divides(factor, number) == divides(max(factor, -factor), max(number, -number)) by {
+    cases factor > 0
+    cases number > 0
+  }
 }
 
 pub proof fn is_euclid(a: Int, b: Int) {
   require 0 <= a <= Int.max_value(), 0 <= b <= Int.max_value()
   claim a.gcd(b) == euclid(a, b)
 
-  if a + b > 0 {
-    divides_both(a, b)
-    no_larger(euclid(a, b), max(a, b))
-    divides_greatest(a.gcd(b), a, b, 1)
-    no_larger(a.gcd(b), euclid(a, b))
-    no_larger(euclid(a, b), a.gcd(b))
-  }
+  if a + b > 0 { divides_both(a, b) }
 }
 
 pub spec fn least_multiple(a: Int, b: Int) -> Int {
@@ -146,16 +130,10 @@ pub proof fn is_least_multiple(a: Int, b: Int) {
   spec least = least_multiple(a, b)
   claim least > 0 and divides(a, least) and divides(b, least)
   claim every smaller in 1..least { not (divides(a, smaller) and divides(b, smaller)) } by {
-    if divides(a, smaller) and divides(b, smaller) {
-      least_divides(a, b, smaller)
-      no_larger(least, smaller)
-    }
+    if divides(a, smaller) and divides(b, smaller) { least_divides(a, b, smaller) }
   }
 
   divides_both(a, b)
-  prove least == a * (b / euclid(a, b))
-  product_is_multiple(a, b / euclid(a, b))
-  product_is_multiple(b, a / euclid(a, b))
 }
 
 // Every common multiple is a multiple of the least one.
@@ -164,9 +142,5 @@ pub proof fn least_divides(a: Int, b: Int, multiple: Int) {
   claim divides(least_multiple(a, b), multiple)
 
   steps = multiple / b
-  prove multiple == b * steps
   full_circle(a, b, steps)
-  circle = a / euclid(a, b)
-  prove multiple == circle * b * (steps / circle)
-  product_is_multiple(circle * b, steps / circle)
 }

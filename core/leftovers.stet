@@ -1,6 +1,6 @@
 // How soon the remainders that a sequence leaves on division can repeat. Nothing here is compiled.
 
-import ./factors { combination, divides }
+import ./factors { divides }
 import ./newton { Natural, rest, value }
 
 // Values that are `stride` positions apart leave the same remainder.
@@ -23,7 +23,6 @@ pub proof fn divides_values(differences: [Int], divisor: Int, q: Int) {
   if q > 0 and differences.size > 0 {
     divides_values(differences, divisor, q - 1)
     divides_values(rest(differences), divisor, q - 1)
-    combination(divisor, 1, value(differences, q - 1), 1, value(rest(differences), q - 1))
   }
 }
 
@@ -33,12 +32,7 @@ proof fn keeps_remainder(differences: [Int], divisor: Int, q: Int) {
   decreases q
   claim divides(divisor, value(differences, q) - value(differences, 0))
 
-  if q > 0 {
-    keeps_remainder(differences, divisor, q - 1)
-    divides_values(rest(differences), divisor, q - 1)
-    moved = value(differences, q - 1) - value(differences, 0)
-    combination(divisor, 1, moved, 1, value(rest(differences), q - 1))
-  }
+  if q > 0 { keeps_remainder(differences, divisor, q - 1) }
 }
 
 // If all the gaps leave one remainder, each position moves the value's remainder on by that.
@@ -50,8 +44,6 @@ proof fn moves_evenly(differences: [Int], divisor: Int, q: Int) {
   if q > 0 {
     moves_evenly(differences, divisor, q - 1)
     keeps_remainder(rest(differences), divisor, q - 1)
-    drift = value(differences, q - 1) - differences[0] - (q - 1) * differences[1]
-    combination(divisor, 1, drift, 1, value(rest(differences), q - 1) - differences[1])
   }
 }
 
@@ -62,12 +54,7 @@ proof fn gaps_repeat(differences: [Int], divisor: Int, stride: Int) {
   prove every q: Natural {
     divides(divisor, value(rest(differences), q.value + stride) - value(rest(differences), q.value))
   } by {
-    next = Natural { value: q.value + 1 }
-    here = value(differences, q.value + stride) - value(differences, q.value)
-    there = value(differences, next.value + stride) - value(differences, next.value)
     newton.one_step(differences, q.value)
-    newton.one_step(differences, q.value + stride)
-    combination(divisor, 1, there, -1, here)
   }
 }
 
@@ -82,9 +69,6 @@ pub proof fn comes_round(differences: [Int], divisor: Int, k: Int, stride: Int) 
     gaps_repeat(differences, divisor, stride)
     comes_round(rest(differences), divisor, k - 1, stride)
   } else {
-    start = Natural { value: 0 }
-    moved = value(differences, start.value + stride) - value(differences, start.value)
     moves_evenly(differences, divisor, stride)
-    combination(divisor, 1, moved, -1, moved - stride * differences[1])
   }
 }

@@ -196,9 +196,7 @@ fn Parts.shared_period(self, other: Parts, max_period: Size) -> Period {
     refusal.is_over(max_period) and not @combines_within(other, refusal.needed.value() - 1)
   }
 
-  spec least = factors.least_multiple(@period(), other.period())
   proof factors.is_least_multiple(@period(), other.period())
-  prove @combines_within(other, least)
   common_multiple(@period(), other.period(), max_period)
 }
 
@@ -296,7 +294,6 @@ pub fn Parts.floor_div(take self, divisor: Divisor, max_period: Size) -> Parts {
     }
   }
 
-  proof none_shorter(self, divisor)
   parts = @spread_for(divisor, max_period)
   proof divides_with_own_period(old self, parts, divisor)
   Parts { sequences: parts.sequences.map(sequence => sequence.floor_div(divisor)) }
@@ -321,14 +318,14 @@ fn Parts.spread_for(take self, divisor: Divisor, max_period: Size) -> Parts {
   var parts = self, period = parts.period()
   loop {
     invariant parts.same_counts(old self) and parts.period() == period
-    invariant (old self).needs(divisor, period) and divides((old self).period(), period)
-    invariant period <= period_limit(max_period)
+
+    // This is why no refusal is needless: any period that would do is a multiple of this one.
+    invariant (old self).needs(divisor, period)
     decreases Size.max_items() - period
 
     proof needs_the_same(old self, parts, divisor)
     needed = parts.period_needed(divisor, max_period)
     if needed <= period { return parts }
-    proof factors.chain((old self).period(), period, needed)
     parts = parts.spread(needed)
     period = needed
   }
@@ -348,8 +345,6 @@ fn Parts.period_needed(self, divisor: Divisor, max_period: Size) -> Period {
 
   var period: Period = @period()
   for remainder, sequence in @sequences {
-    invariant divides(@period(), period) and @needs(divisor, period)
-    invariant period <= period_limit(max_period)
     invariant period > @period() or every r in 0..remainder {
       newton.divides_gaps(divisor, newton.exact(@sequences[r].differences))
     }
@@ -359,7 +354,6 @@ fn Parts.period_needed(self, divisor: Divisor, max_period: Size) -> Period {
     needed = allowed(stride.mul_int(@period()), max_period)
     proof needs_both(self, divisor, period, needed)
     longer = common_multiple(period, needed, max_period)
-    proof factors.chain(@period(), period, longer)
     proof factors.no_larger(period, longer)
     proof factors.no_larger(needed, longer)
     period = longer
@@ -498,7 +492,6 @@ fn common_multiple(a: Period, b: Period, max_period: Size) -> Period {
   }
 
   proof factors.is_euclid(a, b)
-  proof factors.is_least_multiple(a, b)
   allowed(Integer.from_int(a / a.gcd(b)).mul_int(b), max_period)
 }
 

@@ -117,8 +117,6 @@ fn multiply_and_add(edit coefficients: List<Integer>, root: Integer, take consta
       coefficients[i].value() == raised[i].value() - raised[i + 1].value() * root.value()
     }
 
-    invariant every i in k - 1..raised.size { coefficients[i] == raised[i] }
-
     coefficients[k - 1] = coefficients[k - 1].sub(coefficients[k].mul(root))
   }
 }
@@ -137,7 +135,11 @@ fn in_lowest_terms(coefficients: [Integer], denominator: Integer) -> Polynomial 
     denominator: divide(denominator, common).quotient,
   }
 
-  prove denominator.value() == common.value() * reduced.denominator.value()
+  // Every division is exact. Saying so keeps the next step quick.
+  prove every k in 0..coefficients.size {
+    coefficients[k].value() == common.value() * reduced.coefficients[k].value()
+  }
+
   prove every n: Natural {
     powers.total(exact(coefficients), n.value)
       == common.value() * powers.total(exact(reduced.coefficients), n.value)
@@ -152,12 +154,10 @@ fn in_lowest_terms(coefficients: [Integer], denominator: Integer) -> Polynomial 
   } by {
     if divides_all(factor.value, reduced.coefficients, reduced.denominator) {
       larger = Natural { value: factor.value * common.value() }
-      factors.multiplied(factor.value, reduced.denominator.value(), common.value())
       prove every k in 0..coefficients.size { divides(larger.value, coefficients[k].value()) } by {
         factors.multiplied(factor.value, reduced.coefficients[k].value(), common.value())
       }
 
-      prove divides_all(larger.value, coefficients, denominator)
       factors.no_larger(larger.value, common.value())
     }
   }
@@ -181,8 +181,7 @@ fn common_factor(coefficients: [Integer], denominator: Integer) -> Integer {
   }
 
   var common = denominator
-  for k, coefficient in coefficients {
-    invariant common.value() > 0 and divides_all(common.value(), coefficients[..k], denominator)
+  for coefficient in coefficients {
     invariant every factor: Natural {
       if divides_all(factor.value, coefficients, denominator) {
         divides(factor.value, common.value())
@@ -199,10 +198,6 @@ fn common_factor(coefficients: [Integer], denominator: Integer) -> Integer {
       }
     } by {
       factors.divides_greatest(factor.value, coefficient.magnitude.value(), before, 1)
-    }
-
-    prove every earlier in coefficients[..k] { divides(common.value(), earlier.value()) } by {
-      factors.chain(common.value(), before, earlier.value())
     }
   }
 

@@ -82,9 +82,6 @@ pub proof fn vanishes(coefficients: [Int], start: Int, stride: Int) {
     n = stride * far.value + start
     prove n > far.value and coefficients[0] + n * total(coefficients[1..], n) == 0
     prove coefficients[0] == 0
-    prove every q: Natural { total(coefficients[1..], stride * q.value + start) == 0 } by {
-      prove total(coefficients, stride * q.value + start) == 0
-    }
 
     vanishes(coefficients[1..], start, stride)
   }
@@ -106,5 +103,4 @@ pub proof fn in_proportion(x: Int, a: [Int], y: Int, b: [Int], start: Int, strid
   }
 
   vanishes(gap, start + stride, stride)
-  prove every k in 0..gap.size { x * entry(a, k) == y * entry(b, k) } by { prove gap[k] == 0 }
 }

@@ -266,9 +266,9 @@ pub fn Sequence.stride_needed(self, divisor: Divisor) -> Integer? {
   k = try @last_indivisible(divisor)
   circle = Integer.from_int(divisor).abs()
   step = @differences[k].magnitude
-  proof factors.divides_both(circle.value(), step.value())
+  proof factors.divides_magnitude(divisor, @differences[k].value())
+  proof factors.takes_several_steps(circle.value(), step.value())
   spec lap = circle.value() / factors.euclid(circle.value(), step.value())
-  prove lap >= 2
   prove every stride: Natural {
     if leftovers.repeats(exact(@differences), divisor, stride.value) { divides(lap, stride.value) }
   } by {

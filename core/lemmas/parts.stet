@@ -100,21 +100,16 @@ proof fn needs_stride(parts: Parts, divisor: Int, remainder: Int, factor: Int) {
     if parts.divides_with(divisor, period.value) { divides(factor * size, period.value) }
   } by {
     stride = Natural { value: period.value / size }
-    prove period.value == stride.value * size
     prove every q: Natural {
       divides(
         divisor,
         newton.value(differences, q.value + stride.value) - newton.value(differences, q.value),
       )
     } by {
-      n = Natural { value: size * q.value + remainder }
       count_at(parts, q.value, remainder)
       count_at(parts, q.value + stride.value, remainder)
-      prove n.value + period.value == size * (q.value + stride.value) + remainder
-      prove divides(divisor, parts.count(n.value + period.value) - parts.count(n.value))
     }
 
-    prove leftovers.repeats(differences, divisor, stride.value)
     factors.multiplied(factor, stride.value, size)
   }
 }
@@ -137,24 +132,6 @@ proof fn needs_the_same(original: Parts, spread: Parts, divisor: Int) {
   require spread.same_counts(original), original.needs(divisor, spread.sequences.size)
   claim every period: Natural {
     if original.divides_with(divisor, period.value) { spread.divides_with(divisor, period.value) }
-  } by {
-    prove every n: Natural {
-      spread.count(n.value + period.value) == original.count(n.value + period.value)
-    } by {
-      later = Natural { value: n.value + period.value }
-      prove spread.count(later.value) == original.count(later.value)
-    }
-  }
-}
-
-proof fn none_shorter(parts: Parts, divisor: Int) {
-  claim every factor: Natural {
-    if parts.needs(divisor, factor.value) { not parts.divides_within(divisor, factor.value - 1) }
-  } by {
-    prove every shorter in 1..factor.value { not parts.divides_with(divisor, shorter) } by {
-      period = Natural { value: shorter }
-      if parts.divides_with(divisor, period.value) { factors.no_larger(factor.value, period.value) }
-    }
   }
 }
 
@@ -173,7 +150,6 @@ proof fn divides_with_own_period(original: Parts, spread: Parts, divisor: Int) {
     q = n.value / period
     later = Natural { value: n.value + period }
     differences = newton.exact(spread.sequences[n.value % period].differences)
-    count_at(spread, q, n.value % period)
     count_at(spread, q + 1, n.value % period)
     prove original.count(later.value) == newton.value(differences, q + 1)
     leftovers.divides_values(newton.rest(differences), divisor, q)

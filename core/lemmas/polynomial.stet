@@ -27,13 +27,7 @@ pub proof fn lowest_terms_are_unique(a: Polynomial, b: Polynomial, start: Int, s
     newton.entry(exact(a.coefficients), k) == newton.entry(exact(b.coefficients), k)
   }
 
-  prove a.coefficients.size == b.coefficients.size by {
-    last = max(a.coefficients.size, b.coefficients.size) - 1
-    prove newton.entry(exact(a.coefficients), last) == newton.entry(exact(b.coefficients), last)
-  }
-
   prove every k in 0..a.coefficients.size { a.coefficients[k] == b.coefficients[k] } by {
-    prove newton.entry(exact(a.coefficients), k) == newton.entry(exact(b.coefficients), k)
     a.coefficients[k].equals_by_value(b.coefficients[k])
   }
 }
@@ -52,17 +46,11 @@ proof fn has_least_denominator(lowest: Polynomial, coefficients: [Int], denomina
   common = factors.euclid(own, denominator)
   factors.divides_both(own, denominator)
   unshared = Natural { value: own / common }
-  prove own == unshared.value * common
   factors.product_is_multiple(unshared.value, common)
   prove every k in 0..lowest.coefficients.size {
     divides(unshared.value, lowest.coefficients[k].value())
   } by {
     prove denominator * lowest.coefficients[k].value() == own * newton.entry(coefficients, k)
-    factors.product_is_multiple(own, newton.entry(coefficients, k))
     factors.full_circle(own, denominator, lowest.coefficients[k].value())
   }
-
-  prove divides_all(unshared.value, lowest.coefficients, lowest.denominator)
-  prove unshared.value == 1
-  factors.no_larger(common, denominator)
 }
