@@ -11,11 +11,13 @@ SPEC.md leaves these open. Each says what the package does today.
 2. A formula is stored with its shortest period, so two formulas that always give the same count are equal.
 3. When one count is said to overtake another from some size, it's ahead at that size and every later one, and not at the size just before.
 4. When it doesn't overtake, the remainders that are listed are exactly those where it ends up behind or level.
-5. The polynomials that are shown give the same counts as the formula.
+5. The polynomials that are shown give the same counts as the formula, and remainders that agree share one.
+6. A call fails with `PeriodTooLong` just if the shortest period that suits both its formulas and its answer is over the limit, and with `DivisionByZero` just if its divisor is 0.
+7. Every call ends, and none panics unless it's given a negative size or needs more memory or stack than there is.
 
 ## Other rules
 - A count may be negative, and so may a divisor. Rounding down is toward minus infinity, and `floor_mod` has the divisor's sign.
-- Anything to the power 0 is 1.
+- Anything to the power 0 is 1. A power's degree has no limit, so one that's too large runs out of memory, or panics at once if it doesn't even fit in an Int.
 - Passing a negative size to `at` or `polynomial_for` is the caller's mistake, and panics.
 - The remainders that `overtakes` lists are for the shortest period of the difference between the two counts, which may be shorter than either's.
 - A period over 2^48 fails with `PeriodTooLong` whatever `max_period` is, since no list can hold it.
