@@ -17,7 +17,7 @@ SPEC.md leaves these open. Each says what the package does today.
 
 ## Other rules
 - A count may be negative, and so may a divisor. Rounding down is toward minus infinity, and `floor_mod` has the divisor's sign.
-- Anything to the power 0 is 1. A power's degree has no limit, so one that's too large runs out of memory, or panics at once if it doesn't even fit in an Int.
+- Anything to the power 0 is 1. A power's degree has no limit, so one that's too large runs out of memory.
 - Passing a negative size to `at` or `polynomial_for` is the caller's mistake, and panics.
 - The remainders that `overtakes` lists are for the shortest period of the difference between the two counts, which may be shorter than either's.
 - A period over 2^48 fails with `PeriodTooLong` whatever `max_period` is, since no list can hold it.

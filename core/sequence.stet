@@ -204,7 +204,9 @@ pub fn Sequence.pow(self, exponent: Size) -> Sequence {
   }
 
   degree = max(@size() - 1, 0)
-  count = Int.of(i128(degree) * exponent + 1) else panic("the power is too large for any memory")
+
+  // A list of far fewer values than an Int can count already runs out of memory.
+  count = Int.of(i128(degree) * exponent + 1) else out_of_memory()
   powers = List.filled_by(count, i => @at(Integer.from_int(i)).pow(exponent))
   Sequence.starting_with(powers)
 }

@@ -2,6 +2,8 @@
 
 import big { Integer, Nat }
 import quasipoly { constant, n }
+import sim
+import tasks
 import ./recipes { Recipe, counted, counted_at, formula_of }
 
 test "a formula agrees with counting at small sizes" (recipe: Recipe) {
@@ -65,6 +67,19 @@ test "a constant can have any number of digits" {
 
 test "anything to the power 0 is 1" {
   expect constant(0).pow(0) == constant(1) and n().pow(0) == constant(1)
+}
+
+test "a power that no memory could hold runs out of it at once" {
+  sim.allow_panics(1)
+
+  // The last two give a degree that doesn't fit in an Int.
+  base = n().pow(each(1, 127, 128, 200))
+  expect tasks.isolated(() => base.pow(1 << 56)) fails tasks.StopReport { reason: :memory, .. }
+}
+
+test "a huge power of 0, 1 or -1 costs nothing" {
+  signs = n().floor_mod(3).sub_int(1)
+  expect signs.pow(1 << 56) == signs.pow(2) and signs.pow((1 << 56) - 1) == signs
 }
 
 test "formulas with the same counts are equal" {
