@@ -8,7 +8,7 @@
 
 pub module
 
-must only panic explicitly
+must not panic
 must terminate
 
 part core/lemmas/quasipoly

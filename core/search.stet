@@ -71,7 +71,6 @@ fn past_dips(differences: [Integer]) -> Integer {
 }
 
 // Searches `low..=high`, over which this level keeps its sign.
-// allow(deep-input): It goes one call deeper for each degree, and no further.
 fn last_dip_between(differences: [Integer], level: Size, low: Integer, high: Integer) -> Integer? {
   proved require level < differences.size and 0 <= low.value() <= high.value()
   proved require keeps_sign(exact(differences[level..]), low.value(), high.value())
