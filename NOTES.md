@@ -13,7 +13,7 @@ SPEC.md leaves these open. Each says what the package does today.
 4. When it doesn't overtake, the remainders that are listed are exactly those where it ends up behind or level.
 5. The polynomials that are shown give the same counts as the formula, and remainders that agree share one.
 6. A call fails with `PeriodTooLong` just if the shortest period that suits both its formulas and its answer is over the limit, and with `DivisionByZero` just if its divisor is 0.
-7. Every call ends, and none panics unless it's given a negative size or needs more memory or stack than there is.
+7. Every call ends, and none panics unless it's given a negative size or needs more memory than there is. The stack that a call needs has a fixed limit.
 
 ## Other rules
 - A count may be negative, and so may a divisor. Rounding down is toward minus infinity, and `floor_mod` has the divisor's sign.

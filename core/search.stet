@@ -10,15 +10,26 @@ import ./newton { Natural, exact, value }
 import ./sequence { Sequence, evaluate }
 import ./signs { is_positive_from, keeps_sign }
 
-// `dip` is the last position in `low..=high` whose value isn't positive, or none if they all are.
-spec fn is_last_dip(dip: Integer?, differences: [Int], low: Int, high: Int) -> Bool {
-  if dip is some(position) {
-    low <= position.value() <= high
-      and value(differences, position.value()) <= 0
-      and every q in position.value() + 1..high + 1 { value(differences, q) > 0 }
-  } else {
-    every q in low..high + 1 { value(differences, q) > 0 }
+// The positions `low..=high`, and a level that keeps its sign over them.
+data Span { level: Size, low: Integer, high: Integer }
+
+// The spans follow one another from position 0, with no gaps, and each is as it says.
+spec fn are_in_order(spans: [Span], differences: [Integer]) -> Bool {
+  every i in 0..spans.size {
+    spans[i].level < differences.size
+      and spans[i].low.value() == end_of(spans[..i])
+      and 0 <= spans[i].low.value() <= spans[i].high.value()
+      and keeps_sign(
+        exact(differences[spans[i].level..]),
+        spans[i].low.value(),
+        spans[i].high.value(),
+      )
   }
+}
+
+// The first position after the spans.
+spec fn end_of(spans: [Span]) -> Int {
+  if spans.size == 0 { 0 } else { spans[spans.size - 1].high.value() + 1 }
 }
 
 // Returns the last position whose value isn't positive, or none if they all are.
@@ -36,7 +47,18 @@ pub fn last_dip(sequence: Sequence) -> Integer? {
     value(exact(differences[top..]), q) == differences[top].value()
   }
 
-  last_dip_between(differences, top, Integer.from_int(0), end)
+  // The spans that are left to search. With recursion, a high degree would use up a small stack.
+  var waiting: List<Span> = [Span { level: top, low: Integer.from_int(0), high: end }]
+  while waiting.pop() is some(span) {
+    invariant are_in_order(waiting, differences)
+    invariant is_positive_from(exact(differences), end_of(waiting))
+    decreases end_of(waiting)
+
+    split_at_turns(differences, span, edit waiting)
+    if not is_positive(differences, span.high) { return span.high }
+  }
+
+  none
 }
 
 // Returns a position from which every value is positive. The last level is a positive constant, and
@@ -70,32 +92,36 @@ fn past_dips(differences: [Integer]) -> Integer {
   position
 }
 
-// Searches `low..=high`, over which this level keeps its sign.
-fn last_dip_between(differences: [Integer], level: Size, low: Integer, high: Integer) -> Integer? {
-  proved require level < differences.size and 0 <= low.value() <= high.value()
-  proved require keeps_sign(exact(differences[level..]), low.value(), high.value())
-  decreases level
-  claim is_last_dip(result, exact(differences), low.value(), high.value())
+// Cuts the span wherever an earlier level turns, and leaves every piece but the last one waiting.
+// Over that last piece, the values themselves keep their sign.
+fn split_at_turns(differences: [Integer], span: Span, edit waiting: List<Span>) {
+  proved require are_in_order(waiting + [span], differences)
+  claim are_in_order(waiting, differences) and 0 <= end_of(waiting) <= span.high.value()
+  claim keeps_sign(exact(differences), end_of(waiting), span.high.value())
 
-  if level == 0 {
-    return if is_positive(differences, high) { none } else { copy high }
+  high = span.high
+  var low = copy span.low
+  for level in reverse 0..span.level {
+    invariant are_in_order(waiting, differences)
+    invariant 0 <= low.value() <= high.value() and low.value() == end_of(waiting)
+    invariant keeps_sign(exact(differences[level..]), low.value(), high.value())
+
+    one_way = differences[level..]
+    if is_positive(one_way, low) == is_positive(one_way, high) {
+      proof signs.no_turn(exact(one_way), low.value(), high.value(), low.value(), high.value())
+      continue
+    }
+
+    turn = last_before_turn(one_way, low, high)
+
+    // The level keeps one sign up to the turn,
+    proof signs.no_turn(exact(one_way), low.value(), high.value(), low.value(), turn.value())
+
+    // and the other after it.
+    proof signs.no_turn(exact(one_way), low.value(), high.value(), turn.value() + 1, high.value())
+    waiting.push(Span { level, low, high: turn })
+    low = turn.add_int(1)
   }
-
-  one_way = differences[level - 1..]
-  if is_positive(one_way, low) == is_positive(one_way, high) {
-    proof signs.no_turn(exact(one_way), low.value(), high.value(), low.value(), high.value())
-    return last_dip_between(differences, level - 1, low, high)
-  }
-
-  turn = last_before_turn(one_way, low, high)
-
-  // The level keeps one sign up to the turn,
-  proof signs.no_turn(exact(one_way), low.value(), high.value(), low.value(), turn.value())
-
-  // and the other after it.
-  proof signs.no_turn(exact(one_way), low.value(), high.value(), turn.value() + 1, high.value())
-  last_dip_between(differences, level - 1, turn.add_int(1), high)
-    else last_dip_between(differences, level - 1, low, turn)
 }
 
 // The values change sign just once in `low..=high`. Returns the last position with the first sign.
