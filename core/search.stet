@@ -50,6 +50,7 @@ pub fn last_dip(sequence: Sequence) -> Integer? {
   // The spans that are left to search. With recursion, a high degree would use up a small stack.
   var waiting: List<Span> = [Span { level: top, low: Integer.from_int(0), high: end }]
   while waiting.pop() is some(span) {
+    // What's waiting covers every position that isn't yet known to be positive.
     invariant are_in_order(waiting, differences)
     invariant is_positive_from(exact(differences), end_of(waiting))
     decreases end_of(waiting)
@@ -102,7 +103,6 @@ fn split_at_turns(differences: [Integer], span: Span, edit waiting: List<Span>) 
   high = span.high
   var low = copy span.low
   for level in reverse 0..span.level {
-    invariant are_in_order(waiting, differences)
     invariant 0 <= low.value() <= high.value() and low.value() == end_of(waiting)
     invariant keeps_sign(exact(differences[level..]), low.value(), high.value())
 
