@@ -149,7 +149,7 @@ pub spec fn Formula.combines_within(self, other: Formula, limit: Int) -> Bool {
   }
 }
 
-pub fn Formula.add(self, other: Formula, max_period: Size = no_limit) -> Formula
+pub fn Formula.add(self, other: Formula, max_period: NonNegative = no_limit) -> Formula
     fails PeriodTooLong {
   claim succeeds == @combines_within(other, period_limit(max_period))
   claim if fails PeriodTooLong(refusal) {
@@ -165,7 +165,7 @@ pub fn Formula.add(self, other: Formula, max_period: Size = no_limit) -> Formula
   formula_of(@parts.add(other.parts, max_period))
 }
 
-pub fn Formula.sub(self, other: Formula, max_period: Size = no_limit) -> Formula
+pub fn Formula.sub(self, other: Formula, max_period: NonNegative = no_limit) -> Formula
     fails PeriodTooLong {
   claim succeeds == @combines_within(other, period_limit(max_period))
   claim if fails PeriodTooLong(refusal) {
@@ -181,7 +181,7 @@ pub fn Formula.sub(self, other: Formula, max_period: Size = no_limit) -> Formula
   formula_of(@parts.add(other.parts.neg(), max_period))
 }
 
-pub fn Formula.mul(self, other: Formula, max_period: Size = no_limit) -> Formula
+pub fn Formula.mul(self, other: Formula, max_period: NonNegative = no_limit) -> Formula
     fails PeriodTooLong {
   claim succeeds == @combines_within(other, period_limit(max_period))
   claim if fails PeriodTooLong(refusal) {
@@ -241,7 +241,7 @@ pub spec fn Formula.divides_within(self, divisor: Int, limit: Int) -> Bool {
 }
 
 // Divides and rounds down, so -7 divided by 2 is -4.
-pub fn Formula.floor_div(self, divisor: Int, max_period: Size = no_limit) -> Formula
+pub fn Formula.floor_div(self, divisor: Int, max_period: NonNegative = no_limit) -> Formula
     fails DivisionByZero | PeriodTooLong {
   claim (fails DivisionByZero) == (divisor == 0)
   claim succeeds == (divisor != 0 and @divides_within(divisor, period_limit(max_period)))
@@ -260,7 +260,7 @@ pub fn Formula.floor_div(self, divisor: Int, max_period: Size = no_limit) -> For
 }
 
 // Divides and rounds up, as in counting the pages that some lines need.
-pub fn Formula.ceil_div(self, divisor: Int, max_period: Size = no_limit) -> Formula
+pub fn Formula.ceil_div(self, divisor: Int, max_period: NonNegative = no_limit) -> Formula
     fails DivisionByZero | PeriodTooLong {
   claim (fails DivisionByZero) == (divisor == 0)
   claim succeeds == (divisor != 0 and @divides_within(divisor, period_limit(max_period)))
@@ -289,7 +289,7 @@ spec fn is_rounded_up(quotient: Int, dividend: Int, divisor: Int) -> Bool {
 }
 
 // What `floor_div` leaves over, which is 0 or has the divisor's sign.
-pub fn Formula.floor_mod(self, divisor: Int, max_period: Size = no_limit) -> Formula
+pub fn Formula.floor_mod(self, divisor: Int, max_period: NonNegative = no_limit) -> Formula
     fails DivisionByZero | PeriodTooLong {
   claim (fails DivisionByZero) == (divisor == 0)
   claim succeeds == (divisor != 0 and @divides_within(divisor, period_limit(max_period)))
@@ -328,7 +328,7 @@ pub fn Formula.sum_through(self) -> Formula {
 
 // Finds the size from which this count is always greater than the other, or else the remainders
 // that prevent it. To let a tie do, add 1 to this count first.
-pub fn Formula.overtakes(self, other: Formula, max_period: Size = no_limit) -> Overtaking
+pub fn Formula.overtakes(self, other: Formula, max_period: NonNegative = no_limit) -> Overtaking
     fails PeriodTooLong {
   claim succeeds == @combines_within(other, period_limit(max_period))
   claim if fails PeriodTooLong(refusal) {

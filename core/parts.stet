@@ -13,6 +13,9 @@ import ./sequence { Divisor, Sequence, divide }
 
 pub type Period = Int where 1 <= it <= Size.max_items()
 
+// What a caller may ask for. One that no list could hold acts as the longest that one could.
+type Limit = Int where it >= 0
+
 // The work would need a period of at least `needed`.
 pub data PeriodTooLong { needed: Integer, max_period: Size }
 
@@ -157,7 +160,7 @@ pub fn Parts.positive_from(self) -> Integer {
   first
 }
 
-pub fn Parts.add(self, other: Parts, max_period: Size) -> Parts {
+pub fn Parts.add(self, other: Parts, max_period: Limit) -> Parts {
   claim succeeds == @combines_within(other, period_limit(max_period))
   claim if fails PeriodTooLong(refusal) {
     refusal.is_over(max_period) and not @combines_within(other, refusal.needed.value() - 1)
@@ -173,7 +176,7 @@ pub fn Parts.add(self, other: Parts, max_period: Size) -> Parts {
   Parts { sequences: List.filled_by(period, r => @part(r, period).add(other.part(r, period))) }
 }
 
-pub fn Parts.mul(self, other: Parts, max_period: Size) -> Parts {
+pub fn Parts.mul(self, other: Parts, max_period: Limit) -> Parts {
   claim succeeds == @combines_within(other, period_limit(max_period))
   claim if fails PeriodTooLong(refusal) {
     refusal.is_over(max_period) and not @combines_within(other, refusal.needed.value() - 1)
@@ -189,7 +192,7 @@ pub fn Parts.mul(self, other: Parts, max_period: Size) -> Parts {
   Parts { sequences: List.filled_by(period, r => @part(r, period).mul(other.part(r, period))) }
 }
 
-fn Parts.shared_period(self, other: Parts, max_period: Size) -> Period {
+fn Parts.shared_period(self, other: Parts, max_period: Limit) -> Period {
   claim succeeds == @combines_within(other, period_limit(max_period))
   claim if succeeds { result % @period() == 0 and result % other.period() == 0 }
   claim if fails PeriodTooLong(refusal) {
@@ -277,7 +280,7 @@ pub fn Parts.totals_through(self) -> Parts {
   Parts { sequences: List.filled_by(@period(), r => below.sequences[r].add(@sequences[r])) }
 }
 
-pub fn Parts.floor_div(take self, divisor: Divisor, max_period: Size) -> Parts {
+pub fn Parts.floor_div(take self, divisor: Divisor, max_period: Limit) -> Parts {
   claim succeeds == (old self).divides_within(divisor, period_limit(max_period))
   claim if fails PeriodTooLong(refusal) {
     refusal.is_over(max_period)
@@ -301,7 +304,7 @@ pub fn Parts.floor_div(take self, divisor: Divisor, max_period: Size) -> Parts {
 
 // Lengthens the period until each part leaves just one remainder. Every pass lengthens it only by
 // what's unavoidable, and there are no more passes than the degree.
-fn Parts.spread_for(take self, divisor: Divisor, max_period: Size) -> Parts {
+fn Parts.spread_for(take self, divisor: Divisor, max_period: Limit) -> Parts {
   claim if succeeds {
     result.same_counts(old self) and result.has_one_remainder_each(divisor)
   }
@@ -331,7 +334,7 @@ fn Parts.spread_for(take self, divisor: Divisor, max_period: Size) -> Parts {
   }
 }
 
-fn Parts.period_needed(self, divisor: Divisor, max_period: Size) -> Period {
+fn Parts.period_needed(self, divisor: Divisor, max_period: Limit) -> Period {
   proved require @period() <= period_limit(max_period)
   claim if succeeds {
     result <= period_limit(max_period) and divides(@period(), result)
@@ -480,7 +483,7 @@ fn Parts.part(self, remainder: Size, period: Period) -> Sequence {
 }
 
 // Returns the least one.
-fn common_multiple(a: Period, b: Period, max_period: Size) -> Period {
+fn common_multiple(a: Period, b: Period, max_period: Limit) -> Period {
   spec least = factors.least_multiple(a, b)
   claim succeeds == (least <= period_limit(max_period))
   claim if succeeds {
@@ -495,7 +498,7 @@ fn common_multiple(a: Period, b: Period, max_period: Size) -> Period {
   allowed(Integer.from_int(a / a.gcd(b)).mul_int(b), max_period)
 }
 
-fn allowed(needed: Integer, max_period: Size) -> Period {
+fn allowed(needed: Integer, max_period: Limit) -> Period {
   proved require needed.value() >= 1
   claim succeeds == (needed.value() <= period_limit(max_period))
   claim if succeeds { result == needed.value() }

@@ -3,6 +3,8 @@
 
 import big { Integer }
 import quasipoly { Formula, PeriodTooLong, n }
+import sim
+import tasks
 import ./recipes { Divisor, Recipe, formula_of }
 
 // Tries each multiple of the longer period in turn.
@@ -59,6 +61,34 @@ test "a period counts even if the answer doesn't keep it" {
 test "no formula is within a max_period of 0" {
   expect n().add(n(), max_period: 0) fails PeriodTooLong { max_period: 0, .. }
   expect n().floor_div(1, max_period: 0) fails PeriodTooLong { max_period: 0, .. }
+}
+
+test "every call takes a max_period up to the largest Int" {
+  max_period = each(1 << 48, (1 << 56) + 1, Int.max_value())
+  sevenths = n().floor_div(7)
+  expect n().floor_div(7, max_period) == sevenths
+  expect n().ceil_div(7, max_period) == n().ceil_div(7)
+  expect n().floor_mod(7, max_period) == n().floor_mod(7)
+  expect sevenths.add(n(), max_period) == sevenths.add(n())
+  expect sevenths.sub(n(), max_period) == sevenths.sub(n())
+  expect sevenths.mul(n(), max_period) == sevenths.mul(n())
+  expect n().overtakes(sevenths, max_period) == n().overtakes(sevenths)
+}
+
+test "a max_period over 2^48 acts as 2^48" {
+  max_period = each(1 << 48, (1 << 48) + 1, 1 << 56, (1 << 56) + 1, Int.max_value())
+  divisor = 281_474_976_710_657
+  refusal = PeriodTooLong { needed: Integer.from_int(divisor), max_period: 281_474_976_710_656 }
+  expect n().floor_div(divisor, max_period) fails PeriodTooLong(error) and error == refusal
+}
+
+test "a negative max_period is the caller's mistake" {
+  sim.allow_panics(1)
+  max_period = each(-1, Int.min_value())
+  expect tasks.isolated(() => n().add(n(), max_period)) fails tasks.StopReport {
+    reason: :panic,
+    ..,
+  }
 }
 
 test "arithmetic needs just the period that its formulas share" (left: Recipe, right: Recipe) {
