@@ -4,7 +4,7 @@
 //
 // A formula's memory grows with its period, and dividing n by d gives a period of d. Each call that
 // can lengthen a period takes a `max_period`, and fails with PeriodTooLong rather than work with a
-// longer one. By default only memory limits it, so pass one if a divisor comes from outside.
+// longer one. It's `default_max_period` if it's left out. For no limit, pass `Int.max_value()`.
 
 pub module
 
@@ -14,7 +14,6 @@ must terminate
 part core/lemmas/quasipoly
 
 import big { Integer, Nat }
-import system { no_limit }
 import ./core/factors { divides }
 import ./core/newton
 import ./core/parts { Parts, is_rising, period_limit }
@@ -22,6 +21,10 @@ import ./core/periods
 import ./core/polynomial
 import ./core/sequence { Divisor, Sequence }
 import ./core/signs
+
+// The `max_period` of a call that isn't given one. It's 2^22, and a formula of low degree with that
+// period takes about a gigabyte.
+pub const default_max_period: Size = 4_194_304
 
 pub type NonNegative = Int where it >= 0
 
@@ -149,7 +152,7 @@ pub spec fn Formula.combines_within(self, other: Formula, limit: Int) -> Bool {
   }
 }
 
-pub fn Formula.add(self, other: Formula, max_period: NonNegative = no_limit) -> Formula
+pub fn Formula.add(self, other: Formula, max_period: NonNegative = default_max_period) -> Formula
     fails PeriodTooLong {
   claim succeeds == @combines_within(other, period_limit(max_period))
   claim if fails PeriodTooLong(refusal) {
@@ -165,7 +168,7 @@ pub fn Formula.add(self, other: Formula, max_period: NonNegative = no_limit) -> 
   formula_of(@parts.add(other.parts, max_period))
 }
 
-pub fn Formula.sub(self, other: Formula, max_period: NonNegative = no_limit) -> Formula
+pub fn Formula.sub(self, other: Formula, max_period: NonNegative = default_max_period) -> Formula
     fails PeriodTooLong {
   claim succeeds == @combines_within(other, period_limit(max_period))
   claim if fails PeriodTooLong(refusal) {
@@ -181,7 +184,7 @@ pub fn Formula.sub(self, other: Formula, max_period: NonNegative = no_limit) -> 
   formula_of(@parts.add(other.parts.neg(), max_period))
 }
 
-pub fn Formula.mul(self, other: Formula, max_period: NonNegative = no_limit) -> Formula
+pub fn Formula.mul(self, other: Formula, max_period: NonNegative = default_max_period) -> Formula
     fails PeriodTooLong {
   claim succeeds == @combines_within(other, period_limit(max_period))
   claim if fails PeriodTooLong(refusal) {
@@ -241,8 +244,11 @@ pub spec fn Formula.divides_within(self, divisor: Int, limit: Int) -> Bool {
 }
 
 // Divides and rounds down, so -7 divided by 2 is -4.
-pub fn Formula.floor_div(self, divisor: Int, max_period: NonNegative = no_limit) -> Formula
-    fails DivisionByZero | PeriodTooLong {
+pub fn Formula.floor_div(
+  self,
+  divisor: Int,
+  max_period: NonNegative = default_max_period,
+) -> Formula fails DivisionByZero | PeriodTooLong {
   claim (fails DivisionByZero) == (divisor == 0)
   claim succeeds == (divisor != 0 and @divides_within(divisor, period_limit(max_period)))
   claim if fails PeriodTooLong(refusal) {
@@ -260,7 +266,7 @@ pub fn Formula.floor_div(self, divisor: Int, max_period: NonNegative = no_limit)
 }
 
 // Divides and rounds up, as in counting the pages that some lines need.
-pub fn Formula.ceil_div(self, divisor: Int, max_period: NonNegative = no_limit) -> Formula
+pub fn Formula.ceil_div(self, divisor: Int, max_period: NonNegative = default_max_period) -> Formula
     fails DivisionByZero | PeriodTooLong {
   claim (fails DivisionByZero) == (divisor == 0)
   claim succeeds == (divisor != 0 and @divides_within(divisor, period_limit(max_period)))
@@ -289,8 +295,11 @@ spec fn is_rounded_up(quotient: Int, dividend: Int, divisor: Int) -> Bool {
 }
 
 // What `floor_div` leaves over, which is 0 or has the divisor's sign.
-pub fn Formula.floor_mod(self, divisor: Int, max_period: NonNegative = no_limit) -> Formula
-    fails DivisionByZero | PeriodTooLong {
+pub fn Formula.floor_mod(
+  self,
+  divisor: Int,
+  max_period: NonNegative = default_max_period,
+) -> Formula fails DivisionByZero | PeriodTooLong {
   claim (fails DivisionByZero) == (divisor == 0)
   claim succeeds == (divisor != 0 and @divides_within(divisor, period_limit(max_period)))
   claim if fails PeriodTooLong(refusal) {
@@ -328,8 +337,11 @@ pub fn Formula.sum_through(self) -> Formula {
 
 // Finds the size from which this count is always greater than the other, or else the remainders
 // that prevent it. To let a tie do, add 1 to this count first.
-pub fn Formula.overtakes(self, other: Formula, max_period: NonNegative = no_limit) -> Overtaking
-    fails PeriodTooLong {
+pub fn Formula.overtakes(
+  self,
+  other: Formula,
+  max_period: NonNegative = default_max_period,
+) -> Overtaking fails PeriodTooLong {
   claim succeeds == @combines_within(other, period_limit(max_period))
   claim if fails PeriodTooLong(refusal) {
     refusal.is_over(max_period) and not @combines_within(other, refusal.needed.value() - 1)
