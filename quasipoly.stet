@@ -181,6 +181,8 @@ pub fn Formula.sub(self, other: Formula, max_period: NonNegative = default_max_p
     }
   }
 
+  // Negating copies the other formula, so a period that's too long is refused first.
+  _ = @parts.shared_period(other.parts, max_period)
   formula_of(@parts.add(other.parts.neg(), max_period))
 }
 
@@ -262,6 +264,7 @@ pub fn Formula.floor_div(
   }
 
   nonzero = Divisor.of(divisor) else fail DivisionByZero {}
+  @parts.check_period(max_period)
   formula_of(@parts.floor_div(nonzero, max_period))
 }
 
@@ -281,6 +284,7 @@ pub fn Formula.ceil_div(self, divisor: Int, max_period: NonNegative = default_ma
   }
 
   nonzero = Divisor.of(divisor) else fail DivisionByZero {}
+  @parts.check_period(max_period)
   negated = @parts.neg()
   proof parts.negation_divides_alike(@parts, negated, divisor)
   formula_of(negated.floor_div(nonzero, max_period).neg())
@@ -313,6 +317,7 @@ pub fn Formula.floor_mod(
   }
 
   nonzero = Divisor.of(divisor) else fail DivisionByZero {}
+  @parts.check_period(max_period)
   multiples = @parts.floor_div(nonzero, max_period).scale(Integer.from_int(divisor).neg())
   formula_of(@parts.add(multiples, max_period))
 }

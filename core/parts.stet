@@ -192,7 +192,7 @@ pub fn Parts.mul(self, other: Parts, max_period: Limit) -> Parts {
   Parts { sequences: List.filled_by(period, r => @part(r, period).mul(other.part(r, period))) }
 }
 
-fn Parts.shared_period(self, other: Parts, max_period: Limit) -> Period {
+pub fn Parts.shared_period(self, other: Parts, max_period: Limit) -> Period {
   claim succeeds == @combines_within(other, period_limit(max_period))
   claim if succeeds { result % @period() == 0 and result % other.period() == 0 }
   claim if fails PeriodTooLong(refusal) {
@@ -280,7 +280,18 @@ pub fn Parts.totals_through(self) -> Parts {
   Parts { sequences: List.filled_by(@period(), r => below.sequences[r].add(@sequences[r])) }
 }
 
+// Refuses parts whose period is too long already. A division does this before it copies them.
+pub fn Parts.check_period(self, max_period: Limit) {
+  claim succeeds == (@period() <= period_limit(max_period))
+  claim if fails PeriodTooLong(refusal) {
+    refusal.is_over(max_period) and refusal.needed.value() == @period()
+  }
+
+  _ = allowed(Integer.from_int(@period()), max_period)
+}
+
 pub fn Parts.floor_div(take self, divisor: Divisor, max_period: Limit) -> Parts {
+  proved require @period() <= period_limit(max_period)
   claim succeeds == (old self).divides_within(divisor, period_limit(max_period))
   claim if fails PeriodTooLong(refusal) {
     refusal.is_over(max_period)
@@ -305,6 +316,7 @@ pub fn Parts.floor_div(take self, divisor: Divisor, max_period: Limit) -> Parts 
 // Lengthens the period until each part leaves just one remainder. Every pass lengthens it only by
 // what's unavoidable, and there are no more passes than the degree.
 fn Parts.spread_for(take self, divisor: Divisor, max_period: Limit) -> Parts {
+  proved require @period() <= period_limit(max_period)
   claim if succeeds {
     result.same_counts(old self) and result.has_one_remainder_each(divisor)
   }
@@ -317,7 +329,6 @@ fn Parts.spread_for(take self, divisor: Divisor, max_period: Limit) -> Parts {
     refusal.is_over(max_period) and (old self).needs(divisor, refusal.needed.value())
   }
 
-  _ = allowed(Integer.from_int(@period()), max_period)
   var parts = self, period = parts.period()
   loop {
     invariant parts.same_counts(old self) and parts.period() == period

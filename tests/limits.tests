@@ -58,6 +58,27 @@ test "a period counts even if the answer doesn't keep it" {
   expect n().floor_mod(7).floor_div(7, max_period: 6) fails PeriodTooLong { .. }
 }
 
+type Call = add | sub | mul | overtakes | floor_div | ceil_div | floor_mod
+
+test "a formula that's too long already is refused without being copied" {
+  long = n().floor_div(20_000)
+  short = n()
+  call = each(Call.all)
+
+  // A copy would take several megabytes.
+  expect tasks.isolated(limits: tasks.Limits { memory: 256 << 10 }, () => {
+    match call {
+      :add => _ = short.add(long, max_period: 10)
+      :sub => _ = short.sub(long, max_period: 10)
+      :mul => _ = short.mul(long, max_period: 10)
+      :overtakes => _ = short.overtakes(long, max_period: 10)
+      :floor_div => _ = long.floor_div(2, max_period: 10)
+      :ceil_div => _ = long.ceil_div(2, max_period: 10)
+      :floor_mod => _ = long.floor_mod(2, max_period: 10)
+    }
+  }) fails PeriodTooLong { max_period: 10, .. }
+}
+
 test "no formula is within a max_period of 0" {
   expect n().add(n(), max_period: 0) fails PeriodTooLong { max_period: 0, .. }
   expect n().floor_div(1, max_period: 0) fails PeriodTooLong { max_period: 0, .. }
