@@ -91,6 +91,7 @@ pub proof fn Formula.equals_by_counts(self, other: Formula) {
 
 // Every formula is made here, so that it has its shortest period.
 fn formula_of(take any_parts: Parts) -> Formula {
+  claim result.period() <= (old any_parts).period()
   claim every size: Natural {
     result.count(size.value) == (old any_parts).count(size.value)
   }
@@ -159,6 +160,7 @@ pub fn Formula.add(self, other: Formula, max_period: NonNegative = default_max_p
     refusal.is_over(max_period) and not @combines_within(other, refusal.needed.value() - 1)
   }
 
+  claim if succeeds { result.period() <= max_period }
   claim if succeeds {
     every size: Natural {
       result.count(size.value) == @count(size.value) + other.count(size.value)
@@ -175,6 +177,7 @@ pub fn Formula.sub(self, other: Formula, max_period: NonNegative = default_max_p
     refusal.is_over(max_period) and not @combines_within(other, refusal.needed.value() - 1)
   }
 
+  claim if succeeds { result.period() <= max_period }
   claim if succeeds {
     every size: Natural {
       result.count(size.value) == @count(size.value) - other.count(size.value)
@@ -193,6 +196,7 @@ pub fn Formula.mul(self, other: Formula, max_period: NonNegative = default_max_p
     refusal.is_over(max_period) and not @combines_within(other, refusal.needed.value() - 1)
   }
 
+  claim if succeeds { result.period() <= max_period }
   claim if succeeds {
     every size: Natural {
       result.count(size.value) == @count(size.value) * other.count(size.value)
@@ -257,6 +261,7 @@ pub fn Formula.floor_div(
     refusal.is_over(max_period) and not @divides_within(divisor, refusal.needed.value() - 1)
   }
 
+  claim if succeeds { result.period() <= max_period }
   claim if succeeds {
     every size: Natural {
       result.count(size.value) == @count(size.value).floor_div(divisor)
@@ -277,6 +282,7 @@ pub fn Formula.ceil_div(self, divisor: Int, max_period: NonNegative = default_ma
     refusal.is_over(max_period) and not @divides_within(divisor, refusal.needed.value() - 1)
   }
 
+  claim if succeeds { result.period() <= max_period }
   claim if succeeds {
     every size: Natural {
       is_rounded_up(result.count(size.value), @count(size.value), divisor)
@@ -310,6 +316,7 @@ pub fn Formula.floor_mod(
     refusal.is_over(max_period) and not @divides_within(divisor, refusal.needed.value() - 1)
   }
 
+  claim if succeeds { result.period() <= max_period }
   claim if succeeds {
     every size: Natural {
       result.count(size.value) == @count(size.value).floor_mod(divisor)

@@ -166,6 +166,7 @@ pub fn Parts.add(self, other: Parts, max_period: Limit) -> Parts {
     refusal.is_over(max_period) and not @combines_within(other, refusal.needed.value() - 1)
   }
 
+  claim if succeeds { result.period() <= period_limit(max_period) }
   claim if succeeds {
     every n: Natural {
       result.count(n.value) == @count(n.value) + other.count(n.value)
@@ -182,6 +183,7 @@ pub fn Parts.mul(self, other: Parts, max_period: Limit) -> Parts {
     refusal.is_over(max_period) and not @combines_within(other, refusal.needed.value() - 1)
   }
 
+  claim if succeeds { result.period() <= period_limit(max_period) }
   claim if succeeds {
     every n: Natural {
       result.count(n.value) == @count(n.value) * other.count(n.value)
@@ -381,6 +383,7 @@ fn Parts.period_needed(self, divisor: Divisor, max_period: Limit) -> Period {
 // multiples, so only primes are ever tried.
 pub fn Parts.shortest(take self) -> Parts {
   claim result.same_counts(old self) and has_shortest_period(result)
+  claim result.period() <= (old self).period()
 
   var parts = self, period = parts.period(), factor = 2, refused = List<Int>()
   while factor <= period {
