@@ -58,6 +58,15 @@ test "a period counts even if the answer doesn't keep it" {
   expect n().floor_mod(7).floor_div(7, max_period: 6) fails PeriodTooLong { .. }
 }
 
+test "a retry with a division's needed may be refused again" {
+  total = n().sum_below()
+  expect total.floor_div(1024, max_period: 100) fails PeriodTooLong(first)
+    and first.needed.to_int() == 1024
+  expect total.floor_div(1024, max_period: 1024) fails PeriodTooLong(second)
+    and second.needed.to_int() == 2048
+  expect total.floor_div(1024, max_period: 2048) succeeds
+}
+
 type Call = add | sub | mul | overtakes | floor_div | ceil_div | floor_mod
 
 test "a formula that's too long already is refused without being copied" {
