@@ -80,7 +80,7 @@ pub fn Sequence.final_sign(self) -> Int {
   @differences.last()?.sign() else 0
 }
 
-// Returns the value at a position, which isn't negative.
+// Returns the value at a position. At a negative one, it's what the same polynomial gives there.
 pub fn Sequence.at(self, position: Integer) -> Integer {
   claim if position.value() >= 0 { result.value() == @value(position.value()) }
 
@@ -209,6 +209,14 @@ pub fn Sequence.pow(self, exponent: Size) -> Sequence {
   count = Int.of(i128(degree) * exponent + 1) else out_of_memory()
   powers = List.filled_by(count, i => @at(Integer.from_int(i)).pow(exponent))
   Sequence.starting_with(powers)
+}
+
+// Returns the sequence of the values at the positions that another sequence gives.
+pub fn Sequence.at_each(self, positions: Sequence) -> Sequence {
+  degree = i128(max(@size() - 1, 0)) * max(positions.size() - 1, 0)
+  count = Int.of(degree + 1) else out_of_memory()
+  values = List.filled_by(count, i => @at(positions.at(Integer.from_int(i))))
+  Sequence.starting_with(values)
 }
 
 // Returns the sequence of the totals of the values before each position. It starts at 0, and its

@@ -53,3 +53,15 @@ test "a section picks evenly spaced values" (differences: Differences) {
   section = Sequence.new(integers(differences)).section(start, stride)
   expect section.first_values(10) == List.filled_by(10, i => values[start + stride * i])
 }
+
+test "a polynomial carries on to negative positions" {
+  squares = Sequence.starting_with(integers([0, 1, 4]))
+  countdown = Sequence.starting_with(integers([2, 1]))
+  expect squares.at_each(countdown).first_values(6) == integers([4, 1, 0, 1, 4, 9])
+}
+
+test "one sequence can give another's positions" (outer: Differences, inner: Differences) {
+  values = Sequence.new(integers(outer))
+  positions = Sequence.new(integers(inner))
+  expect values.at_each(positions).first_values(45) == stepped(inner, 45).map(at => values.at(at))
+}
