@@ -1,4 +1,4 @@
-// Finds exactly where a sequence stops dipping to 0 or below, without visiting each position.
+// Finds exactly where a sequence dips to 0 or below, without visiting each position.
 //
 // `differences[1..]` are the differences of the sequence's gaps, and `differences[level..]` those
 // of its gaps taken `level` times over. Wherever one level keeps its sign, the level before it
@@ -12,6 +12,9 @@ import ./signs { is_positive_from, keeps_sign }
 
 // The positions `low..=high`, and a level that keeps its sign over them.
 data Span { level: Size, low: Integer, high: Integer }
+
+// The positions `low..=high`, none of whose values is positive.
+pub data Dip { low: Integer, high: Integer }
 
 // The spans follow one another from position 0, with no gaps, and each is as it says.
 spec fn are_in_order(spans: [Span], differences: [Integer]) -> Bool {
@@ -60,6 +63,43 @@ pub fn last_dip(sequence: Sequence) -> Integer? {
   }
 
   none
+}
+
+// Returns the first position whose value isn't positive, or none if they all are.
+pub fn first_dip(sequence: Sequence) -> Integer? {
+  sign = sequence.final_sign()
+  if sign == 0 { return Integer.from_int(0) }
+
+  // From here on the values keep their final sign, so the first dip can't be any later.
+  end = past_dips(sequence.scale(Integer.from_int(sign)).differences)
+  earliest = try dips_through(sequence.differences, end).last()
+  earliest.low
+}
+
+// Returns all the positions whose values aren't positive.
+pub fn dips(sequence: Sequence) -> List<Dip> {
+  require sequence.final_sign() > 0
+
+  dips_through(sequence.differences, past_dips(sequence.differences))
+}
+
+// Returns the dips in `0..=end`, from the last to the first. One may start right after another.
+fn dips_through(differences: [Integer], take end: Integer) -> List<Dip> {
+  proved require differences.size > 0 and end.value() >= 0
+
+  var found = List<Dip>()
+  var waiting: List<Span> = [
+    Span { level: differences.size - 1, low: Integer.from_int(0), high: end },
+  ]
+
+  while waiting.pop() is some(span) {
+    split_at_turns(differences, span, edit waiting)
+    if is_positive(differences, span.high) { continue }
+    low = waiting.last()?.high.add_int(1) else Integer.from_int(0)
+    found.push(Dip { low, high: span.high })
+  }
+
+  found
 }
 
 // Returns a position from which every value is positive. The last level is a positive constant, and
