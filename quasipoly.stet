@@ -33,6 +33,8 @@ pub type Natural = newton.Natural
 
 pub type PeriodTooLong = parts.PeriodTooLong
 
+pub type NegativeSize = parts.NegativeSize
+
 pub data DivisionByZero {}
 
 pub DivisionByZero is Shown {
@@ -345,6 +347,15 @@ pub fn Formula.sum_through(self) -> Formula {
   }
 
   formula_of(@parts.totals_through())
+}
+
+// Returns the formula that gives, at each size, this count at the size that `inner` gives there.
+pub fn Formula.at_formula(
+  self,
+  inner: Formula,
+  max_period: NonNegative = default_max_period,
+) -> Formula fails PeriodTooLong | NegativeSize {
+  formula_of(@parts.at_parts(inner.parts, max_period))
 }
 
 // Finds the size from which this count is always greater than the other, or else the remainders

@@ -1,9 +1,9 @@
 // A formula's *parts* are a sequence for each remainder, so their number is its period. The count
 // at the size `period * q + r` is the value of part r at position q.
 
-part lemmas/parts
+part lookups, lemmas/parts
 
-import big { Integer }
+import big { Integer, Nat }
 import ./factors { divides }
 import ./leftovers
 import ./newton { Natural }

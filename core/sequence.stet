@@ -154,6 +154,9 @@ pub fn Sequence.add(self, other: Sequence) -> Sequence {
   Sequence.new(sums)
 }
 
+// Adds the same amount to every value.
+pub fn Sequence.raise(self, take amount: Integer) -> Sequence { @add(Sequence.new([amount])) }
+
 pub fn Sequence.scale(self, factor: Integer) -> Sequence {
   claim every q: Natural { result.value(q.value) == factor.value() * @value(q.value) }
 
@@ -257,6 +260,13 @@ pub fn Sequence.floor_div(self, divisor: Divisor) -> Sequence {
   }
 
   Sequence.new(quotients)
+}
+
+// Returns what the first value leaves over when it's divided.
+pub fn Sequence.first_remainder(self, divisor: Int) -> Int {
+  require divisor >= 1
+
+  divide(@at(Integer.from_int(0)), Integer.from_int(divisor)).remainder.to_int() else never
 }
 
 // The values' remainders repeat only after a multiple of this many positions. It's none if
