@@ -28,12 +28,22 @@ pub const default_max_period: Size = 4_194_304
 
 pub type NonNegative = Int where it >= 0
 
+pub type Positive = Int where it >= 1
+
 // For claims: any whole number from 0 up, however large.
 pub type Natural = newton.Natural
 
 pub type PeriodTooLong = parts.PeriodTooLong
 
 pub type NegativeSize = parts.NegativeSize
+
+// No one formula gives a loop's totals at every size. This one is right at `size` and at every
+// larger size, and wrong at the size before.
+pub data OnlyFrom { size: Nat, formula: Formula }
+
+pub OnlyFrom is Shown {
+  fn text(self) -> Text { "one formula gives the count only from n = {@size} on" }
+}
 
 pub data DivisionByZero {}
 
@@ -356,6 +366,24 @@ pub fn Formula.at_formula(
   max_period: NonNegative = default_max_period,
 ) -> Formula fails PeriodTooLong | NegativeSize {
   formula_of(@parts.at_parts(inner.parts, max_period))
+}
+
+// Returns the total of this formula's counts at `start`, `start + step` and so on, while that's
+// less than `stop`. Where `stop` is at or below `start`, the total is 0.
+pub fn Formula.sum_range(
+  self,
+  start: Formula,
+  stop: Formula,
+  step: Positive = 1,
+  max_period: NonNegative = default_max_period,
+) -> Formula fails PeriodTooLong | NegativeSize | OnlyFrom {
+  totals = @parts.loop_totals(start.parts, stop.parts, step, max_period)
+  formula = formula_of(totals.parts)
+  if not totals.right_from.is_zero() {
+    fail OnlyFrom { size: totals.right_from.magnitude, formula }
+  }
+
+  formula
 }
 
 // Finds the size from which this count is always greater than the other, or else the remainders

@@ -1,14 +1,14 @@
 // A formula's *parts* are a sequence for each remainder, so their number is its period. The count
 // at the size `period * q + r` is the value of part r at position q.
 
-part lookups, lemmas/parts
+part lookups, loops, lemmas/parts
 
 import big { Integer, Nat }
 import ./factors { divides }
 import ./leftovers
 import ./newton { Natural }
 import ./periods { fits_period, has_shortest_period, keeps_factor }
-import ./search
+import ./search { Dip }
 import ./sequence { Divisor, Sequence, divide }
 
 pub type Period = Int where 1 <= it <= Size.max_items()
@@ -497,7 +497,7 @@ fn Parts.part(self, remainder: Size, period: Period) -> Sequence {
 }
 
 // Returns the least one.
-fn common_multiple(a: Period, b: Period, max_period: Limit) -> Period {
+fn common_multiple(a: Period, b: Step, max_period: Limit) -> Period {
   spec least = factors.least_multiple(a, b)
   claim succeeds == (least <= period_limit(max_period))
   claim if succeeds {

@@ -7,7 +7,7 @@
 
 import big { Integer }
 import ./newton { Natural, exact, value }
-import ./sequence { Sequence, evaluate }
+import ./sequence { Sequence, divide, evaluate }
 import ./signs { is_positive_from, keeps_sign }
 
 // The positions `low..=high`, and a level that keeps its sign over them.
@@ -15,6 +15,17 @@ data Span { level: Size, low: Integer, high: Integer }
 
 // The positions `low..=high`, none of whose values is positive.
 pub data Dip { low: Integer, high: Integer }
+
+// Returns the same dip in one of the sequence's sections. If it misses them, `low` is over `high`.
+pub fn Dip.section(self, start: Size, stride: Size) -> Dip {
+  require start < stride
+
+  divisor = Integer.from_int(stride)
+  Dip {
+    low: divide(@low.add_int(stride - 1 - start), divisor).quotient,
+    high: divide(@high.sub_int(start), divisor).quotient,
+  }
+}
 
 // The spans follow one another from position 0, with no gaps, and each is as it says.
 spec fn are_in_order(spans: [Span], differences: [Integer]) -> Bool {
@@ -100,6 +111,19 @@ fn dips_through(differences: [Integer], take end: Integer) -> List<Dip> {
   }
 
   found
+}
+
+// Returns the last of some positions whose value isn't 0. That takes no more tries than the
+// sequence has differences, since a polynomial has no more roots than its degree.
+pub fn last_nonzero(sequence: Sequence, positions: Dip) -> Integer? {
+  if sequence.size() == 0 { return none }
+  var position = copy positions.high
+  while position.compare(positions.low) >= 0 {
+    if not sequence.at(position).is_zero() { return position }
+    position = position.sub_int(1)
+  }
+
+  none
 }
 
 // Returns a position from which every value is positive. The last level is a positive constant, and

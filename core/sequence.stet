@@ -154,6 +154,8 @@ pub fn Sequence.add(self, other: Sequence) -> Sequence {
   Sequence.new(sums)
 }
 
+pub fn Sequence.sub(self, other: Sequence) -> Sequence { @add(other.scale(Integer.from_int(-1))) }
+
 // Adds the same amount to every value.
 pub fn Sequence.raise(self, take amount: Integer) -> Sequence { @add(Sequence.new([amount])) }
 
