@@ -67,7 +67,19 @@ test "a retry with a division's needed may be refused again" {
   expect total.floor_div(1024, max_period: 2048) succeeds
 }
 
-type Call = add | sub | mul | overtakes | floor_div | ceil_div | floor_mod
+type Call =
+  | add
+  | sub
+  | mul
+  | overtakes
+  | floor_div
+  | ceil_div
+  | floor_mod
+  | count
+  | inner
+  | body
+  | start
+  | stop
 
 test "a formula that's too long already is refused without being copied" {
   long = n().floor_div(20_000)
@@ -84,6 +96,11 @@ test "a formula that's too long already is refused without being copied" {
       :floor_div => _ = long.floor_div(2, max_period: 10)
       :ceil_div => _ = long.ceil_div(2, max_period: 10)
       :floor_mod => _ = long.floor_mod(2, max_period: 10)
+      :count => _ = long.at_formula(short, max_period: 10)
+      :inner => _ = short.at_formula(long, max_period: 10)
+      :body => _ = long.sum_range(short, short, max_period: 10)
+      :start => _ = short.sum_range(long, short, max_period: 10)
+      :stop => _ = short.sum_range(short, long, max_period: 10)
     }
   }) fails PeriodTooLong { max_period: 10, .. }
 }
@@ -91,6 +108,8 @@ test "a formula that's too long already is refused without being copied" {
 test "no formula is within a max_period of 0" {
   expect n().add(n(), max_period: 0) fails PeriodTooLong { max_period: 0, .. }
   expect n().floor_div(1, max_period: 0) fails PeriodTooLong { max_period: 0, .. }
+  expect n().at_formula(n(), max_period: 0) fails PeriodTooLong { max_period: 0, .. }
+  expect n().sum_range(n(), n(), max_period: 0) fails PeriodTooLong { max_period: 0, .. }
 }
 
 test "every call takes a max_period up to the largest Int" {
@@ -103,6 +122,8 @@ test "every call takes a max_period up to the largest Int" {
   expect sevenths.sub(n(), max_period) == sevenths.sub(n())
   expect sevenths.mul(n(), max_period) == sevenths.mul(n())
   expect n().overtakes(sevenths, max_period) == n().overtakes(sevenths)
+  expect sevenths.at_formula(n(), max_period) == sevenths
+  expect sevenths.sum_range(quasipoly.constant(0), n(), 1, max_period) == sevenths.sum_below()
 }
 
 test "a max_period over 2^48 acts as 2^48" {

@@ -28,7 +28,7 @@ pub fn period_needed(formulas: [Formula], divisor: Size, limit: Size) -> Size? {
 }
 
 // The failure names the first negative count, as far as the counts go.
-pub fn expect_first_negative(refusal: NegativeSize, formula: Formula, counts: [Integer]) {
+fn expect_first_negative(refusal: NegativeSize, formula: Formula, counts: [Integer]) {
   expect refusal.value.negative and formula.at_big(refusal.size) == refusal.value
   if counts.find_where(count => count.negative) is some(first) {
     expect refusal.size.to_u64() == u64(first)

@@ -4,7 +4,8 @@ import big { Integer }
 import quasipoly { Formula, NegativeSize, OnlyFrom, PeriodTooLong, big_constant, constant, n }
 import sim
 import tasks
-import ./lookups { negative_size, ten_to }
+import ./lookups { ShortRecipe, negative_size, period_needed, ten_to }
+import ./recipes { counted, formula_of }
 
 fn only_from(size: Integer, take formula: Formula) -> OnlyFrom {
   OnlyFrom { size: size.magnitude, formula }
@@ -112,5 +113,99 @@ test "a step below 1 is the caller's mistake" {
   expect tasks.isolated(() => n().sum_range(constant(0), n(), step)) fails tasks.StopReport {
     reason: :panic,
     ..,
+  }
+}
+
+type Curve = Int where -1 <= it <= 1
+type Slope = Int where -3 <= it <= 3
+type Offset = Int where -20 <= it <= 20
+type Stride = Int where 1 <= it <= 6
+
+// A bound that's small enough for its loop to be run. Odd sizes have a slope of their own.
+data Bound { curve: Curve, slope: Slope, odd_slope: Slope, offset: Offset, divisor: Stride }
+
+fn Bound.at(self, size: Int) -> Int {
+  slope = @slope + @odd_slope * (size % 2)
+  (@curve * (size * size / 4) + slope * size + @offset).floor_div(@divisor)
+}
+
+fn Bound.formula(self) -> Formula {
+  slope = n().floor_mod(2).mul_int(@odd_slope).add_int(@slope)
+  curve = n().pow(2).floor_div(4).mul_int(@curve)
+  curve.add(slope.mul(n())).add_int(@offset).floor_div(@divisor)
+}
+
+fn Bound.never_negative(self) -> Bound {
+  Bound {
+    ..self,
+    curve: @curve.abs(),
+    slope: @slope.abs(),
+    odd_slope: @odd_slope.abs(),
+    offset: @offset.abs(),
+  }
+}
+
+// A bound that goes negative does so before this size.
+const sizes = 100
+
+// Runs the loop at each size, without the package.
+fn run(body: ShortRecipe, start: Bound, stop: Bound, step: Stride) -> List<Integer> {
+  counts = counted(body, sizes * sizes / 4 + 6 * sizes + 20)
+  List.filled_by(sizes, size => {
+    var total = Integer.from_int(0)
+    for index in start.at(size)..stop.at(size) by step { total = total.add(counts[index]) }
+    total
+  })
+}
+
+test "a formula agrees with running its loop, from just the size that's given" (
+  body: ShortRecipe,
+  any_start: Bound,
+  stop: Bound,
+  step: Stride,
+) {
+  set_time_limit(120s)
+  start = any_start.never_negative()
+  totals = run(body, start, stop, step)
+  var first = 0
+  formula = formula_of(body).sum_range(start.formula(), stop.formula(), step) catch OnlyFrom(only) {
+    first = only.size.to_integer().to_int() else panic("the bounds are small")
+    expect first > 0
+    only.formula
+  }
+
+  for size in first..sizes { expect formula.at(size) == totals[size] }
+  if 0 < first <= sizes { expect formula.at(first - 1) != totals[first - 1] }
+}
+
+test "a loop is refused just if its period is too long or it starts below 0" (
+  recipe: ShortRecipe,
+  start: Bound,
+  stop: Bound,
+  step: Stride,
+) {
+  set_time_limit(120s)
+  body = formula_of(recipe).add(n().floor_div(each(1, 4, 9)))
+  lap = body.period() / body.period().gcd(step) * step
+  from = start.formula()
+  to = stop.formula()
+  needed = period_needed([from, to], lap, 500) else {
+    expect body.sum_range(from, to, step, max_period: 500) fails PeriodTooLong { .. }
+    return
+  }
+
+  expect body.sum_range(from, to, step, max_period: needed - 1) fails PeriodTooLong(refusal)
+    and refusal.needed.to_int() == needed
+
+  starts = List.filled_by(sizes, size => Integer.from_int(start.at(size)))
+  if starts.find_where(index => index.negative) is some(first) {
+    expect body.sum_range(from, to, step, max_period: needed) fails NegativeSize(negative)
+      and negative == negative_size(first, start.at(first))
+  } else {
+    formula = body.sum_range(from, to, step, max_period: needed) catch OnlyFrom(only) {
+      only.formula
+    }
+
+    expect formula.period() <= needed
   }
 }
