@@ -26,6 +26,24 @@ pub proof fn divides_values(differences: [Int], divisor: Int, q: Int) {
   }
 }
 
+// It works the other way too: a divisor of the first values divides as many differences.
+pub proof fn divides_entry(differences: [Int], divisor: Int, k: Int) {
+  require k >= 0, every i in 0..k + 1 { divides(divisor, value(differences, i)) }
+  decreases k
+  claim divides(divisor, newton.entry(differences, k))
+
+  prove divides(divisor, value(differences, 0))
+
+  if k > 0 {
+    prove every i in 0..k { divides(divisor, value(rest(differences), i)) } by {
+      newton.one_step(differences, i)
+      prove divides(divisor, value(differences, i + 1))
+    }
+
+    divides_entry(rest(differences), divisor, k - 1)
+  }
+}
+
 // If it divides all the gaps, every value leaves the first one's remainder.
 proof fn keeps_remainder(differences: [Int], divisor: Int, q: Int) {
   require divisor != 0, divides_after(divisor, differences, 0), q >= 0

@@ -68,21 +68,27 @@ pub proof fn linear(total: [Int], x: Int, a: [Int], y: Int, b: [Int], q: Int) {
   }
 }
 
-// The ways to choose k things out of q, by Pascal's triangle.
+// The ways to choose k things out of q, by Pascal's triangle. The same rule carries it back to a
+// negative q.
 pub spec fn choose(q: Int, k: Int) -> Int {
-  decreases q
+  decreases max(q, -q) + max(k, 0)
 
-  if k <= 0 { 1 } else if q <= 0 { 0 } else { choose(q - 1, k - 1) + choose(q - 1, k) }
+  if k <= 0 { return 1 }
+  if q == 0 { return 0 }
+  if q > 0 { choose(q - 1, k - 1) + choose(q - 1, k) } else { choose(q + 1, k) - choose(q, k - 1) }
 }
 
 pub proof fn next_choice(q: Int, k: Int) {
-  require q >= 0, k >= 0
-  decreases q
+  require k >= 0
+  decreases max(q, -q) + k
   claim choose(q, k + 1) * (k + 1) == choose(q, k) * (q - k)
 
   if q > 0 {
     next_choice(q - 1, k)
     if k > 0 { next_choice(q - 1, k - 1) }
+  } else if q < 0 {
+    next_choice(q + 1, k)
+    if k > 0 { next_choice(q, k - 1) }
   }
 }
 

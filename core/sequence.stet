@@ -7,6 +7,7 @@
 
 import big { Integer }
 import ./closure
+import ./composition
 import ./factors { divides }
 import ./leftovers
 import ./newton { Natural, exact }
@@ -83,6 +84,7 @@ pub fn Sequence.final_sign(self) -> Int {
 // Returns the value at a position. At a negative one, it's what the same polynomial gives there.
 pub fn Sequence.at(self, position: Integer) -> Integer {
   claim if position.value() >= 0 { result.value() == @value(position.value()) }
+  claim result.value() == newton.terms(exact(@differences), position.value(), @size())
 
   evaluate(@differences, position)
 }
@@ -90,15 +92,17 @@ pub fn Sequence.at(self, position: Integer) -> Integer {
 // Newton's formula: difference k counts once for each way to choose k things out of `position`.
 pub fn evaluate(differences: [Integer], position: Integer) -> Integer {
   spec q = position.value()
+  claim result.value() == newton.terms(exact(differences), q, differences.size)
   claim if q >= 0 { result.value() == newton.value(exact(differences), q) } by {
     newton.newtons_formula(exact(differences), q)
   }
 
   var total = differences.first() else Integer.from_int(0)
   var ways = position
+  proof newton.next_choice(q, 0)
   for k in 1..differences.size {
-    invariant if q >= 0 { total.value() == newton.terms(exact(differences), q, k) }
-    invariant if q >= 0 { ways.value() == newton.choose(q, max(k - 1, 1)) }
+    invariant total.value() == newton.terms(exact(differences), q, k)
+    invariant ways.value() == newton.choose(q, max(k - 1, 1))
 
     if k > 1 { ways = next_ways(ways, position, k) }
     total = total.add(differences[k].mul(ways))
@@ -111,9 +115,7 @@ pub fn evaluate(differences: [Integer], position: Integer) -> Integer {
 fn next_ways(ways: Integer, position: Integer, k: Size) -> Integer {
   require k >= 1
   spec q = position.value()
-  claim if q >= 0 and ways.value() == newton.choose(q, k - 1) {
-    result.value() == newton.choose(q, k)
-  } by {
+  claim if ways.value() == newton.choose(q, k - 1) { result.value() == newton.choose(q, k) } by {
     newton.next_choice(q, k - 1)
     newton.quotient_is_unique(ways.value() * (q - (k - 1)), k, newton.choose(q, k), 0)
   }
@@ -218,6 +220,18 @@ pub fn Sequence.pow(self, exponent: Size) -> Sequence {
 
 // Returns the sequence of the values at the positions that another sequence gives.
 pub fn Sequence.at_each(self, positions: Sequence) -> Sequence {
+  claim every q: Natural {
+    if positions.value(q.value) >= 0 { result.value(q.value) == @value(positions.value(q.value)) }
+  } by {
+    composition.fits(
+      exact(result.differences),
+      exact(@differences),
+      exact(positions.differences),
+      max(@size() - 1, 0) * max(positions.size() - 1, 0) + 1,
+      q.value,
+    )
+  }
+
   degree = i128(max(@size() - 1, 0)) * max(positions.size() - 1, 0)
   count = Int.of(degree + 1) else out_of_memory()
   values = List.filled_by(count, i => @at(positions.at(Integer.from_int(i))))
