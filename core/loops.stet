@@ -21,7 +21,7 @@ fn Outlook.of(length: Sequence) -> Outlook {
     return Outlook { ends_running: true, exceptions: search.dips(length) }
   }
 
-  shortfall = length.scale(Integer.from_int(-1)).raise(Integer.from_int(1))
+  shortfall = length.neg().raise(Integer.from_int(1))
   Outlook { ends_running: false, exceptions: search.dips(shortfall) }
 }
 

@@ -16,9 +16,13 @@ data Span { level: Size, low: Integer, high: Integer }
 // The positions `low..=high`, none of whose values is positive.
 pub data Dip { low: Integer, high: Integer }
 
+pub spec fn Dip.covers(self, q: Int) -> Bool { @low.value() <= q <= @high.value() }
+
 // Returns the same dip in one of the sequence's sections. If it misses them, `low` is over `high`.
 pub fn Dip.section(self, start: Size, stride: Size) -> Dip {
   require start < stride
+  claim every q: Natural { result.covers(q.value) == @covers(stride * q.value + start) }
+  claim if @low.value() >= 0 { result.low.value() >= 0 }
 
   divisor = Integer.from_int(stride)
   Dip {
@@ -78,32 +82,60 @@ pub fn last_dip(sequence: Sequence) -> Integer? {
 
 // Returns the first position whose value isn't positive, or none if they all are.
 pub fn first_dip(sequence: Sequence) -> Integer? {
+  claim if result is some(dip) { dip.value() >= 0 and sequence.value(dip.value()) <= 0 }
+  claim every q: Natural {
+    if sequence.value(q.value) <= 0 { result is some(dip) and dip.value() <= q.value }
+  }
+
   sign = sequence.final_sign()
   if sign == 0 { return Integer.from_int(0) }
 
   // From here on the values keep their final sign, so the first dip can't be any later.
-  end = past_dips(sequence.scale(Integer.from_int(sign)).differences)
+  rising = if sign > 0 { sequence } else { sequence.neg() }
+  end = past_dips(rising.differences)
   earliest = try dips_through(sequence.differences, end).last()
   earliest.low
 }
 
 // Returns all the positions whose values aren't positive.
 pub fn dips(sequence: Sequence) -> List<Dip> {
-  require sequence.final_sign() > 0
+  proved require sequence.final_sign() > 0
+  claim every dip in result { dip.low.value() >= 0 }
+  claim every q: Natural {
+    (sequence.value(q.value) <= 0) == any dip in result { dip.covers(q.value) }
+  }
 
   dips_through(sequence.differences, past_dips(sequence.differences))
 }
 
+// They're all the dips in `low..=high`, and none starts before the last one does.
+spec fn are_dips(found: [Dip], differences: [Int], low: Int, high: Int) -> Bool {
+  (every dip in found {
+    low <= found[found.size - 1].low.value() <= dip.low.value() <= dip.high.value()
+      and every q in dip.low.value()..dip.high.value() + 1 { value(differences, q) <= 0 }
+  })
+    and every q in low..high + 1 {
+      value(differences, q) > 0 or any dip in found { dip.covers(q) }
+    }
+}
+
 // Returns the dips in `0..=end`, from the last to the first. One may start right after another.
-fn dips_through(differences: [Integer], take end: Integer) -> List<Dip> {
+fn dips_through(differences: [Integer], end: Integer) -> List<Dip> {
   proved require differences.size > 0 and end.value() >= 0
+  claim are_dips(result, exact(differences), 0, end.value())
+
+  top = differences.size - 1
+  prove every q in 0..end.value() + 1 {
+    value(exact(differences[top..]), q) == differences[top].value()
+  }
 
   var found = List<Dip>()
-  var waiting: List<Span> = [
-    Span { level: differences.size - 1, low: Integer.from_int(0), high: end },
-  ]
-
+  var waiting: List<Span> = [Span { level: top, low: Integer.from_int(0), high: end }]
   while waiting.pop() is some(span) {
+    invariant are_in_order(waiting, differences)
+    invariant are_dips(found, exact(differences), end_of(waiting), end.value())
+    decreases end_of(waiting)
+
     split_at_turns(differences, span, edit waiting)
     if is_positive(differences, span.high) { continue }
     low = waiting.last()?.high.add_int(1) else Integer.from_int(0)
@@ -116,9 +148,24 @@ fn dips_through(differences: [Integer], take end: Integer) -> List<Dip> {
 // Returns the last of some positions whose value isn't 0. That takes no more tries than the
 // sequence has differences, since a polynomial has no more roots than its degree.
 pub fn last_nonzero(sequence: Sequence, positions: Dip) -> Integer? {
+  proved require positions.low.value() >= 0
+  claim if result is some(last) {
+    positions.covers(last.value()) and sequence.value(last.value()) != 0
+  }
+
+  claim every q: Natural {
+    if positions.covers(q.value) and sequence.value(q.value) != 0 {
+      result is some(last) and q.value <= last.value()
+    }
+  }
+
   if sequence.size() == 0 { return none }
   var position = copy positions.high
   while position.compare(positions.low) >= 0 {
+    invariant position.value() <= positions.high.value()
+    invariant every q in position.value() + 1..positions.high.value() + 1 { sequence.value(q) == 0 }
+    decreases position.value() - positions.low.value() + 1
+
     if not sequence.at(position).is_zero() { return position }
     position = position.sub_int(1)
   }

@@ -156,10 +156,33 @@ pub fn Sequence.add(self, other: Sequence) -> Sequence {
   Sequence.new(sums)
 }
 
-pub fn Sequence.sub(self, other: Sequence) -> Sequence { @add(other.scale(Integer.from_int(-1))) }
+pub fn Sequence.neg(self) -> Sequence {
+  claim result.final_sign() == -@final_sign()
+  claim every q: Natural { result.value(q.value) == -@value(q.value) } by {
+    newton.linear(exact(result.differences), -1, exact(@differences), 0, [], q.value)
+  }
+
+  Sequence { differences: @differences.map(difference => difference.neg()) }
+}
+
+pub fn Sequence.sub(self, other: Sequence) -> Sequence {
+  claim every q: Natural {
+    result.value(q.value) == @value(q.value) - other.value(q.value)
+  }
+
+  @add(other.neg())
+}
 
 // Adds the same amount to every value.
-pub fn Sequence.raise(self, take amount: Integer) -> Sequence { @add(Sequence.new([amount])) }
+pub fn Sequence.raise(self, take amount: Integer) -> Sequence {
+  claim every q: Natural {
+    result.value(q.value) == @value(q.value) + (old amount).value()
+  } by {
+    newton.constant_value(exact([old amount]), q.value)
+  }
+
+  @add(Sequence.new([amount]))
+}
 
 pub fn Sequence.scale(self, factor: Integer) -> Sequence {
   claim every q: Natural { result.value(q.value) == factor.value() * @value(q.value) }
