@@ -359,12 +359,40 @@ pub fn Formula.sum_through(self) -> Formula {
   formula_of(@parts.totals_through())
 }
 
+// This formula's period is within the limit. So is some multiple of `inner`'s, with which its
+// counts repeat their remainders by this formula's period.
+pub spec fn Formula.looks_up_within(self, inner: Formula, limit: Int) -> Bool {
+  @period() <= limit and inner.divides_within(@period(), limit)
+}
+
+// The failure names the smallest size at which this count is negative, and the count there.
+pub spec fn Formula.is_first_negative(self, refusal: NegativeSize) -> Bool {
+  refusal.value.value() < 0
+    and refusal.value.value() == @count(refusal.size.value())
+    and every size: Natural {
+      size.value >= refusal.size.value() or @count(size.value) >= 0
+    }
+}
+
 // Returns the formula that gives, at each size, this count at the size that `inner` gives there.
 pub fn Formula.at_formula(
   self,
   inner: Formula,
   max_period: NonNegative = default_max_period,
 ) -> Formula fails PeriodTooLong | NegativeSize {
+  claim (fails PeriodTooLong) == not @looks_up_within(inner, period_limit(max_period))
+  claim if fails PeriodTooLong(refusal) {
+    refusal.is_over(max_period) and not @looks_up_within(inner, refusal.needed.value() - 1)
+  }
+
+  claim if fails NegativeSize(refusal) { inner.is_first_negative(refusal) }
+  claim if succeeds { result.period() <= max_period }
+  claim if succeeds {
+    every size: Natural {
+      inner.count(size.value) >= 0 and result.count(size.value) == @count(inner.count(size.value))
+    }
+  }
+
   formula_of(@parts.at_parts(inner.parts, max_period))
 }
 

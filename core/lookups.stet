@@ -13,26 +13,90 @@ pub NegativeSize is Shown {
   fn text(self) -> Text { "the size would be {@value} when n is {@size}" }
 }
 
+pub spec fn Parts.is_never_negative(self) -> Bool {
+  every n: Natural { @count(n.value) >= 0 }
+}
+
+// The failure names the first negative count, and its size.
+pub spec fn Parts.is_first_negative(self, refusal: NegativeSize) -> Bool {
+  refusal.value.value() < 0
+    and refusal.value.value() == @count(refusal.size.value())
+    and every n: Natural { n.value >= refusal.size.value() or @count(n.value) >= 0 }
+}
+
+// Both this period and the one that the sizes need are within the limit.
+pub spec fn Parts.looks_up_within(self, inner: Parts, limit: Int) -> Bool {
+  @sequences.size <= limit and inner.divides_within(@sequences.size, limit)
+}
+
 pub fn Parts.at_parts(self, inner: Parts, max_period: Limit) -> Parts {
+  claim (fails PeriodTooLong) == not @looks_up_within(inner, period_limit(max_period))
+  claim if fails PeriodTooLong(refusal) {
+    refusal.is_over(max_period) and not @looks_up_within(inner, refusal.needed.value() - 1)
+  }
+
+  claim if fails NegativeSize(refusal) { inner.is_first_negative(refusal) }
+  claim if succeeds {
+    inner.is_never_negative() and result.period() <= period_limit(max_period)
+  }
+
+  claim if succeeds {
+    every n: Natural { result.count(n.value) == @count(inner.count(n.value)) }
+  }
+
   @check_period(max_period)
   period = inner.remainder_period(@period(), max_period)
   inner.check_sizes()
-  Parts { sequences: List.filled_by(period, r => @at_each(inner.part(r, period))) }
+  Parts { sequences: List.filled_by(period, r => @at_part(inner, r, period)) }
+}
+
+fn Parts.at_part(self, inner: Parts, remainder: Size, period: Period) -> Sequence {
+  proved require inner.divides_with(@period(), period) and inner.is_never_negative()
+  claim every q: Natural {
+    result.value(q.value) == @count(inner.count(period * q.value + remainder))
+  }
+
+  sizes = inner.part(remainder, period)
+  proof part_has_one_remainder(inner, sizes, remainder, period, @period())
+  @at_each(sizes)
 }
 
 // Returns the sequence of the counts at some sizes, which all leave one remainder by the period.
 fn Parts.at_each(self, sizes: Sequence) -> Sequence {
+  proved require sizes.has_one_remainder(@period())
+  claim every q: Natural {
+    if sizes.value(q.value) >= 0 { result.value(q.value) == @count(sizes.value(q.value)) }
+  } by {
+    keeps_first_remainder(sizes, @period(), q.value)
+  }
+
+  proof gaps_are_multiples(sizes, @period())
   @sequences[sizes.first_remainder(@period())].at_each(sizes.floor_div(@period()))
 }
 
 // Returns the least multiple of the period with which the counts' remainders repeat.
 fn Parts.remainder_period(self, divisor: Period, max_period: Limit) -> Period {
+  claim if succeeds {
+    result <= period_limit(max_period)
+      and @divides_with(divisor, result)
+      and @needs(divisor, result)
+  }
+
+  claim if fails PeriodTooLong(refusal) {
+    refusal.is_over(max_period) and @needs(divisor, refusal.needed.value())
+  }
+
   @check_period(max_period)
-  @spread_for(divisor, max_period).period()
+  spread = @spread_for(divisor, max_period)
+  proof divides_with_own_period(self, spread, divisor)
+  spread.period()
 }
 
 // Refuses counts that can't all be used as sizes.
 fn Parts.check_sizes(self) {
+  claim if succeeds { @is_never_negative() }
+  claim if fails NegativeSize(refusal) { @is_first_negative(refusal) }
+
   if @first_negative() is some(size) {
     fail NegativeSize { size: size.magnitude, value: @at(size) }
   }
@@ -40,11 +104,24 @@ fn Parts.check_sizes(self) {
 
 // Returns the smallest size whose count is negative, or none if there isn't one.
 fn Parts.first_negative(self) -> Integer? {
+  claim if result is some(size) { size.value() >= 0 and @count(size.value()) < 0 }
+  claim every n: Natural {
+    if @count(n.value) < 0 { result is some(size) and size.value() <= n.value }
+  }
+
   var first: Integer? = none
 
   // A count is negative just if one more than it isn't positive.
   for remainder, sequence in @sequences {
+    invariant if first is some(size) { size.value() >= 0 and @count(size.value()) < 0 }
+    invariant every n: Natural {
+      if n.value % @period() < remainder and @count(n.value) < 0 {
+        first is some(size) and size.value() <= n.value
+      }
+    }
+
     position = search.first_dip(sequence.raise(Integer.from_int(1))) else continue
+    proof count_at(self, position.value(), remainder)
     size = position.mul_int(@period()).add_int(remainder)
     if first is some(earlier) and earlier.compare(size) < 0 { continue }
     first = size

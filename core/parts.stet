@@ -1,7 +1,7 @@
 // A formula's *parts* are a sequence for each remainder, so their number is its period. The count
 // at the size `period * q + r` is the value of part r at position q.
 
-part lookups, loops, lemmas/parts
+part lookups, loops, lemmas/parts, lemmas/lookups
 
 import big { Integer, Nat }
 import ./factors { divides }
@@ -327,6 +327,7 @@ fn Parts.spread_for(take self, divisor: Divisor, max_period: Limit) -> Parts {
     result.period() <= period_limit(max_period) and divides((old self).period(), result.period())
   }
 
+  claim if succeeds { (old self).needs(divisor, result.period()) }
   claim if fails PeriodTooLong(refusal) {
     refusal.is_over(max_period) and (old self).needs(divisor, refusal.needed.value())
   }

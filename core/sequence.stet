@@ -301,9 +301,14 @@ pub fn Sequence.floor_div(self, divisor: Divisor) -> Sequence {
   Sequence.new(quotients)
 }
 
+pub spec fn Sequence.has_one_remainder(self, divisor: Int) -> Bool {
+  every q: Natural { divides(divisor, @value(q.value + 1) - @value(q.value)) }
+}
+
 // Returns what the first value leaves over when it's divided.
 pub fn Sequence.first_remainder(self, divisor: Int) -> Int {
   require divisor >= 1
+  claim result == @value(0).floor_mod(divisor)
 
   divide(@at(Integer.from_int(0)), Integer.from_int(divisor)).remainder.to_int() else never
 }
