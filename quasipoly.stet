@@ -16,7 +16,7 @@ part core/lemmas/quasipoly
 import big { Integer, Nat }
 import ./core/factors { divides }
 import ./core/newton
-import ./core/parts { Parts, is_rising, period_limit }
+import ./core/parts { LoopTotals, Parts, is_rising, period_limit }
 import ./core/periods
 import ./core/polynomial
 import ./core/sequence { Divisor, Sequence }
@@ -396,6 +396,43 @@ pub fn Formula.at_formula(
   formula_of(@parts.at_parts(inner.parts, max_period))
 }
 
+// For claims: what running the loop would give at a size.
+pub spec fn Formula.loop_total(self, start: Formula, stop: Formula, step: Int, size: Int) -> Int {
+  require step >= 1
+
+  @parts.total_over(start.count(size), stop.count(size), step)
+}
+
+// The formula gives the loop's total at this size and every larger one.
+pub spec fn Formula.has_totals_from(
+  self,
+  totals: Formula,
+  start: Formula,
+  stop: Formula,
+  step: Int,
+  first: Int,
+) -> Bool {
+  require step >= 1
+
+  every size: Natural {
+    size.value < first or totals.count(size.value) == @loop_total(start, stop, step, size.value)
+  }
+}
+
+// The least common multiple of this formula's period and the step is within the limit. So is some
+// multiple of both bounds' periods, with which they repeat their remainders by that number.
+pub spec fn Formula.loops_within(
+  self,
+  start: Formula,
+  stop: Formula,
+  step: Int,
+  limit: Int,
+) -> Bool {
+  require step >= 1
+
+  @parts.loops_within(start.parts, stop.parts, step, limit)
+}
+
 // Returns the total of this formula's counts at `start`, `start + step` and so on, while that's
 // less than `stop`. Where `stop` is at or below `start`, the total is 0.
 pub fn Formula.sum_range(
@@ -405,10 +442,38 @@ pub fn Formula.sum_range(
   step: Positive = 1,
   max_period: NonNegative = default_max_period,
 ) -> Formula fails PeriodTooLong | NegativeSize | OnlyFrom {
+  claim (fails PeriodTooLong) == not @loops_within(start, stop, step, period_limit(max_period))
+  claim if fails PeriodTooLong(refusal) {
+    refusal.is_over(max_period) and not @loops_within(start, stop, step, refusal.needed.value() - 1)
+  }
+
+  claim if fails NegativeSize(refusal) { start.is_first_negative(refusal) }
+  claim if succeeds or fails OnlyFrom(_) {
+    every size: Natural { start.count(size.value) >= 0 }
+  }
+
+  claim if fails OnlyFrom(only) {
+    first = only.size.value()
+    first > 0
+      and @has_totals_from(only.formula, start, stop, step, first)
+      and only.formula.count(first - 1) != @loop_total(start, stop, step, first - 1)
+      and only.formula.period() <= max_period
+  }
+
+  // A loop that has a formula is never refused one.
+  claim if fails OnlyFrom(_) {
+    every other: Formula { not @has_totals_from(other, start, stop, step, 0) }
+  }
+
+  claim if succeeds { result.period() <= max_period }
+  claim if succeeds { @has_totals_from(result, start, stop, step, 0) }
+
   totals = @parts.loop_totals(start.parts, stop.parts, step, max_period)
-  formula = formula_of(totals.parts)
-  if not totals.right_from.is_zero() {
-    fail OnlyFrom { size: totals.right_from.magnitude, formula }
+  LoopTotals { parts: eventual, right_from } = take totals
+  formula = formula_of(eventual)
+  if not right_from.is_zero() {
+    proof has_no_formula(self, formula, start, stop, step, right_from.value())
+    fail OnlyFrom { size: right_from.magnitude, formula }
   }
 
   formula

@@ -9,20 +9,42 @@ part of parts
 
 pub type Step = Int where it >= 1
 
+// What running the loop would give.
+pub spec fn Parts.total_over(self, start: Int, stop: Int, step: Int) -> Int {
+  require step >= 1
+  decreases max(stop - start, 0)
+
+  if start >= stop { 0 } else { @count(start) + @total_over(start + step, stop, step) }
+}
+
+pub spec fn Parts.loop_total(self, start: Parts, stop: Parts, step: Int, n: Int) -> Int {
+  require step >= 1
+
+  @total_over(start.count(n), stop.count(n), step)
+}
+
+// A lap, and a period with which both bounds repeat their remainders by it, are within the limit.
+pub spec fn Parts.loops_within(self, start: Parts, stop: Parts, step: Int, limit: Int) -> Bool {
+  require step >= 1
+
+  lap = factors.least_multiple(@sequences.size, step)
+  lap <= limit and any period in 1..limit + 1 {
+    start.divides_with(lap, period) and stop.divides_with(lap, period)
+  }
+}
+
 // The parts that give a loop's totals at all large sizes, and the first size from which they do.
 pub data LoopTotals { parts: Parts, right_from: Integer }
 
-// Whether a loop runs at all large positions, and the positions where it does the opposite.
-data Outlook { ends_running: Bool, exceptions: List<Dip> }
+pub spec fn LoopTotals.are_for(self, body: Parts, start: Parts, stop: Parts, step: Int) -> Bool {
+  require step >= 1
 
-// The loop runs where `length`, which is its stop less its start, is positive.
-fn Outlook.of(length: Sequence) -> Outlook {
-  if length.final_sign() > 0 {
-    return Outlook { ends_running: true, exceptions: search.dips(length) }
-  }
-
-  shortfall = length.neg().raise(Integer.from_int(1))
-  Outlook { ends_running: false, exceptions: search.dips(shortfall) }
+  first = @right_from.value()
+  first >= 0
+    and (first == 0 or @parts.count(first - 1) != body.loop_total(start, stop, step, first - 1))
+    and every n: Natural {
+      n.value < first or @parts.count(n.value) == body.loop_total(start, stop, step, n.value)
+    }
 }
 
 pub fn Parts.loop_totals(
@@ -32,51 +54,299 @@ pub fn Parts.loop_totals(
   step: Step,
   max_period: Limit,
 ) -> LoopTotals {
-  lap = common_multiple(@period(), step, max_period)
-  shared = start.shared_period(stop, max_period)
-  period = common_multiple(
-    start.remainder_period(lap, max_period),
-    stop.remainder_period(lap, max_period),
-    max_period,
-  )
-
-  start.check_sizes()
-
-  // Searching is the slow work, so it's done with the bounds' own period, which may be far shorter.
-  outlooks =
-    List.filled_by(shared, r => Outlook.of(stop.part(r, shared).sub(start.part(r, shared))))
-  running = @totals_by(step, lap)
-  var sequences = List<Sequence>(), right_from = Integer.from_int(0)
-  for remainder in 0..period {
-    outlook = outlooks[remainder % shared]
-    total = running.between(start.part(remainder, period), stop.part(remainder, period), step)
-    for exception in outlook.exceptions {
-      positions = exception.section(remainder / shared, period / shared)
-      wrong = search.last_nonzero(total, positions) else continue
-      after_wrong = wrong.mul_int(period).add_int(remainder + 1)
-      if after_wrong.compare(right_from) > 0 { right_from = after_wrong }
-    }
-
-    sequences.push(if outlook.ends_running { total } else { Sequence.new([]) })
+  claim (fails PeriodTooLong) == not @loops_within(start, stop, step, period_limit(max_period))
+  claim if fails PeriodTooLong(refusal) {
+    refusal.is_over(max_period) and not @loops_within(start, stop, step, refusal.needed.value() - 1)
   }
 
-  LoopTotals { parts: Parts { sequences }, right_from }
+  claim if fails NegativeSize(refusal) { start.is_first_negative(refusal) }
+  claim if succeeds {
+    start.is_never_negative() and result.are_for(self, start, stop, step)
+  }
+
+  claim if succeeds { result.parts.period() <= period_limit(max_period) }
+
+  lap = common_multiple(@period(), step, max_period)
+  periods = bound_periods(start, stop, lap, max_period)
+  start.check_sizes()
+
+  proof factors.is_least_multiple(@period(), step)
+  BoundPeriods { shared, whole } = periods
+  totals = @totals_if_running(start, stop, step, lap, whole)
+  lengths = Parts {
+    sequences: List.filled_by(shared, r => stop.part(r, shared).sub(start.part(r, shared))),
+  }
+
+  prove every n: Natural {
+    lengths.count(n.value) == stop.count(n.value) - start.count(n.value)
+  }
+
+  LoopTotals { parts: totals.in_the_end(lengths), right_from: totals.right_from(lengths) }
 }
 
-// Returns the totals of the counts that are a whole number of steps below each size. `lap` is a
+// The least period that two bounds share, and the least multiple of it with which they both repeat
+// their remainders by a lap.
+data BoundPeriods { shared: Period, whole: Period }
+
+spec fn BoundPeriods.suit(self, start: Parts, stop: Parts, lap: Int) -> Bool {
+  divides(start.sequences.size, @shared)
+    and divides(stop.sequences.size, @shared)
+    and divides(@shared, @whole)
+    and start.divides_with(lap, @whole)
+    and stop.divides_with(lap, @whole)
+}
+
+fn bound_periods(start: Parts, stop: Parts, lap: Period, max_period: Limit) -> BoundPeriods {
+  claim if succeeds {
+    result.suit(start, stop, lap) and result.whole <= period_limit(max_period)
+  }
+
+  claim if fails PeriodTooLong(refusal) {
+    refusal.is_over(max_period) and every period in 1..refusal.needed.value() {
+      not (start.divides_with(lap, period) and stop.divides_with(lap, period))
+    }
+  }
+
+  proof factors.is_least_multiple(start.period(), stop.period())
+  shared = common_multiple(start.period(), stop.period(), max_period)
+  for_start = start.remainder_period(lap, max_period)
+  for_stop = stop.remainder_period(lap, max_period)
+  proof factors.is_least_multiple(for_start, for_stop)
+  whole = common_multiple(for_start, for_stop, max_period)
+  proof divides_with_multiple(start, lap, for_start, whole)
+  proof divides_with_multiple(stop, lap, for_stop, whole)
+  proof factors.least_divides(start.period(), stop.period(), whole)
+  BoundPeriods { shared, whole }
+}
+
+// From each size to the one a step later, these counts grow by the body's count.
+spec fn Parts.are_totals_of(self, body: Parts, step: Int) -> Bool {
+  every n: Natural {
+    @count(n.value + step) == @count(n.value) + body.count(n.value)
+  }
+}
+
+// Returns the totals of the counts that are a whole number of steps below each size. A lap is a
 // multiple of both the period and the step.
 fn Parts.totals_by(self, step: Step, lap: Period) -> Parts {
+  proved require divides(@period(), lap) and divides(step, lap)
+  claim result.period() == lap and result.are_totals_of(self, step)
+
   // These only reach back to the start of the size's own lap. Those past its end cover all of it.
+  proof factors.no_larger(step, lap)
   var partial = List.filled(step, Sequence.new([]))
-  for remainder in 0..lap { partial.push(partial[remainder].add(@part(remainder, lap))) }
+  for remainder in 0..lap {
+    invariant partial.size == step + remainder
+    invariant every r in 0..step { partial[r].size() == 0 }
+    invariant every r in 0..remainder { grows_by_part(self, partial[r], partial[r + step], r, lap) }
+
+    partial.push(partial[remainder].add(@part(remainder, lap)))
+  }
 
   earlier_laps = List.filled_by(step, r => partial[lap + r].totals_below())
-  Parts { sequences: List.filled_by(lap, r => partial[r].add(earlier_laps[r % step])) }
+  totals = Parts { sequences: List.filled_by(lap, r => partial[r].add(earlier_laps[r % step])) }
+  prove every n: Natural {
+    totals.count(n.value + step) == totals.count(n.value) + @count(n.value)
+  } by {
+    laps_join(self, totals, partial, earlier_laps, n.value)
+  }
+
+  totals
 }
 
-// Returns how much these running totals grow from `start` to the index at which a loop ends. Each
-// bound leaves one remainder by the period, so that index is always the same way past `stop`.
-fn Parts.between(self, start: Sequence, stop: Sequence, step: Step) -> Sequence {
-  overshoot = (start.first_remainder(step) - stop.first_remainder(step)).floor_mod(step)
-  @at_each(stop.raise(Integer.from_int(overshoot))).sub(@at_each(start))
+// Returns parts that give the loop's total at each size where it runs.
+fn Parts.totals_if_running(
+  self,
+  start: Parts,
+  stop: Parts,
+  step: Step,
+  lap: Period,
+  period: Period,
+) -> Parts {
+  proved require divides(@period(), lap) and divides(step, lap)
+  proved require start.divides_with(lap, period) and stop.divides_with(lap, period)
+  claim result.period() == period
+  claim every n: Natural {
+    if 0 <= start.count(n.value) < stop.count(n.value) {
+      result.count(n.value) == @loop_total(start, stop, step, n.value)
+    }
+  }
+
+  running = @totals_by(step, lap)
+  prove every n: Natural {
+    from = start.count(n.value)
+    to = stop.count(n.value)
+    if 0 <= from < to {
+      @total_over(from, to, step) == running.count(last_index(from, to, step)) - running.count(from)
+    }
+  } by {
+    if 0 <= start.count(n.value) < stop.count(n.value) {
+      telescopes(running, self, start.count(n.value), stop.count(n.value), step)
+    }
+  }
+
+  Parts { sequences: List.filled_by(period, r => running.growth(start, stop, step, r, period)) }
+}
+
+// The first index that a loop reaches and doesn't run.
+spec fn last_index(start: Int, stop: Int, step: Int) -> Int {
+  require step >= 1
+
+  stop + (start - stop).floor_mod(step)
+}
+
+// Returns, for one remainder, how much these running totals grow from the loop's first index to its
+// last. Each bound leaves one remainder by the step, so that's always the same way past `stop`.
+fn Parts.growth(
+  self,
+  start: Parts,
+  stop: Parts,
+  step: Step,
+  remainder: Size,
+  period: Period,
+) -> Sequence {
+  proved require divides(step, @period())
+  proved require start.divides_with(@period(), period) and stop.divides_with(@period(), period)
+  claim every q: Natural {
+    from = start.count(period * q.value + remainder)
+    to = stop.count(period * q.value + remainder)
+    if 0 <= from < to {
+      result.value(q.value) == @count(last_index(from, to, step)) - @count(from)
+    }
+  }
+
+  starts = start.part(remainder, period)
+  stops = stop.part(remainder, period)
+  proof part_has_one_remainder(start, starts, remainder, period, @period())
+  proof part_has_one_remainder(stop, stops, remainder, period, @period())
+  overshoot = (starts.first_remainder(step) - stops.first_remainder(step)).floor_mod(step)
+  ends = stops.raise(Integer.from_int(overshoot))
+  prove every q: Natural {
+    ends.value(q.value) == last_index(starts.value(q.value), stops.value(q.value), step)
+  } by {
+    same_overshoot(starts, stops, step, @period(), q.value)
+  }
+
+  proof raised_has_one_remainder(stops, ends, overshoot, @period())
+  @at_each(ends).sub(@at_each(starts))
+}
+
+// These are a loop's lengths, which are its stop less its start. It runs at all the large sizes
+// that have this one's remainder.
+spec fn Parts.ends_running(self, n: Int) -> Bool {
+  @sequences[n.floor_mod(@sequences.size)].final_sign() > 0
+}
+
+// Keeps the totals for the remainders where the loop ends up running, and makes the others 0.
+fn Parts.in_the_end(self, lengths: Parts) -> Parts {
+  proved require divides(lengths.period(), @period())
+  claim result.period() == @period()
+  claim every n: Natural {
+    result.count(n.value) == if lengths.ends_running(n.value) { @count(n.value) } else { 0 }
+  } by {
+    splits_evenly(n.value % @period(), lengths.period(), @period(), n.value / @period())
+  }
+
+  sequences = List.filled_by(@period(), r => {
+    if lengths.sequences[r % lengths.period()].final_sign() > 0 {
+      @sequences[r]
+    } else {
+      Sequence.new([])
+    }
+  })
+
+  Parts { sequences }
+}
+
+// At this size the loop doesn't do what it ends up doing, and that changes its total.
+spec fn Parts.is_wrong_at(self, lengths: Parts, n: Int) -> Bool {
+  (lengths.count(n) > 0) != lengths.ends_running(n) and @count(n) != 0
+}
+
+// Returns the first size from which `in_the_end` is right.
+fn Parts.right_from(self, lengths: Parts) -> Integer {
+  proved require divides(lengths.period(), @period())
+  claim result.value() == 0 or (result.value() > 0 and @is_wrong_at(lengths, result.value() - 1))
+  claim every n: Natural {
+    if n.value >= result.value() { not @is_wrong_at(lengths, n.value) }
+  }
+
+  // Searching is the slow work, so it's done with the bounds' own period, which may be far shorter.
+  exceptions = lengths.sequences.map(length => exceptions_of(length))
+  var first = Integer.from_int(0)
+  for remainder in 0..@period() {
+    invariant first.value() == 0 or (first.value() > 0 and @is_wrong_at(lengths, first.value() - 1))
+    invariant every n: Natural {
+      if n.value >= first.value() and n.value % @period() < remainder {
+        not @is_wrong_at(lengths, n.value)
+      }
+    }
+
+    wrong = @last_wrong(lengths, exceptions[remainder % lengths.period()], remainder) else continue
+    if wrong.compare(first) >= 0 { first = wrong.add_int(1) }
+  }
+
+  first
+}
+
+spec fn are_exceptions(dips: [Dip], length: Sequence) -> Bool {
+  (every dip in dips { dip.low.value() >= 0 }) and every q: Natural {
+    ((length.value(q.value) > 0) != (length.final_sign() > 0))
+      == any dip in dips { dip.covers(q.value) }
+  }
+}
+
+// Returns the positions where a loop of this length doesn't do what it ends up doing.
+fn exceptions_of(length: Sequence) -> List<Dip> {
+  claim are_exceptions(result, length)
+
+  if length.final_sign() > 0 { return search.dips(length) }
+
+  // A length is positive just if 1 less it isn't.
+  shortfall = length.neg().raise(Integer.from_int(1))
+  proof shortfall_ends_positive(length, shortfall)
+  search.dips(shortfall)
+}
+
+// Returns the last size with this remainder where `in_the_end` is wrong, or none if it never is.
+fn Parts.last_wrong(self, lengths: Parts, exceptions: [Dip], remainder: Size) -> Integer? {
+  proved require divides(lengths.period(), @period()) and remainder < @period()
+  proved require are_exceptions(exceptions, lengths.sequences[remainder % lengths.period()])
+  claim if result is some(last) { last.value() >= 0 and @is_wrong_at(lengths, last.value()) }
+  claim every n: Natural {
+    if n.value % @period() == remainder and @is_wrong_at(lengths, n.value) {
+      result is some(last) and n.value <= last.value()
+    }
+  }
+
+  start = remainder / lengths.period()
+  stride = @period() / lengths.period()
+  proof splits_evenly(remainder, lengths.period(), @period(), 0)
+  positions = exceptions.map(dip => dip.section(start, stride))
+  prove every q: Natural {
+    @is_wrong_at(lengths, @period() * q.value + remainder)
+      == (@sequences[remainder].value(q.value) != 0
+        and any dip in positions { dip.covers(q.value) })
+  } by {
+    splits_evenly(remainder, lengths.period(), @period(), q.value)
+    count_at(self, q.value, remainder)
+    position = Natural { value: stride * q.value + start }
+    prove (any dip in positions { dip.covers(q.value) })
+      == any dip in exceptions { dip.covers(position.value) }
+  }
+
+  last = search.last_nonzero(@sequences[remainder], positions)
+  prove every n: Natural {
+    if n.value % @period() == remainder and @is_wrong_at(lengths, n.value) {
+      last is some(position) and n.value <= @period() * position.value() + remainder
+    }
+  } by {
+    q = Natural { value: n.value / @period() }
+    prove n.value == @period() * q.value + remainder
+    prove @is_wrong_at(lengths, @period() * q.value + remainder)
+    prove @sequences[remainder].value(q.value) != 0 and any dip in positions { dip.covers(q.value) }
+    prove last is some(position) and q.value <= position.value()
+  }
+
+  (try last).mul_int(@period()).add_int(remainder)
 }

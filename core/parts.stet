@@ -1,7 +1,7 @@
 // A formula's *parts* are a sequence for each remainder, so their number is its period. The count
 // at the size `period * q + r` is the value of part r at position q.
 
-part lookups, loops, lemmas/parts, lemmas/lookups
+part lookups, loops, lemmas/parts, lemmas/lookups, lemmas/loops
 
 import big { Integer, Nat }
 import ./factors { divides }
@@ -10,6 +10,7 @@ import ./newton { Natural }
 import ./periods { fits_period, has_shortest_period, keeps_factor }
 import ./search { Dip }
 import ./sequence { Divisor, Sequence, divide }
+import ./signs
 
 pub type Period = Int where 1 <= it <= Size.max_items()
 

@@ -267,3 +267,42 @@ pub proof fn shortest_is_unique(a: Parts, b: Parts) {
     a.sequences[r].equals_by_values(b.sequences[r])
   }
 }
+
+// Counts that agree from some size on agree at every size.
+pub proof fn agree_earlier(a: Parts, b: Parts, from: Int, n: Int) {
+  require from >= 0, n >= 0
+  require every size: Natural {
+    size.value < from or a.count(size.value) == b.count(size.value)
+  }
+
+  claim a.count(n) == b.count(n)
+
+  ours = own(a, n % a.sequences.size)
+  theirs = own(b, n % b.sequences.size)
+  stride = a.sequences.size * b.sequences.size
+  follows_from(a, n, b.sequences.size)
+  follows_from(b, n, a.sequences.size)
+  prove every q: Natural {
+    ratio.agree_at(ours, theirs, stride * q.value + (stride * from + n))
+  } by {
+    later = Natural { value: q.value + from }
+    size = Natural { value: stride * later.value + n }
+    prove gives(a, ours, size.value) and gives(b, theirs, size.value)
+    prove a.count(size.value) == b.count(size.value)
+  }
+
+  ratio.agree_everywhere(ours, theirs, stride * from + n, stride, n)
+  first = Natural { value: 0 }
+  prove gives(a, ours, stride * first.value + n) and gives(b, theirs, stride * first.value + n)
+}
+
+proof fn follows_from(counts: Parts, n: Int, factor: Int) {
+  spec period = counts.sequences.size
+
+  require n >= 0, factor > 0
+
+  claim follows(counts, own(counts, n % period), n, period * factor)
+
+  follows_own(counts, n % period)
+  thinned(counts, own(counts, n % period), n % period, period, n / period, factor)
+}

@@ -145,9 +145,42 @@ fn dips_through(differences: [Integer], end: Integer) -> List<Dip> {
   found
 }
 
-// Returns the last of some positions whose value isn't 0. That takes no more tries than the
-// sequence has differences, since a polynomial has no more roots than its degree.
-pub fn last_nonzero(sequence: Sequence, positions: Dip) -> Integer? {
+// Returns the last position in any of these ranges whose value isn't 0.
+pub fn last_nonzero(sequence: Sequence, ranges: [Dip]) -> Integer? {
+  proved require every range in ranges { range.low.value() >= 0 }
+  claim if result is some(last) {
+    sequence.value(last.value()) != 0 and any range in ranges { range.covers(last.value()) }
+  }
+
+  claim every q: Natural {
+    if sequence.value(q.value) != 0 and any range in ranges { range.covers(q.value) } {
+      result is some(last) and q.value <= last.value()
+    }
+  }
+
+  var latest: Integer? = none
+  for i, range in ranges {
+    invariant if latest is some(last) {
+      sequence.value(last.value()) != 0 and any other in ranges { other.covers(last.value()) }
+    }
+
+    invariant every q: Natural {
+      if sequence.value(q.value) != 0 and any j in 0..i { ranges[j].covers(q.value) } {
+        latest is some(last) and q.value <= last.value()
+      }
+    }
+
+    position = last_nonzero_in(sequence, range) else continue
+    if latest is some(last) and last.compare(position) > 0 { continue }
+    latest = position
+  }
+
+  latest
+}
+
+// This takes no more tries than the sequence has differences, since a polynomial has no more roots
+// than its degree.
+fn last_nonzero_in(sequence: Sequence, positions: Dip) -> Integer? {
   proved require positions.low.value() >= 0
   claim if result is some(last) {
     positions.covers(last.value()) and sequence.value(last.value()) != 0

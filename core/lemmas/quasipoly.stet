@@ -29,3 +29,23 @@ proof fn follows_just_one(formula: Formula, a: Polynomial, b: Polynomial, remain
 
   polynomial.lowest_terms_are_unique(a, b, remainder, formula.period())
 }
+
+// A formula that was right at every size would agree with this one at all large sizes, and so at
+// the size where this one is wrong.
+proof fn has_no_formula(
+  body: Formula,
+  totals: Formula,
+  start: Formula,
+  stop: Formula,
+  step: Int,
+  first: Int,
+) {
+  require step >= 1, first > 0, body.has_totals_from(totals, start, stop, step, first)
+  require totals.count(first - 1) != body.loop_total(start, stop, step, first - 1)
+  claim every other: Formula { not body.has_totals_from(other, start, stop, step, 0) } by {
+    if body.has_totals_from(other, start, stop, step, 0) {
+      before = Natural { value: first - 1 }
+      periods.agree_earlier(totals.parts, other.parts, first, before.value)
+    }
+  }
+}

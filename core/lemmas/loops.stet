@@ -1,0 +1,155 @@
+// Steps for the proofs in loops.stet.
+
+part of parts
+
+proof fn divides_with_multiple(parts: Parts, divisor: Int, period: Int, multiple: Int) {
+  require period > 0, multiple > 0, divides(period, multiple), parts.divides_with(divisor, period)
+  decreases multiple
+  claim parts.divides_with(divisor, multiple)
+
+  factors.no_larger(period, multiple)
+  factors.chain(parts.sequences.size, period, multiple)
+  if multiple > period {
+    divides_with_multiple(parts, divisor, period, multiple - period)
+    prove every n: Natural {
+      divides(divisor, parts.count(n.value + multiple) - parts.count(n.value))
+    } by {
+      later = Natural { value: n.value + period }
+      prove divides(
+        divisor,
+        parts.count(later.value + (multiple - period)) - parts.count(later.value),
+      )
+      prove divides(divisor, parts.count(later.value) - parts.count(n.value))
+    }
+  }
+}
+
+// The gaps from one sequence to the other are the counts that leave this remainder.
+spec fn grows_by_part(body: Parts, from: Sequence, to: Sequence, remainder: Int, lap: Int) -> Bool {
+  every q: Natural {
+    to.value(q.value) == from.value(q.value) + body.count(lap * q.value + remainder)
+  }
+}
+
+// A step adds the body's count to the total, even one that goes on into the next lap.
+proof fn laps_join(body: Parts, totals: Parts, partial: [Sequence], earlier: [Sequence], n: Int) {
+  spec lap = totals.sequences.size
+  spec step = earlier.size
+
+  require n >= 0, 0 < step <= lap, divides(step, lap), partial.size == lap + step
+  require every r in 0..step { partial[r].differences.size == 0 }
+  require every r in 0..lap { grows_by_part(body, partial[r], partial[r + step], r, lap) }
+  require every r in 0..step {
+    every q: Natural {
+      earlier[r].value(q.value + 1) == earlier[r].value(q.value) + partial[lap + r].value(q.value)
+    }
+  }
+
+  require every r in 0..lap {
+    every q: Natural {
+      totals.sequences[r].value(q.value)
+        == partial[r].value(q.value) + earlier[r % step].value(q.value)
+    }
+  }
+
+  claim totals.count(n + step) == totals.count(n) + body.count(n)
+
+  r = n % lap
+  q = Natural { value: n / lap }
+  prove totals.count(n) == partial[r].value(q.value) + earlier[r % step].value(q.value)
+  prove partial[r + step].value(q.value) == partial[r].value(q.value) + body.count(n)
+  if r + step < lap {
+    count_at(totals, q.value, r + step)
+    prove (r + step) % step == r % step
+    prove totals.count(n + step)
+      == partial[r + step].value(q.value) + earlier[r % step].value(q.value)
+  } else {
+    next = Natural { value: q.value + 1 }
+    wrapped = r + step - lap
+    newton.quotient_is_unique(r, step, lap / step - 1, wrapped)
+    count_at(totals, next.value, wrapped)
+    prove wrapped % step == wrapped
+    prove totals.count(n + step) == earlier[wrapped].value(next.value)
+  }
+}
+
+// A loop's passes add up to what the running totals grow by.
+proof fn telescopes(running: Parts, body: Parts, start: Int, stop: Int, step: Int) {
+  require step >= 1, running.are_totals_of(body, step), 0 <= start < stop + step
+  decreases stop + step - start
+  claim body.total_over(start, stop, step)
+    == running.count(last_index(start, stop, step)) - running.count(start)
+
+  if start < stop {
+    index = Natural { value: start }
+    telescopes(running, body, start + step, stop, step)
+    prove last_index(start + step, stop, step) == last_index(start, stop, step)
+    prove running.count(index.value + step) == running.count(start) + body.count(start)
+  } else {
+    newton.quotient_is_unique(start - stop, step, 0, start - stop)
+  }
+}
+
+proof fn same_overshoot(starts: Sequence, stops: Sequence, step: Int, lap: Int, q: Int) {
+  require step >= 1, q >= 0, divides(step, lap)
+  require starts.has_one_remainder(lap), stops.has_one_remainder(lap)
+  claim (starts.value(q) - stops.value(q)).floor_mod(step)
+    == (starts.value(0).floor_mod(step) - stops.value(0).floor_mod(step)).floor_mod(step)
+
+  factor_has_one_remainder(starts, step, lap)
+  factor_has_one_remainder(stops, step, lap)
+  keeps_first_remainder(starts, step, q)
+  keeps_first_remainder(stops, step, q)
+}
+
+proof fn factor_has_one_remainder(sequence: Sequence, factor: Int, divisor: Int) {
+  require divides(factor, divisor), sequence.has_one_remainder(divisor)
+  claim sequence.has_one_remainder(factor)
+
+  prove every q: Natural {
+    divides(factor, sequence.value(q.value + 1) - sequence.value(q.value))
+  } by {
+    factors.chain(factor, divisor, sequence.value(q.value + 1) - sequence.value(q.value))
+  }
+}
+
+proof fn raised_has_one_remainder(sequence: Sequence, raised: Sequence, amount: Int, divisor: Int) {
+  require sequence.has_one_remainder(divisor)
+  require every q: Natural { raised.value(q.value) == sequence.value(q.value) + amount }
+  claim raised.has_one_remainder(divisor)
+
+  prove every q: Natural {
+    divides(divisor, raised.value(q.value + 1) - raised.value(q.value))
+  } by {
+    next = Natural { value: q.value + 1 }
+    prove raised.value(next.value) == sequence.value(next.value) + amount
+  }
+}
+
+// Where a size falls in a period that divides another.
+proof fn splits_evenly(remainder: Int, short: Int, long: Int, q: Int) {
+  require short > 0, divides(short, long), 0 <= remainder < long, q >= 0
+  claim remainder / short < long / short
+  claim (long * q + remainder).floor_mod(short) == remainder % short
+  claim (long * q + remainder).floor_div(short) == long / short * q + remainder / short
+
+  newton.quotient_is_unique(
+    long * q + remainder,
+    short,
+    long / short * q + remainder / short,
+    remainder % short,
+  )
+}
+
+proof fn shortfall_ends_positive(length: Sequence, shortfall: Sequence) {
+  require length.final_sign() <= 0
+  require every q: Natural { shortfall.value(q.value) == 1 - length.value(q.value) }
+  claim shortfall.final_sign() > 0
+
+  far = Natural {
+    value: signs.settling_point(newton.exact(length.differences))
+      + signs.settling_point(newton.exact(shortfall.differences)),
+  }
+
+  prove length.value(far.value) <= 0
+}
