@@ -33,16 +33,10 @@ proof fn chosen_value(inner: [Int], k: Int) {
     } by {
       product_value(chosen(inner, k - 1), plus(inner, [1 - k]), q.value)
       plus_value(inner, [1 - k], q.value)
-      newton.constant_value([1 - k], q.value)
       newton.next_choice(value(inner, q.value), k - 1)
     }
 
     prove every j in 1..multiples.size { divides(k, multiples[j]) } by {
-      prove every i in 0..j + 1 { divides(k, value(multiples, i)) } by {
-        position = Natural { value: i }
-        factors.product_is_multiple(k, choose(value(inner, position.value), k))
-      }
-
       leftovers.divides_entry(multiples, k, j)
     }
 
@@ -92,6 +86,8 @@ pub proof fn fits(fit: [Int], outer: [Int], inner: [Int], count: Int, q: Int) {
   }
 
   newton.settled(fit, composed(outer, inner, outer.size), count, q)
+
+  // That's Newton's formula at the inner value, which is the outer value unless it's negative.
   composed_value(outer, inner, outer.size, q)
   if value(inner, q) >= 0 { newton.newtons_formula(outer, value(inner, q)) }
 }

@@ -32,12 +32,9 @@ pub proof fn divides_entry(differences: [Int], divisor: Int, k: Int) {
   decreases k
   claim divides(divisor, newton.entry(differences, k))
 
-  prove divides(divisor, value(differences, 0))
-
   if k > 0 {
     prove every i in 0..k { divides(divisor, value(rest(differences), i)) } by {
       newton.one_step(differences, i)
-      prove divides(divisor, value(differences, i + 1))
     }
 
     divides_entry(rest(differences), divisor, k - 1)

@@ -50,6 +50,7 @@ pub fn Parts.at_parts(self, inner: Parts, max_period: Limit) -> Parts {
   Parts { sequences: List.filled_by(period, r => @at_part(inner, r, period)) }
 }
 
+// Returns one remainder's part of the answer.
 fn Parts.at_part(self, inner: Parts, remainder: Size, period: Period) -> Sequence {
   proved require inner.divides_with(@period(), period) and inner.is_never_negative()
   claim every q: Natural {
@@ -57,6 +58,8 @@ fn Parts.at_part(self, inner: Parts, remainder: Size, period: Period) -> Sequenc
   }
 
   sizes = inner.part(remainder, period)
+
+  // The period is long enough that these sizes all use the same part.
   proof part_has_one_remainder(inner, sizes, remainder, period, @period())
   @at_each(sizes)
 }

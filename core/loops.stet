@@ -4,6 +4,8 @@
 // is one polynomial for each remainder. Wherever it doesn't, the total is 0. Each remainder ends up
 // doing one or the other, and that settles the formula. It's wrong just where the loop does the
 // opposite and that polynomial isn't 0.
+//
+// A *lap* is the least common multiple of the body's period and the step.
 
 part of parts
 
@@ -67,11 +69,9 @@ pub fn Parts.loop_totals(
   claim if succeeds { result.parts.period() <= period_limit(max_period) }
 
   lap = common_multiple(@period(), step, max_period)
-  periods = bound_periods(start, stop, lap, max_period)
+  BoundPeriods { shared, whole } = bound_periods(start, stop, lap, max_period)
   start.check_sizes()
 
-  proof factors.is_least_multiple(@period(), step)
-  BoundPeriods { shared, whole } = periods
   totals = @totals_if_running(start, stop, step, lap, whole)
   lengths = Parts {
     sequences: List.filled_by(shared, r => stop.part(r, shared).sub(start.part(r, shared))),
@@ -114,6 +114,8 @@ fn bound_periods(start: Parts, stop: Parts, lap: Period, max_period: Limit) -> B
   proof factors.is_least_multiple(for_start, for_stop)
   whole = common_multiple(for_start, for_stop, max_period)
   proof divides_with_multiple(start, lap, for_start, whole)
+
+  // This mirrors the line above.
   proof divides_with_multiple(stop, lap, for_stop, whole)
   proof factors.least_divides(start.period(), stop.period(), whole)
   BoundPeriods { shared, whole }
@@ -126,14 +128,15 @@ spec fn Parts.are_totals_of(self, body: Parts, step: Int) -> Bool {
   }
 }
 
-// Returns the totals of the counts that are a whole number of steps below each size. A lap is a
-// multiple of both the period and the step.
+// Returns the totals of the counts that are a whole number of steps below each size.
 fn Parts.totals_by(self, step: Step, lap: Period) -> Parts {
   proved require divides(@period(), lap) and divides(step, lap)
   claim result.period() == lap and result.are_totals_of(self, step)
 
-  // These only reach back to the start of the size's own lap. Those past its end cover all of it.
   proof factors.no_larger(step, lap)
+
+  // These totals only reach back to the start of one lap. The last `step` of them are past its end,
+  // so they cover all of it.
   var partial = List.filled(step, Sequence.new([]))
   for remainder in 0..lap {
     invariant partial.size == step + remainder
@@ -177,7 +180,7 @@ fn Parts.totals_if_running(
     from = start.count(n.value)
     to = stop.count(n.value)
     if 0 <= from < to {
-      @total_over(from, to, step) == running.count(last_index(from, to, step)) - running.count(from)
+      @total_over(from, to, step) == running.count(exit_index(from, to, step)) - running.count(from)
     }
   } by {
     if 0 <= start.count(n.value) < stop.count(n.value) {
@@ -189,14 +192,15 @@ fn Parts.totals_if_running(
 }
 
 // The first index that a loop reaches and doesn't run.
-spec fn last_index(start: Int, stop: Int, step: Int) -> Int {
+spec fn exit_index(start: Int, stop: Int, step: Int) -> Int {
   require step >= 1
 
   stop + (start - stop).floor_mod(step)
 }
 
-// Returns, for one remainder, how much these running totals grow from the loop's first index to its
-// last. Each bound leaves one remainder by the step, so that's always the same way past `stop`.
+// Returns, for one remainder, how much these running totals grow from the loop's first index to
+// the one where it exits. Each bound leaves one remainder by the step, so that index is always the
+// same distance past `stop`.
 fn Parts.growth(
   self,
   start: Parts,
@@ -211,23 +215,24 @@ fn Parts.growth(
     from = start.count(period * q.value + remainder)
     to = stop.count(period * q.value + remainder)
     if 0 <= from < to {
-      result.value(q.value) == @count(last_index(from, to, step)) - @count(from)
+      result.value(q.value) == @count(exit_index(from, to, step)) - @count(from)
     }
   }
 
   starts = start.part(remainder, period)
   stops = stop.part(remainder, period)
+
+  // The period is long enough that each bound leaves one remainder by a lap.
   proof part_has_one_remainder(start, starts, remainder, period, @period())
   proof part_has_one_remainder(stop, stops, remainder, period, @period())
   overshoot = (starts.first_remainder(step) - stops.first_remainder(step)).floor_mod(step)
   ends = stops.raise(Integer.from_int(overshoot))
   prove every q: Natural {
-    ends.value(q.value) == last_index(starts.value(q.value), stops.value(q.value), step)
+    ends.value(q.value) == exit_index(starts.value(q.value), stops.value(q.value), step)
   } by {
     same_overshoot(starts, stops, step, @period(), q.value)
   }
 
-  proof raised_has_one_remainder(stops, ends, overshoot, @period())
   @at_each(ends).sub(@at_each(starts))
 }
 
@@ -275,6 +280,7 @@ fn Parts.right_from(self, lengths: Parts) -> Integer {
   exceptions = lengths.sequences.map(length => exceptions_of(length))
   var first = Integer.from_int(0)
   for remainder in 0..@period() {
+    // `first` is just past a wrong size, and no remainder so far is wrong after it.
     invariant first.value() == 0 or (first.value() > 0 and @is_wrong_at(lengths, first.value() - 1))
     invariant every n: Natural {
       if n.value >= first.value() and n.value % @period() < remainder {
@@ -302,7 +308,7 @@ fn exceptions_of(length: Sequence) -> List<Dip> {
 
   if length.final_sign() > 0 { return search.dips(length) }
 
-  // A length is positive just if 1 less it isn't.
+  // A length is positive just where `1 - length` isn't.
   shortfall = length.neg().raise(Integer.from_int(1))
   proof shortfall_ends_positive(length, shortfall)
   search.dips(shortfall)
@@ -321,15 +327,12 @@ fn Parts.last_wrong(self, lengths: Parts, exceptions: [Dip], remainder: Size) ->
 
   start = remainder / lengths.period()
   stride = @period() / lengths.period()
-  proof splits_evenly(remainder, lengths.period(), @period(), 0)
   positions = exceptions.map(dip => dip.section(start, stride))
   prove every q: Natural {
     @is_wrong_at(lengths, @period() * q.value + remainder)
       == (@sequences[remainder].value(q.value) != 0
         and any dip in positions { dip.covers(q.value) })
   } by {
-    splits_evenly(remainder, lengths.period(), @period(), q.value)
-    count_at(self, q.value, remainder)
     position = Natural { value: stride * q.value + start }
     prove (any dip in positions { dip.covers(q.value) })
       == any dip in exceptions { dip.covers(position.value) }
@@ -343,8 +346,6 @@ fn Parts.last_wrong(self, lengths: Parts, exceptions: [Dip], remainder: Size) ->
   } by {
     q = Natural { value: n.value / @period() }
     prove n.value == @period() * q.value + remainder
-    prove @is_wrong_at(lengths, @period() * q.value + remainder)
-    prove @sequences[remainder].value(q.value) != 0 and any dip in positions { dip.covers(q.value) }
     prove last is some(position) and q.value <= position.value()
   }
 

@@ -159,17 +159,7 @@ pub fn last_nonzero(sequence: Sequence, ranges: [Dip]) -> Integer? {
   }
 
   var latest: Integer? = none
-  for i, range in ranges {
-    invariant if latest is some(last) {
-      sequence.value(last.value()) != 0 and any other in ranges { other.covers(last.value()) }
-    }
-
-    invariant every q: Natural {
-      if sequence.value(q.value) != 0 and any j in 0..i { ranges[j].covers(q.value) } {
-        latest is some(last) and q.value <= last.value()
-      }
-    }
-
+  for range in ranges {
     position = last_nonzero_in(sequence, range) else continue
     if latest is some(last) and last.compare(position) > 0 { continue }
     latest = position
@@ -195,8 +185,6 @@ fn last_nonzero_in(sequence: Sequence, positions: Dip) -> Integer? {
   if sequence.size() == 0 { return none }
   var position = copy positions.high
   while position.compare(positions.low) >= 0 {
-    invariant position.value() <= positions.high.value()
-    invariant every q in position.value() + 1..positions.high.value() + 1 { sequence.value(q) == 0 }
     decreases position.value() - positions.low.value() + 1
 
     if not sequence.at(position).is_zero() { return position }

@@ -12,14 +12,6 @@ proof fn part_has_one_remainder(
   require remainder >= 0, period > 0
   require parts.divides_with(divisor, period), parts.has_part(sequence, remainder, period)
   claim sequence.has_one_remainder(divisor)
-
-  prove every q: Natural {
-    divides(divisor, sequence.value(q.value + 1) - sequence.value(q.value))
-  } by {
-    next = Natural { value: q.value + 1 }
-    size = Natural { value: period * q.value + remainder }
-    prove sequence.value(next.value) == parts.count(size.value + period)
-  }
 }
 
 proof fn keeps_first_remainder(sequence: Sequence, divisor: Int, q: Int) {
@@ -27,11 +19,7 @@ proof fn keeps_first_remainder(sequence: Sequence, divisor: Int, q: Int) {
   decreases q
   claim sequence.value(q).floor_mod(divisor) == sequence.value(0).floor_mod(divisor)
 
-  if q > 0 {
-    before = Natural { value: q - 1 }
-    keeps_first_remainder(sequence, divisor, before.value)
-    prove divides(divisor, sequence.value(q) - sequence.value(before.value))
-  }
+  if q > 0 { keeps_first_remainder(sequence, divisor, q - 1) }
 }
 
 proof fn gaps_are_multiples(sequence: Sequence, divisor: Int) {
@@ -42,10 +30,7 @@ proof fn gaps_are_multiples(sequence: Sequence, divisor: Int) {
   claim newton.divides_gaps(divisor, differences)
 
   prove every k in 1..differences.size { divides(divisor, differences[k]) } by {
-    prove every i in 0..k { divides(divisor, newton.value(newton.rest(differences), i)) } by {
-      position = Natural { value: i }
-      newton.one_step(differences, position.value)
-    }
+    prove every i in 0..k { divides(divisor, newton.value(newton.rest(differences), i)) }
 
     leftovers.divides_entry(newton.rest(differences), divisor, k - 1)
   }

@@ -7,8 +7,6 @@ proof fn divides_with_multiple(parts: Parts, divisor: Int, period: Int, multiple
   decreases multiple
   claim parts.divides_with(divisor, multiple)
 
-  factors.no_larger(period, multiple)
-  factors.chain(parts.sequences.size, period, multiple)
   if multiple > period {
     divides_with_multiple(parts, divisor, period, multiple - period)
     prove every n: Natural {
@@ -58,12 +56,7 @@ proof fn laps_join(body: Parts, totals: Parts, partial: [Sequence], earlier: [Se
   q = Natural { value: n / lap }
   prove totals.count(n) == partial[r].value(q.value) + earlier[r % step].value(q.value)
   prove partial[r + step].value(q.value) == partial[r].value(q.value) + body.count(n)
-  if r + step < lap {
-    count_at(totals, q.value, r + step)
-    prove (r + step) % step == r % step
-    prove totals.count(n + step)
-      == partial[r + step].value(q.value) + earlier[r % step].value(q.value)
-  } else {
+  if r + step >= lap {
     next = Natural { value: q.value + 1 }
     wrapped = r + step - lap
     newton.quotient_is_unique(r, step, lap / step - 1, wrapped)
@@ -78,15 +71,11 @@ proof fn telescopes(running: Parts, body: Parts, start: Int, stop: Int, step: In
   require step >= 1, running.are_totals_of(body, step), 0 <= start < stop + step
   decreases stop + step - start
   claim body.total_over(start, stop, step)
-    == running.count(last_index(start, stop, step)) - running.count(start)
+    == running.count(exit_index(start, stop, step)) - running.count(start)
 
   if start < stop {
-    index = Natural { value: start }
     telescopes(running, body, start + step, stop, step)
-    prove last_index(start + step, stop, step) == last_index(start, stop, step)
-    prove running.count(index.value + step) == running.count(start) + body.count(start)
-  } else {
-    newton.quotient_is_unique(start - stop, step, 0, start - stop)
+    prove exit_index(start + step, stop, step) == exit_index(start, stop, step)
   }
 }
 
@@ -96,34 +85,11 @@ proof fn same_overshoot(starts: Sequence, stops: Sequence, step: Int, lap: Int, 
   claim (starts.value(q) - stops.value(q)).floor_mod(step)
     == (starts.value(0).floor_mod(step) - stops.value(0).floor_mod(step)).floor_mod(step)
 
-  factor_has_one_remainder(starts, step, lap)
-  factor_has_one_remainder(stops, step, lap)
+  // Neither bound's remainder by the step ever changes.
   keeps_first_remainder(starts, step, q)
+
+  // This mirrors the line above.
   keeps_first_remainder(stops, step, q)
-}
-
-proof fn factor_has_one_remainder(sequence: Sequence, factor: Int, divisor: Int) {
-  require divides(factor, divisor), sequence.has_one_remainder(divisor)
-  claim sequence.has_one_remainder(factor)
-
-  prove every q: Natural {
-    divides(factor, sequence.value(q.value + 1) - sequence.value(q.value))
-  } by {
-    factors.chain(factor, divisor, sequence.value(q.value + 1) - sequence.value(q.value))
-  }
-}
-
-proof fn raised_has_one_remainder(sequence: Sequence, raised: Sequence, amount: Int, divisor: Int) {
-  require sequence.has_one_remainder(divisor)
-  require every q: Natural { raised.value(q.value) == sequence.value(q.value) + amount }
-  claim raised.has_one_remainder(divisor)
-
-  prove every q: Natural {
-    divides(divisor, raised.value(q.value + 1) - raised.value(q.value))
-  } by {
-    next = Natural { value: q.value + 1 }
-    prove raised.value(next.value) == sequence.value(next.value) + amount
-  }
 }
 
 // Where a size falls in a period that divides another.
@@ -132,13 +98,6 @@ proof fn splits_evenly(remainder: Int, short: Int, long: Int, q: Int) {
   claim remainder / short < long / short
   claim (long * q + remainder).floor_mod(short) == remainder % short
   claim (long * q + remainder).floor_div(short) == long / short * q + remainder / short
-
-  newton.quotient_is_unique(
-    long * q + remainder,
-    short,
-    long / short * q + remainder / short,
-    remainder % short,
-  )
 }
 
 proof fn shortfall_ends_positive(length: Sequence, shortfall: Sequence) {
