@@ -26,6 +26,14 @@ test "loops can be nested" {
   expect nest.at(10).to_int() == 59 and nest.at(1000).to_int() == 52_145_875
 }
 
+test "the README's nests count what it says" {
+  per_row = constant(1).sum_range(constant(0), n().add_int(1), step: 64)
+  tiles = per_row.sum_range(constant(0), n(), step: 64)
+  expect tiles.at(1000).to_int() == 136
+  expect tiles == n().sum_through().at_formula(n().ceil_div(64))
+  expect n().mul(n()).sub(n().sum_below()) == n().sum_through()
+}
+
 test "a loop that doesn't always run may still have a formula" {
   expect n().sum_range(constant(1), n()) == n().sum_below()
   expect constant(1).sum_range(n(), constant(0)) == constant(0)
