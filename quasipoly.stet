@@ -380,6 +380,8 @@ pub fn Formula.at_formula(
   inner: Formula,
   max_period: NonNegative = default_max_period,
 ) -> Formula fails PeriodTooLong | NegativeSize {
+  // A program that says `must terminate` needs this.
+  claim terminates
   claim (fails PeriodTooLong) == not @looks_up_within(inner, period_limit(max_period))
   claim if fails PeriodTooLong(refusal) {
     refusal.is_over(max_period) and not @looks_up_within(inner, refusal.needed.value() - 1)
@@ -442,6 +444,8 @@ pub fn Formula.sum_range(
   step: Positive = 1,
   max_period: NonNegative = default_max_period,
 ) -> Formula fails PeriodTooLong | NegativeSize | OnlyFrom {
+  // A program that says `must terminate` needs this.
+  claim terminates
   claim (fails PeriodTooLong) == not @loops_within(start, stop, step, period_limit(max_period))
   claim if fails PeriodTooLong(refusal) {
     refusal.is_over(max_period) and not @loops_within(start, stop, step, refusal.needed.value() - 1)

@@ -47,7 +47,11 @@ pub fn Parts.at_parts(self, inner: Parts, max_period: Limit) -> Parts {
   @check_period(max_period)
   period = inner.remainder_period(@period(), max_period)
   inner.check_sizes()
-  Parts { sequences: List.filled_by(period, r => @at_part(inner, r, period)) }
+
+  // Stet can't prove that `List.filled_by` would end here, given what `at_part` requires.
+  var sequences = List<Sequence>()
+  for r in 0..period { sequences.push(@at_part(inner, r, period)) }
+  Parts { sequences }
 }
 
 // Returns one remainder's part of the answer.

@@ -188,7 +188,10 @@ fn Parts.totals_if_running(
     }
   }
 
-  Parts { sequences: List.filled_by(period, r => running.growth(start, stop, step, r, period)) }
+  // Stet can't prove that `List.filled_by` would end here, given what `growth` requires.
+  var sequences = List<Sequence>()
+  for r in 0..period { sequences.push(running.growth(start, stop, step, r, period)) }
+  Parts { sequences }
 }
 
 // The first index that a loop reaches and doesn't run.
