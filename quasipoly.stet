@@ -380,7 +380,7 @@ pub fn Formula.at_formula(
   inner: Formula,
   max_period: NonNegative = default_max_period,
 ) -> Formula fails PeriodTooLong | NegativeSize {
-  // A program that says `must terminate` needs this.
+  // A caller can only claim that it terminates if this can.
   claim terminates
   claim (fails PeriodTooLong) == not @looks_up_within(inner, period_limit(max_period))
   claim if fails PeriodTooLong(refusal) {
@@ -444,7 +444,7 @@ pub fn Formula.sum_range(
   step: Positive = 1,
   max_period: NonNegative = default_max_period,
 ) -> Formula fails PeriodTooLong | NegativeSize | OnlyFrom {
-  // A program that says `must terminate` needs this.
+  // A caller can only claim that it terminates if this can.
   claim terminates
   claim (fails PeriodTooLong) == not @loops_within(start, stop, step, period_limit(max_period))
   claim if fails PeriodTooLong(refusal) {

@@ -99,7 +99,7 @@ pub fn first_dip(sequence: Sequence) -> Integer? {
 
 // Returns all the positions whose values aren't positive.
 pub fn dips(sequence: Sequence) -> List<Dip> {
-  proved require sequence.final_sign() > 0
+  require sequence.final_sign() > 0
   claim every dip in result { dip.low.value() >= 0 }
   claim every q: Natural {
     (sequence.value(q.value) <= 0) == any dip in result { dip.covers(q.value) }
@@ -147,10 +147,11 @@ fn dips_through(differences: [Integer], end: Integer) -> List<Dip> {
 
 // Returns the last position in any of these ranges whose value isn't 0.
 pub fn last_nonzero(sequence: Sequence, ranges: [Dip]) -> Integer? {
-  proved require every range in ranges { range.low.value() >= 0 }
   claim if result is some(last) {
-    sequence.value(last.value()) != 0 and any range in ranges { range.covers(last.value()) }
+    any range in ranges { range.covers(last.value()) }
   }
+
+  claim if result is some(last) and last.value() >= 0 { sequence.value(last.value()) != 0 }
 
   claim every q: Natural {
     if sequence.value(q.value) != 0 and any range in ranges { range.covers(q.value) } {
@@ -171,10 +172,8 @@ pub fn last_nonzero(sequence: Sequence, ranges: [Dip]) -> Integer? {
 // This takes no more tries than the sequence has differences, since a polynomial has no more roots
 // than its degree.
 fn last_nonzero_in(sequence: Sequence, positions: Dip) -> Integer? {
-  proved require positions.low.value() >= 0
-  claim if result is some(last) {
-    positions.covers(last.value()) and sequence.value(last.value()) != 0
-  }
+  claim if result is some(last) { positions.covers(last.value()) }
+  claim if result is some(last) and last.value() >= 0 { sequence.value(last.value()) != 0 }
 
   claim every q: Natural {
     if positions.covers(q.value) and sequence.value(q.value) != 0 {
