@@ -1,7 +1,7 @@
 # Notes
 
 ## Open questions
-None.
+- What should `max` and `min` give when the counts cross within one remainder, as n and 5 do? The ticket says that the answer is an ordinary formula, but no polynomial goes 5, 5, 5, 5, 5, 5, 6, 7, so any formula would break rule 1. For now both calls fail there with `OnlyFrom`, as `sum_range` does (rule 13). That includes a cap on a count that grows, such as `n().min(constant(64))`. To answer those, a formula would need different polynomials for different ranges of sizes, and SPEC.md has one for each remainder.
 
 ## Rules that always hold
 1. A formula gives exactly the whole number that counting directly would, at every size, however large.
@@ -18,6 +18,10 @@ None.
     - `NegativeSize`, just if `inner` or `start` is negative at some size, even one where the loop wouldn't run. It gives the smallest such size, and the value there.
     - `OnlyFrom`, just if no one formula gives the loop's totals. Its formula is right at its size and every later one, and wrong at the size before.
 11. Neither of those calls takes time in proportion to the loop's passes, or to a size or a value in its failure.
+12. A formula from `max` or `min` gives exactly the greater or the lesser of the two counts at every size. Swapping the two changes nothing, even in a failure.
+13. Those two calls are refused only for these reasons, and the first that applies wins:
+    - `PeriodTooLong`, just when `add` would be, and with the same failure.
+    - `OnlyFrom`, just if no one formula gives the answer. That's when each count is the greater at some size, and those two sizes have the same remainder by the least common multiple of the periods. Its formula is right at its size and every later one, and wrong at the size before.
 
 ## Other rules
 - "Beats" means strictly greater, so a tie doesn't count. To ask when a count becomes the cheaper one, swap the two.
