@@ -37,8 +37,8 @@ pub type PeriodTooLong = parts.PeriodTooLong
 
 pub type NegativeSize = parts.NegativeSize
 
-// No one formula gives a loop's totals at every size. This one is right at `size` and at every
-// larger size, and wrong at the size before.
+// No one formula gives a loop's totals, or the greater or lesser of two counts, at every size. This
+// one is right at `size` and at every larger size, and wrong at the size before.
 pub data OnlyFrom { size: Nat, formula: Formula }
 
 pub OnlyFrom is Shown {
@@ -480,6 +480,34 @@ pub fn Formula.sum_range(
     fail OnlyFrom { size: right_from.magnitude, formula }
   }
 
+  formula
+}
+
+// Returns the formula that gives the greater of the two counts at each size. Which one that is may
+// differ by remainder. If they cross within a remainder, as n and 5 do, there's no such formula.
+pub fn Formula.max(self, other: Formula, max_period: NonNegative = default_max_period) -> Formula
+    fails PeriodTooLong | OnlyFrom {
+  excess = @excess_over(other, max_period)
+  formula_if_exact(other.parts.add(excess.parts, max_period), excess.right_from)
+}
+
+// Returns the formula that gives the lesser count at each size. It fails just when `max` does.
+pub fn Formula.min(self, other: Formula, max_period: NonNegative = default_max_period) -> Formula
+    fails PeriodTooLong | OnlyFrom {
+  excess = @excess_over(other, max_period)
+  formula_if_exact(@parts.add(excess.parts.neg(), max_period), excess.right_from)
+}
+
+// How far this count is above the other, or 0 where it isn't. That's the number of passes in a loop
+// from the other up to this one.
+fn Formula.excess_over(self, other: Formula, max_period: NonNegative) -> LoopTotals {
+  @sub(other, max_period).parts.passes()
+}
+
+// Refuses parts that are wrong at some small size.
+fn formula_if_exact(take eventual: Parts, right_from: Integer) -> Formula {
+  formula = formula_of(eventual)
+  if not right_from.is_zero() { fail OnlyFrom { size: right_from.magnitude, formula } }
   formula
 }
 

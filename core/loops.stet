@@ -84,6 +84,11 @@ pub fn Parts.loop_totals(
   LoopTotals { parts: totals.in_the_end(lengths), right_from: totals.right_from(lengths) }
 }
 
+// Returns the passes of a loop whose lengths are these counts, so a negative one gives 0.
+pub fn Parts.passes(self) -> LoopTotals {
+  LoopTotals { parts: @in_the_end(self), right_from: @right_from(self) }
+}
+
 // The least period that two bounds share, and the least multiple of it with which they both repeat
 // their remainders by a lap.
 data BoundPeriods { shared: Period, whole: Period }

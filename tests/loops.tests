@@ -7,7 +7,7 @@ import tasks
 import ./lookups { ShortRecipe, negative_size, period_needed, ten_to }
 import ./recipes { counted, formula_of }
 
-fn only_from(size: Integer, take formula: Formula) -> OnlyFrom {
+pub fn only_from(size: Integer, take formula: Formula) -> OnlyFrom {
   OnlyFrom { size: size.magnitude, formula }
 }
 

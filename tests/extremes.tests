@@ -1,0 +1,111 @@
+// `max` and `min` give the greater and the lesser count, and are refused only when they have to be.
+
+import big { Integer }
+import quasipoly { Formula, OnlyFrom, PeriodTooLong, big_constant, constant, n }
+import ./lookups { ten_to }
+import ./loops { only_from }
+
+fn odd() -> Formula { n().mul(n().floor_mod(2)) }
+
+fn first_counts(formula: Formula, how_many: Size) -> Text {
+  List.filled_by(how_many, size => "{formula.at(size)}").join(" ")
+}
+
+test "one count may be the greater at every size" {
+  expect n().ceil_div(2).max(n().floor_div(2)) == n().ceil_div(2)
+  expect n().ceil_div(2).min(n().floor_div(2)) == n().floor_div(2)
+}
+
+test "each remainder may have its own winner" {
+  greater = odd().max(n().floor_div(2))
+  expect "{greater}" == "n/2 if n mod 2 is 0\nn if n mod 2 is 1"
+  expect greater.at(1_000_000_000_000).to_int() == 500_000_000_000
+  expect greater.at(1_000_000_000_001).to_int() == 1_000_000_000_001
+  expect "{odd().min(n().floor_div(2))}" == "0 if n mod 2 is 0\n(n - 1)/2 if n mod 2 is 1"
+}
+
+test "a last tile can have a cap" {
+  capped = n().floor_mod(8).min(constant(3))
+  expect capped.period() == 8
+  expect first_counts(capped, 9) == "0 1 2 3 3 3 3 3 0"
+  expect first_counts(n().floor_mod(8).max(constant(3)), 9) == "3 3 3 3 4 5 6 7 3"
+}
+
+test "the two counts may have different periods" {
+  greater = n().floor_mod(2).max(n().floor_mod(3))
+  expect greater.period() == 6
+  expect first_counts(greater, 6) == "0 1 2 1 1 2"
+  expect greater.sum_through().at(1000).to_int() == 1167
+  expect first_counts(n().floor_mod(2).min(n().floor_mod(3)), 6) == "0 1 0 0 0 1"
+}
+
+test "counts may be negative or equal" {
+  expect n().neg().max(constant(0)) == constant(0)
+  expect n().neg().min(constant(0)) == n().neg()
+  expect constant(-1).max(constant(-5)) == constant(-1)
+  expect constant(-1).min(constant(-5)) == constant(-5)
+  expect odd().max(odd()) == odd()
+  expect odd().min(odd()) == odd()
+}
+
+test "both calls need the period that their formulas share" {
+  halves = n().floor_mod(2)
+  thirds = n().floor_mod(3)
+  expect halves.max(thirds, max_period: 5) fails PeriodTooLong { .. }
+  expect halves.min(thirds, max_period: 5) fails PeriodTooLong { .. }
+  expect halves.max(thirds, max_period: 6) succeeds
+  expect halves.min(thirds, max_period: 6) succeeds
+
+  a = n().floor_mod(4096)
+  b = n().floor_mod(4095)
+  expect a.max(b) fails PeriodTooLong { max_period: 4_194_304, .. }
+  expect a.min(b) fails PeriodTooLong { max_period: 4_194_304, .. }
+}
+
+test "the answer has its shortest period" {
+  evens = n().sub(odd())
+  expect odd().max(evens) == n()
+  expect odd().min(evens) == constant(0)
+}
+
+test "the answer can be compared, or be a loop's body or bound" {
+  capped = n().floor_mod(8).min(constant(3))
+  expect capped.sum_range(constant(0), n()).at(16).to_int() == 36
+  expect constant(1).sum_range(constant(0), capped) == capped
+  expect n().overtakes(capped) == :from(Integer.from_int(4).magnitude)
+}
+
+test "counts that cross have a formula only from some size on" {
+  five = Integer.from_int(5)
+  expect n().max(constant(5)) fails OnlyFrom(greater) and greater == only_from(five, n())
+  expect n().min(constant(5)) fails OnlyFrom(lesser) and lesser == only_from(five, constant(5))
+}
+
+test "the remainder that crosses last sets the size" {
+  // Odd sizes are behind up to 99, and even ones always are.
+  expect odd().max(constant(100)) fails OnlyFrom(only)
+    and only.size.to_u64() == 100
+    and "{only.formula}" == "100 if n mod 2 is 0\nn if n mod 2 is 1"
+}
+
+test "counts may touch, or cross between two sizes" {
+  offset = n().sub(big_constant(ten_to(40)))
+  between = offset.mul_int(3).sub_int(1).mul(offset.mul_int(3).sub_int(2))
+  upper = each(offset.pow(2), between)
+  expect upper.max(constant(0)) == upper and constant(0).max(upper) == upper
+  expect upper.min(constant(0)) == constant(0) and constant(0).min(upper) == constant(0)
+}
+
+test "counts may trade places at just one far-off size" {
+  far = ten_to(each(18, 100))
+  valley = n().sub(big_constant(far)).pow(2)
+  expect valley.max(constant(1)) fails OnlyFrom(greater)
+    and greater == only_from(far.add_int(1), valley)
+  expect constant(1).min(valley) fails OnlyFrom(lesser)
+    and lesser == only_from(far.add_int(1), constant(1))
+}
+
+test "a period that's too long is reported ahead of a crossing" {
+  expect n().floor_div(7).max(constant(5), max_period: 6) fails PeriodTooLong { .. }
+  expect n().floor_div(7).min(constant(5), max_period: 6) fails PeriodTooLong { .. }
+}
