@@ -1,9 +1,11 @@
 // `max` and `min` give the greater and the lesser count, and are refused only when they have to be.
 
-import big { Integer }
+import big { Integer, Nat }
 import quasipoly { Formula, OnlyFrom, PeriodTooLong, big_constant, constant, n }
+import ./limits { shared_period }
 import ./lookups { ten_to }
 import ./loops { only_from }
+import ./recipes { Recipe, counted, formula_of }
 
 fn odd() -> Formula { n().mul(n().floor_mod(2)) }
 
@@ -72,7 +74,7 @@ test "the answer can be compared, or be a loop's body or bound" {
   capped = n().floor_mod(8).min(constant(3))
   expect capped.sum_range(constant(0), n()).at(16).to_int() == 36
   expect constant(1).sum_range(constant(0), capped) == capped
-  expect n().overtakes(capped) == :from(Integer.from_int(4).magnitude)
+  expect n().overtakes(capped) == :from(Nat.from_u64(4))
 }
 
 test "counts that cross have a formula only from some size on" {
@@ -108,4 +110,78 @@ test "counts may trade places at just one far-off size" {
 test "a period that's too long is reported ahead of a crossing" {
   expect n().floor_div(7).max(constant(5), max_period: 6) fails PeriodTooLong { .. }
   expect n().floor_div(7).min(constant(5), max_period: 6) fails PeriodTooLong { .. }
+}
+
+type Side = greater | lesser
+
+// A formula, and the size from which it's said to be right.
+data Answer { formula: Formula, first: Nat }
+
+// Calls `max` or `min` with no more period than `add` would need.
+fn Side.of_formulas(self, a: Formula, b: Formula) -> Answer {
+  max_period = shared_period(a, b)
+  formula = match self {
+    :greater => a.max(b, max_period)
+    :lesser => a.min(b, max_period)
+  } catch OnlyFrom(only) {
+    expect not only.size.is_zero()
+    return Answer { formula: only.formula, first: only.size }
+  }
+
+  Answer { formula, first: Nat.from_u64(0) }
+}
+
+fn Side.of_counts(self, a: Integer, b: Integer) -> Integer {
+  match self {
+    :greater => if a.compare(b) > 0 { a } else { b }
+    :lesser => if a.compare(b) < 0 { a } else { b }
+  }
+}
+
+test "a formula agrees with comparing each count, from just the size that's given" (
+  left: Recipe,
+  right: Recipe,
+  handicap: i8,
+) {
+  set_time_limit(120s)
+  side = each(Side.all)
+  a = formula_of(left)
+  b = formula_of(right).add_int(handicap)
+  Answer { formula, first } = side.of_formulas(a, b)
+
+  ours = counted(left, 300)
+  theirs = counted(right, 300)
+  for size in 0..300 {
+    if Nat.from_u64(u64(size)).compare(first) >= 0 {
+      expect formula.at(size) == side.of_counts(ours[size], theirs[size].add_int(handicap))
+    }
+  }
+
+  // This is beyond any number that a recipe can make, and it leaves the remainder 0.
+  far = ten_to(80).mul_int(shared_period(a, b)).magnitude
+  for offset in 0..50 {
+    for size in [first, far].map(start => start.add(Nat.from_u64(u64(offset)))) {
+      expect formula.at_big(size) == side.of_counts(a.at_big(size), b.at_big(size))
+    }
+  }
+
+  // A refusal means that the counts do cross within one remainder.
+  if first.checked_sub(Nat.from_u64(1)) is some(before) {
+    expect formula.at_big(before) != side.of_counts(a.at_big(before), b.at_big(before))
+    later = before.add(far)
+    expect a.at_big(before).compare(b.at_big(before)) * a.at_big(later).compare(b.at_big(later)) < 0
+  }
+}
+
+test "swapping the counts changes nothing, and the two calls share them out" (
+  left: Recipe,
+  right: Recipe,
+) {
+  set_time_limit(120s)
+  a = formula_of(left)
+  b = formula_of(right)
+  greater = Side.greater.of_formulas(a, b)
+  lesser = Side.lesser.of_formulas(a, b)
+  expect greater == Side.greater.of_formulas(b, a) and lesser == Side.lesser.of_formulas(b, a)
+  expect greater.first == lesser.first and greater.formula.add(lesser.formula) == a.add(b)
 }

@@ -8,7 +8,7 @@ import tasks
 import ./recipes { Divisor, Recipe, formula_of }
 
 // Tries each multiple of the longer period in turn.
-fn shared_period(a: Formula, b: Formula) -> Size {
+pub fn shared_period(a: Formula, b: Formula) -> Size {
   longer = max(a.period(), b.period())
   var period = longer
   while period % a.period() != 0 or period % b.period() != 0 { period += longer }
@@ -25,6 +25,8 @@ pub fn expect_tight_arithmetic(a: Formula, b: Formula) {
   expect a.add(b, max_period: needed - 1) fails error and error == refusal
   expect a.sub(b, max_period: needed - 1) fails error and error == refusal
   expect a.mul(b, max_period: needed - 1) fails error and error == refusal
+  expect a.max(b, max_period: needed - 1) fails PeriodTooLong(error) and error == refusal
+  expect a.min(b, max_period: needed - 1) fails PeriodTooLong(error) and error == refusal
 }
 
 pub fn expect_tight_division(formula: Formula, divisor: Int) {
@@ -72,6 +74,8 @@ type Call =
   | sub
   | mul
   | overtakes
+  | max
+  | min
   | floor_div
   | ceil_div
   | floor_mod
@@ -93,6 +97,8 @@ test "a formula that's too long already is refused without being copied" {
       :sub => _ = short.sub(long, max_period: 10)
       :mul => _ = short.mul(long, max_period: 10)
       :overtakes => _ = short.overtakes(long, max_period: 10)
+      :max => _ = short.max(long, max_period: 10)
+      :min => _ = long.min(short, max_period: 10)
       :floor_div => _ = long.floor_div(2, max_period: 10)
       :ceil_div => _ = long.ceil_div(2, max_period: 10)
       :floor_mod => _ = long.floor_mod(2, max_period: 10)
@@ -107,6 +113,8 @@ test "a formula that's too long already is refused without being copied" {
 
 test "no formula is within a max_period of 0" {
   expect n().add(n(), max_period: 0) fails PeriodTooLong { max_period: 0, .. }
+  expect n().max(n(), max_period: 0) fails PeriodTooLong { max_period: 0, .. }
+  expect n().min(n(), max_period: 0) fails PeriodTooLong { max_period: 0, .. }
   expect n().floor_div(1, max_period: 0) fails PeriodTooLong { max_period: 0, .. }
   expect n().at_formula(n(), max_period: 0) fails PeriodTooLong { max_period: 0, .. }
   expect n().sum_range(n(), n(), max_period: 0) fails PeriodTooLong { max_period: 0, .. }
@@ -122,6 +130,8 @@ test "every call takes a max_period up to the largest Int" {
   expect sevenths.sub(n(), max_period) == sevenths.sub(n())
   expect sevenths.mul(n(), max_period) == sevenths.mul(n())
   expect n().overtakes(sevenths, max_period) == n().overtakes(sevenths)
+  expect sevenths.max(n(), max_period) == n()
+  expect sevenths.min(n(), max_period) == sevenths
   expect sevenths.at_formula(n(), max_period) == sevenths
   expect sevenths.sum_range(quasipoly.constant(0), n(), 1, max_period) == sevenths.sum_below()
 }
