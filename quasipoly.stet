@@ -104,6 +104,7 @@ pub proof fn Formula.equals_by_counts(self, other: Formula) {
 // Every formula is made here, so that it has its shortest period.
 fn formula_of(take any_parts: Parts) -> Formula {
   claim result.period() <= (old any_parts).period()
+  claim divides(result.period(), (old any_parts).period())
   claim every size: Natural {
     result.count(size.value) == (old any_parts).count(size.value)
   }
@@ -190,6 +191,10 @@ pub fn Formula.sub(self, other: Formula, max_period: NonNegative = default_max_p
   }
 
   claim if succeeds { result.period() <= max_period }
+  claim if succeeds {
+    divides(result.period(), factors.least_multiple(@period(), other.period()))
+  }
+
   claim if succeeds {
     every size: Natural {
       result.count(size.value) == @count(size.value) - other.count(size.value)
@@ -483,29 +488,133 @@ pub fn Formula.sum_range(
   formula
 }
 
+// This formula gives the greater of the two counts at this size and every larger one.
+pub spec fn Formula.is_max_from(self, a: Formula, b: Formula, first: Int) -> Bool {
+  every size: Natural {
+    size.value < first or @count(size.value) == max(a.count(size.value), b.count(size.value))
+  }
+}
+
 // Returns the formula that gives the greater of the two counts at each size. Which one that is may
 // differ by remainder. If they cross within a remainder, as n and 5 do, there's no such formula.
 pub fn Formula.max(self, other: Formula, max_period: NonNegative = default_max_period) -> Formula
     fails PeriodTooLong | OnlyFrom {
+  // A caller can only claim that it terminates if this can.
+  claim terminates
+  claim (fails PeriodTooLong) == not @combines_within(other, period_limit(max_period))
+  claim if fails PeriodTooLong(refusal) {
+    refusal.is_over(max_period) and not @combines_within(other, refusal.needed.value() - 1)
+  }
+
+  claim if fails OnlyFrom(only) {
+    first = only.size.value()
+    first > 0
+      and only.formula.is_max_from(self, other, first)
+      and only.formula.count(first - 1) != max(@count(first - 1), other.count(first - 1))
+      and only.formula.period() <= max_period
+  }
+
+  // Counts that have a formula are never refused one.
+  claim if fails OnlyFrom(_) {
+    every formula: Formula { not formula.is_max_from(self, other, 0) }
+  }
+
+  claim if succeeds { result.period() <= max_period }
+  claim if succeeds { result.is_max_from(self, other, 0) }
+
   excess = @excess_over(other, max_period)
-  formula_if_exact(other.parts.add(excess.parts, max_period), excess.right_from)
+  eventual = other.parts.add(excess.parts, max_period)
+  proof settled_by_later(eventual, excess.right_from.value())
+  formula_if_exact(eventual, excess.right_from)
+}
+
+// This formula gives the lesser of the two counts at this size and every larger one.
+pub spec fn Formula.is_min_from(self, a: Formula, b: Formula, first: Int) -> Bool {
+  every size: Natural {
+    size.value < first or @count(size.value) == min(a.count(size.value), b.count(size.value))
+  }
 }
 
 // Returns the formula that gives the lesser count at each size. It fails just when `max` does.
 pub fn Formula.min(self, other: Formula, max_period: NonNegative = default_max_period) -> Formula
     fails PeriodTooLong | OnlyFrom {
+  // A caller can only claim that it terminates if this can.
+  claim terminates
+  claim (fails PeriodTooLong) == not @combines_within(other, period_limit(max_period))
+  claim if fails PeriodTooLong(refusal) {
+    refusal.is_over(max_period) and not @combines_within(other, refusal.needed.value() - 1)
+  }
+
+  claim if fails OnlyFrom(only) {
+    first = only.size.value()
+    first > 0
+      and only.formula.is_min_from(self, other, first)
+      and only.formula.count(first - 1) != min(@count(first - 1), other.count(first - 1))
+      and only.formula.period() <= max_period
+  }
+
+  // Counts that have a formula are never refused one.
+  claim if fails OnlyFrom(_) {
+    every formula: Formula { not formula.is_min_from(self, other, 0) }
+  }
+
+  claim if succeeds { result.period() <= max_period }
+  claim if succeeds { result.is_min_from(self, other, 0) }
+
   excess = @excess_over(other, max_period)
-  formula_if_exact(@parts.add(excess.parts.neg(), max_period), excess.right_from)
+  eventual = @parts.add(excess.parts.neg(), max_period)
+  proof settled_by_later(eventual, excess.right_from.value())
+  formula_if_exact(eventual, excess.right_from)
+}
+
+spec fn Formula.excess_at(self, other: Formula, size: Int) -> Int {
+  max(@count(size) - other.count(size), 0)
 }
 
 // How far this count is above the other, or 0 where it isn't. That's the number of passes in a loop
 // from the other up to this one.
 fn Formula.excess_over(self, other: Formula, max_period: NonNegative) -> LoopTotals {
-  @sub(other, max_period).parts.passes()
+  claim succeeds == @combines_within(other, period_limit(max_period))
+  claim if fails PeriodTooLong(refusal) {
+    refusal.is_over(max_period) and not @combines_within(other, refusal.needed.value() - 1)
+  }
+
+  // So adding it to either count is never refused.
+  claim if succeeds {
+    @parts.combines_within(result.parts, period_limit(max_period))
+      and other.parts.combines_within(result.parts, period_limit(max_period))
+  }
+
+  claim if succeeds {
+    first = result.right_from.value()
+    first >= 0
+      and (first == 0 or result.parts.count(first - 1) != @excess_at(other, first - 1))
+      and every size: Natural {
+        size.value < first or result.parts.count(size.value) == @excess_at(other, size.value)
+      }
+  }
+
+  lead = @sub(other, max_period).parts
+  proof shares_period(@parts, other.parts, lead, period_limit(max_period))
+  lead.passes()
 }
 
 // Refuses parts that are wrong at some small size.
 fn formula_if_exact(take eventual: Parts, right_from: Integer) -> Formula {
+  spec given = old eventual
+  claim succeeds == (right_from.value() == 0)
+  claim if succeeds {
+    result.parts.same_counts(given) and result.period() <= given.period()
+  }
+
+  claim if fails OnlyFrom(only) {
+    only.formula.parts.same_counts(given) and only.formula.period() <= given.period()
+  }
+
+  claim if fails OnlyFrom(only) and right_from.value() > 0 {
+    only.size.value() == right_from.value()
+  }
+
   formula = formula_of(eventual)
   if not right_from.is_zero() { fail OnlyFrom { size: right_from.magnitude, formula } }
   formula

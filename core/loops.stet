@@ -84,8 +84,19 @@ pub fn Parts.loop_totals(
   LoopTotals { parts: totals.in_the_end(lengths), right_from: totals.right_from(lengths) }
 }
 
+pub spec fn LoopTotals.are_passes_of(self, lengths: Parts) -> Bool {
+  first = @right_from.value()
+  first >= 0
+    and (first == 0 or @parts.count(first - 1) != max(lengths.count(first - 1), 0))
+    and every n: Natural {
+      n.value < first or @parts.count(n.value) == max(lengths.count(n.value), 0)
+    }
+}
+
 // Returns the passes of a loop whose lengths are these counts, so a negative one gives 0.
 pub fn Parts.passes(self) -> LoopTotals {
+  claim result.parts.period() == @period() and result.are_passes_of(self)
+
   LoopTotals { parts: @in_the_end(self), right_from: @right_from(self) }
 }
 

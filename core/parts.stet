@@ -169,6 +169,10 @@ pub fn Parts.add(self, other: Parts, max_period: Limit) -> Parts {
 
   claim if succeeds { result.period() <= period_limit(max_period) }
   claim if succeeds {
+    result.period() == factors.least_multiple(@period(), other.period())
+  }
+
+  claim if succeeds {
     every n: Natural {
       result.count(n.value) == @count(n.value) + other.count(n.value)
     }
@@ -198,6 +202,7 @@ pub fn Parts.mul(self, other: Parts, max_period: Limit) -> Parts {
 pub fn Parts.shared_period(self, other: Parts, max_period: Limit) -> Period {
   claim succeeds == @combines_within(other, period_limit(max_period))
   claim if succeeds { result % @period() == 0 and result % other.period() == 0 }
+  claim if succeeds { result == factors.least_multiple(@period(), other.period()) }
   claim if fails PeriodTooLong(refusal) {
     refusal.is_over(max_period) and not @combines_within(other, refusal.needed.value() - 1)
   }
@@ -385,11 +390,11 @@ fn Parts.period_needed(self, divisor: Divisor, max_period: Limit) -> Period {
 // multiples, so only primes are ever tried.
 pub fn Parts.shortest(take self) -> Parts {
   claim result.same_counts(old self) and has_shortest_period(result)
-  claim result.period() <= (old self).period()
+  claim result.period() <= (old self).period() and divides(result.period(), (old self).period())
 
   var parts = self, period = parts.period(), factor = 2, refused = List<Int>()
   while factor <= period {
-    invariant period == parts.period()
+    invariant period == parts.period() and divides(period, (old self).period())
 
     // No smaller factor can be taken out.
     invariant every tried in 2..factor { keeps_factor(old self, period, tried) }
@@ -408,6 +413,7 @@ pub fn Parts.shortest(take self) -> Parts {
 
       factor += 1
     } else if parts.merged(period / factor) is some(fewer) {
+      proof factors.chain(period / factor, period, (old self).period())
       parts = fewer
       period /= factor
     } else {

@@ -17,6 +17,7 @@ import local/quasipoly { constant, n }
 fn main() {
   total = n().sum_range(constant(0), n(), step: 4).at_formula(n().ceil_div(2))
   Console.print("{total} {total.overtakes(n()) is :from(_)}")
+  Console.print("{n().floor_mod(8).min(constant(3)).max(constant(1))}")
 }
 END
 stet prove

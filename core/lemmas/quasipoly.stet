@@ -49,3 +49,28 @@ proof fn has_no_formula(
     }
   }
 }
+
+// A period that divides the one that two parts share combines with each of theirs.
+proof fn shares_period(a: Parts, b: Parts, lead: Parts, limit: Int) {
+  spec shared = factors.least_multiple(a.sequences.size, b.sequences.size)
+
+  require a.combines_within(b, limit), divides(lead.sequences.size, shared)
+
+  claim a.combines_within(lead, limit) and b.combines_within(lead, limit)
+
+  factors.is_least_multiple(a.sequences.size, b.sequences.size)
+  prove shared <= limit
+}
+
+// Any formula that gives these counts from `first` on gives the one before it too.
+proof fn settled_by_later(counts: Parts, first: Int) {
+  claim every other: Formula {
+    if first > 0 and every size: Natural {
+      size.value < first or counts.count(size.value) == other.count(size.value)
+    } {
+      counts.count(first - 1) == other.count(first - 1)
+    }
+  } by {
+    periods.agree_earlier(counts, other.parts, first, first - 1)
+  }
+}
