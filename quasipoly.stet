@@ -579,7 +579,7 @@ fn Formula.excess_over(self, other: Formula, max_period: NonNegative) -> LoopTot
     refusal.is_over(max_period) and not @combines_within(other, refusal.needed.value() - 1)
   }
 
-  // So adding it to either count is never refused.
+  // Adding it to either count is never refused.
   claim if succeeds {
     @parts.combines_within(result.parts, period_limit(max_period))
       and other.parts.combines_within(result.parts, period_limit(max_period))
@@ -594,9 +594,7 @@ fn Formula.excess_over(self, other: Formula, max_period: NonNegative) -> LoopTot
       }
   }
 
-  lead = @sub(other, max_period).parts
-  proof shares_period(@parts, other.parts, lead, period_limit(max_period))
-  lead.passes()
+  @sub(other, max_period).parts.passes()
 }
 
 // Refuses parts that are wrong at some small size.

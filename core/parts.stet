@@ -413,7 +413,6 @@ pub fn Parts.shortest(take self) -> Parts {
 
       factor += 1
     } else if parts.merged(period / factor) is some(fewer) {
-      proof factors.chain(period / factor, period, (old self).period())
       parts = fewer
       period /= factor
     } else {

@@ -50,18 +50,6 @@ proof fn has_no_formula(
   }
 }
 
-// A period that divides the one that two parts share combines with each of theirs.
-proof fn shares_period(a: Parts, b: Parts, lead: Parts, limit: Int) {
-  spec shared = factors.least_multiple(a.sequences.size, b.sequences.size)
-
-  require a.combines_within(b, limit), divides(lead.sequences.size, shared)
-
-  claim a.combines_within(lead, limit) and b.combines_within(lead, limit)
-
-  factors.is_least_multiple(a.sequences.size, b.sequences.size)
-  prove shared <= limit
-}
-
 // Any formula that gives these counts from `first` on gives the one before it too.
 proof fn settled_by_later(counts: Parts, first: Int) {
   claim every other: Formula {
