@@ -1,7 +1,7 @@
 # Notes
 
 ## Open questions
-- What should `max` and `min` give when the counts cross within one remainder, as n and 5 do? The ticket says that the answer is an ordinary formula, but no polynomial goes 5, 5, 5, 5, 5, 5, 6, 7, so any formula would break rule 1. For now both calls fail there with `OnlyFrom`, as `sum_range` does (rule 13). That includes a cap on a count that grows, such as `n().min(constant(64))`. To answer those, a formula would need different polynomials for different ranges of sizes, and SPEC.md has one for each remainder.
+There are none.
 
 ## Rules that always hold
 1. A formula gives exactly the whole number that counting directly would, at every size, however large.
@@ -27,6 +27,7 @@
 - "Beats" means strictly greater, so a tie doesn't count. To ask when a count becomes the cheaper one, swap the two.
 - "Sums up to n" is offered both with n and without it, and both start at 0.
 - A count may be negative, and so may a divisor. Rounding down is toward minus infinity, and `floor_mod` has the divisor's sign.
+- A formula has no ranges of sizes, so counts that cross within a remainder fail with `OnlyFrom`. That includes a cap on a count that grows, such as `n().min(constant(64))`.
 - Anything to the power 0 is 1. The degree has no limit, and there's no `max_degree`, so a power that's too large runs out of memory.
 - Passing a negative size to `at` or `polynomial_for` is the caller's mistake, and panics. So is a negative `max_period`, a step below 1, or an exponent that's negative or over 2^56.
 - The remainders that `overtakes` lists are for the shortest period of the difference between the two counts, which may be shorter than either's.
