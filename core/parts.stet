@@ -146,19 +146,45 @@ pub fn Parts.positive_from(self) -> Integer {
   }
 
   var first = Integer.from_int(0)
-  for remainder, sequence in @sequences {
+  order = @search_order()
+  for i, remainder in order {
     invariant first.value() == 0 or (first.value() > 0 and @count(first.value() - 1) <= 0)
     invariant every n: Natural {
-      if n.value >= first.value() and n.value % @period() < remainder { @count(n.value) > 0 }
+      if n.value >= first.value() and order[..i].has(n.value % @period()) { @count(n.value) > 0 }
     }
 
-    position = search.last_dip(sequence) else continue
+    start = @position_from(first, remainder)
+    position = search.last_dip(@sequences[remainder], start) else continue
     proof count_at(self, position.value(), remainder)
-    after_dip = position.mul_int(@period()).add_int(remainder + 1)
-    if after_dip.compare(first) > 0 { first = after_dip }
+    first = position.mul_int(@period()).add_int(remainder + 1)
   }
 
   first
+}
+
+// Returns every remainder, after a scattered sample of them. Searching a remainder is only slow if
+// it beats the best size so far. Taken in order they might all do that, but few will beat the
+// sample.
+fn Parts.search_order(self) -> List<Size> {
+  claim every remainder in result { remainder < @period() }
+  claim every remainder in 0..@period() { result.has(remainder) }
+
+  golden_ratio: u64 = 0x9e37_79b9_7f4a_7c15
+  var order = List<Size>()
+  for i in 0..@period() / 16 { order.push(Int((u64(i) *% golden_ratio) % u64(@period()))) }
+  for remainder in 0..@period() { order.push(remainder) }
+  order
+}
+
+// Returns the first of a part's positions that's at this size or a larger one.
+fn Parts.position_from(self, size: Integer, remainder: Size) -> Integer {
+  require remainder < @period()
+  claim if size.value() >= 0 { result.value() >= 0 }
+  claim every q: Natural {
+    (q.value >= result.value()) == (@period() * q.value + remainder >= size.value())
+  }
+
+  divide(size.add_int(@period() - 1 - remainder), Integer.from_int(@period())).quotient
 }
 
 pub fn Parts.add(self, other: Parts, max_period: Limit) -> Parts {

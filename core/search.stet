@@ -31,12 +31,12 @@ pub fn Dip.section(self, start: Size, stride: Size) -> Dip {
   }
 }
 
-// The spans follow one another from position 0, with no gaps, and each is as it says.
-spec fn are_in_order(spans: [Span], differences: [Integer]) -> Bool {
+// The spans follow one another from `start`, with no gaps, and each is as it says.
+spec fn are_in_order(spans: [Span], differences: [Integer], start: Int) -> Bool {
   every i in 0..spans.size {
     spans[i].level < differences.size
-      and spans[i].low.value() == end_of(spans[..i])
-      and 0 <= spans[i].low.value() <= spans[i].high.value()
+      and spans[i].low.value() == end_of(spans[..i], start)
+      and start <= spans[i].low.value() <= spans[i].high.value()
       and keeps_sign(
         exact(differences[spans[i].level..]),
         spans[i].low.value(),
@@ -46,32 +46,38 @@ spec fn are_in_order(spans: [Span], differences: [Integer]) -> Bool {
 }
 
 // The first position after the spans.
-spec fn end_of(spans: [Span]) -> Int {
-  if spans.size == 0 { 0 } else { spans[spans.size - 1].high.value() + 1 }
+spec fn end_of(spans: [Span], start: Int) -> Int {
+  if spans.size == 0 { start } else { spans[spans.size - 1].high.value() + 1 }
 }
 
-// Returns the last position whose value isn't positive, or none if they all are.
-pub fn last_dip(sequence: Sequence) -> Integer? {
-  require sequence.final_sign() > 0
-  claim if result is some(dip) { dip.value() >= 0 and sequence.value(dip.value()) <= 0 }
+// Returns the last position from `start` on whose value isn't positive, or none if they all are.
+pub fn last_dip(sequence: Sequence, start: Integer) -> Integer? {
+  require sequence.final_sign() > 0 and start.sign() >= 0
+  claim if result is some(dip) {
+    dip.value() >= start.value() and sequence.value(dip.value()) <= 0
+  }
+
   claim every q: Natural {
-    if sequence.value(q.value) <= 0 { result is some(dip) and q.value <= dip.value() }
+    if q.value >= start.value() and sequence.value(q.value) <= 0 {
+      result is some(dip) and q.value <= dip.value()
+    }
   }
 
   differences = sequence.differences
   top = differences.size - 1
   end = past_dips(differences)
+  if end.compare(start) <= 0 { return none }
   prove every q in 0..end.value() + 1 {
     value(exact(differences[top..]), q) == differences[top].value()
   }
 
   // The spans that are left to search. With recursion, a high degree would use up a small stack.
-  var waiting: List<Span> = [Span { level: top, low: Integer.from_int(0), high: end }]
+  var waiting: List<Span> = [Span { level: top, low: start, high: end }]
   while waiting.pop() is some(span) {
     // What's waiting covers every position that isn't yet known to be positive.
-    invariant are_in_order(waiting, differences)
-    invariant is_positive_from(exact(differences), end_of(waiting))
-    decreases end_of(waiting)
+    invariant are_in_order(waiting, differences, start.value())
+    invariant is_positive_from(exact(differences), end_of(waiting, start.value()))
+    decreases end_of(waiting, start.value())
 
     split_at_turns(differences, span, edit waiting)
     if not is_positive(differences, span.high) { return span.high }
@@ -132,9 +138,9 @@ fn dips_through(differences: [Integer], end: Integer) -> List<Dip> {
   var found = List<Dip>()
   var waiting: List<Span> = [Span { level: top, low: Integer.from_int(0), high: end }]
   while waiting.pop() is some(span) {
-    invariant are_in_order(waiting, differences)
-    invariant are_dips(found, exact(differences), end_of(waiting), end.value())
-    decreases end_of(waiting)
+    invariant are_in_order(waiting, differences, 0)
+    invariant are_dips(found, exact(differences), end_of(waiting, 0), end.value())
+    decreases end_of(waiting, 0)
 
     split_at_turns(differences, span, edit waiting)
     if is_positive(differences, span.high) { continue }
@@ -215,7 +221,9 @@ fn past_dips(differences: [Integer]) -> Integer {
         }
       }
 
-      position = position.mul_int(2)
+      doubled = position.mul_int(2)
+      guess = earliest_rise(differences[level..])
+      position = if guess.compare(doubled) > 0 { guess } else { doubled }
     }
 
     proof signs.stays_positive(exact(differences[level..]), position.value())
@@ -224,17 +232,35 @@ fn past_dips(differences: [Integer]) -> Integer {
   position
 }
 
+// Guesses how far out the values could first be positive, from the digits of the differences.
+// Difference k counts about q^k times at position q, and one of them has to outweigh the first.
+fn earliest_rise(differences: [Integer]) -> Integer {
+  require differences.size > 0
+
+  first_bits = differences[0].magnitude.bit_length()
+  var bits: Size = first_bits
+  for k in 1..differences.size {
+    if differences[k].sign() > 0 {
+      bits = min(bits, max(first_bits - differences[k].magnitude.bit_length(), 0) / k)
+    }
+  }
+
+  Integer.from_int(1).shl(bits)
+}
+
 // Cuts the span wherever an earlier level turns, and leaves every piece but the last one waiting.
 // Over that last piece, the values themselves keep their sign.
 fn split_at_turns(differences: [Integer], span: Span, edit waiting: List<Span>) {
-  proved require are_in_order(waiting + [span], differences)
-  claim are_in_order(waiting, differences) and 0 <= end_of(waiting) <= span.high.value()
-  claim keeps_sign(exact(differences), end_of(waiting), span.high.value())
+  spec start = (old waiting + [span])[0].low.value()
+  proved require start >= 0 and are_in_order(waiting + [span], differences, start)
+  claim are_in_order(waiting, differences, start)
+  claim start <= end_of(waiting, start) <= span.high.value()
+  claim keeps_sign(exact(differences), end_of(waiting, start), span.high.value())
 
   high = span.high
   var low = copy span.low
   for level in reverse 0..span.level {
-    invariant 0 <= low.value() <= high.value() and low.value() == end_of(waiting)
+    invariant start <= low.value() <= high.value() and low.value() == end_of(waiting, start)
     invariant keeps_sign(exact(differences[level..]), low.value(), high.value())
 
     one_way = differences[level..]
