@@ -60,3 +60,50 @@ test "finding a crossing costs little more than arithmetic, however far off it i
   loser = race.loser()
   expect steps_of(() => { _ = winner.overtakes(loser) }) <= 5 * race.usual_steps()
 }
+
+type Crossings = Int where 1 <= it <= 8
+type Exponent = Int where 0 <= it <= 12
+type Tile = Int where 1 <= it <= 20
+
+// A count that crosses 0 at evenly spaced numbers of tiles, times a power of n.
+data Wave { crossings: Crossings, exponent: Exponent, tile: Tile, is_flipped: Bool }
+
+fn Wave.formula(self) -> Formula {
+  var product = n().pow(@exponent)
+  for k in 1..=@crossings {
+    product = product.mul(n().floor_div(@tile).sub_int(1000 * k))
+  }
+
+  if @is_flipped { product.neg() } else { product }
+}
+
+type Comparison = max | min | at_formula | sum_range
+
+fn Comparison.with_zero(self, count: Formula) {
+  zero = constant(0)
+  _ = match self {
+    :max => count.max(zero)
+    :min => count.min(zero)
+    :at_formula => n().at_formula(count)
+    :sum_range => constant(1).sum_range(zero, count)
+  } catch _ {
+    return
+  }
+
+  panic("a count that crosses 0 is refused")
+}
+
+test "every call that compares costs about what overtakes and arithmetic do" (
+  wave: Wave,
+  comparison: Comparison,
+) {
+  set_time_limit(120s)
+  count = wave.formula()
+  rising = Wave { ..wave, is_flipped: false }.formula()
+  usual_steps = steps_of(() => {
+    _ = rising.overtakes(constant(0))
+    _ = rising.mul(n())
+  })
+
+  expect steps_of(() => comparison.with_zero(count)) <= 4 * usual_steps
+}
