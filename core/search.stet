@@ -2,13 +2,13 @@
 //
 // `differences[1..]` are the differences of the sequence's gaps, and `differences[level..]` those
 // of its gaps taken `level` times over. Wherever one level keeps its sign, the level before it
-// moves only one way, so it changes sign at most once, and a binary search finds where. Here 0
-// counts as negative.
+// moves only one way, so it changes sign at most once, and a binary search finds where. That's a
+// *turn*, and here 0 counts as negative.
 
 import big { Integer }
 import ./newton { Natural, exact, value }
 import ./sequence { Sequence, divide, evaluate }
-import ./signs { is_positive_from, keeps_sign }
+import ./signs { is_positive_from, keeps_sign, turns_once }
 
 // The positions `low..=high`, and a level that keeps its sign over them.
 data Span { level: Size, low: Integer, high: Integer }
@@ -248,8 +248,10 @@ fn earliest_rise(differences: [Integer]) -> Integer {
   Integer.from_int(1).shl(bits)
 }
 
-// Cuts the span wherever an earlier level turns, and leaves every piece but the last one waiting.
-// Over that last piece, the values themselves keep their sign.
+// Cuts the span where earlier levels turn, and leaves every piece but the last one waiting. Over
+// that last piece, the values themselves keep their sign.
+//
+// Finding a turn is the slow work, so it's put off until the level before might turn twice.
 fn split_at_turns(differences: [Integer], span: Span, edit waiting: List<Span>) {
   spec start = (old waiting + [span])[0].low.value()
   proved require start >= 0 and are_in_order(waiting + [span], differences, start)
@@ -259,26 +261,56 @@ fn split_at_turns(differences: [Integer], span: Span, edit waiting: List<Span>) 
 
   high = span.high
   var low = copy span.low
+
+  // The sign that the latest level turns to, if it turns.
+  var turns_positive: Bool? = none
   for level in reverse 0..span.level {
     invariant start <= low.value() <= high.value() and low.value() == end_of(waiting, start)
-    invariant keeps_sign(exact(differences[level..]), low.value(), high.value())
+    invariant are_in_order(waiting, differences, start)
+    invariant turns_once(exact(differences[level..]), low.value(), high.value())
+    invariant turns_positive == signs.turn(exact(differences[level..]), low.value(), high.value())
 
-    one_way = differences[level..]
-    if is_positive(one_way, low) == is_positive(one_way, high) {
-      proof signs.no_turn(exact(one_way), low.value(), high.value(), low.value(), high.value())
-      continue
+    values = differences[level..]
+    ends_positive = is_positive(values, high)
+    var starts_positive = is_positive(values, low)
+
+    // A valley between positive ends might dip, and a hill between the others might not.
+    if starts_positive == ends_positive and turns_positive == ends_positive {
+      low = cut_at_turn(differences, level + 1, low, high, edit waiting)
+      starts_positive = is_positive(values, low)
     }
 
-    turn = last_before_turn(one_way, low, high)
-
-    // The level keeps one sign up to the turn,
-    proof signs.no_turn(exact(one_way), low.value(), high.value(), low.value(), turn.value())
-
-    // and the other after it.
-    proof signs.no_turn(exact(one_way), low.value(), high.value(), turn.value() + 1, high.value())
-    waiting.push(Span { level, low, high: turn })
-    low = turn.add_int(1)
+    proof signs.still_turns_once(exact(values), low.value(), high.value())
+    turns_positive = if starts_positive == ends_positive { none } else { ends_positive }
   }
+
+  if turns_positive is not none { _ = cut_at_turn(differences, 0, low, high, edit waiting) }
+}
+
+// Leaves waiting the positions before a level's only turn, and returns the first one after it.
+fn cut_at_turn(
+  differences: [Integer],
+  level: Size,
+  take low: Integer,
+  high: Integer,
+  edit waiting: List<Span>,
+) -> Integer {
+  proved require level < differences.size and 0 <= low.value() <= high.value()
+  spec values = exact(differences[level..])
+  proved require turns_once(values, low.value(), high.value())
+  proved require signs.turn(values, low.value(), high.value()) is not none
+  claim (old low).value() < result.value() <= high.value()
+  claim keeps_sign(values, result.value(), high.value())
+  claim keeps_sign(values, (old low).value(), result.value() - 1)
+  claim waiting.size == (old waiting).size + 1 and waiting[..waiting.size - 1] == old waiting
+  claim waiting.last() is some(before)
+    and before.level == level
+    and before.low == old low
+    and before.high.value() == result.value() - 1
+
+  turn = last_before_turn(differences[level..], low, high)
+  waiting.push(Span { level, low, high: turn })
+  turn.add_int(1)
 }
 
 // The values change sign just once in `low..=high`. Returns the last position with the first sign.

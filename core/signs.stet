@@ -19,12 +19,57 @@ pub spec fn is_positive_from(differences: [Int], start: Int) -> Bool {
   }
 }
 
-// While the gaps keep their sign, the values move only one way. So between two values of the same
-// sign, they all have that sign.
-pub proof fn no_turn(differences: [Int], low: Int, high: Int, a: Int, b: Int) {
-  require keeps_sign(rest(differences), low, high), 0 <= low <= a <= b <= high
-  require (value(differences, a) > 0) == (value(differences, b) > 0)
-  claim keeps_sign(differences, a, b)
+// Over `low..=high`, once the values have the sign that they end with, they keep it.
+pub spec fn turns_once(differences: [Int], low: Int, high: Int) -> Bool {
+  every q in low..high + 1 {
+    (value(differences, q) > 0) != (value(differences, high) > 0)
+      or keeps_sign(differences, q, high)
+  }
+}
+
+// Whether the value at `high` is positive, or none if the one at `low` has the same sign.
+pub spec fn turn(differences: [Int], low: Int, high: Int) -> Bool? {
+  ends_positive = value(differences, high) > 0
+  if (value(differences, low) > 0) == ends_positive { none } else { ends_positive }
+}
+
+// If the gaps turn at most once, the values make a slope, a valley or a hill. So they turn at most
+// once too, unless it's a valley between positive ends or a hill between ends that aren't.
+pub proof fn still_turns_once(differences: [Int], low: Int, high: Int) {
+  require 0 <= low <= high, turns_once(rest(differences), low, high)
+  require turn(differences, low, high) is not none
+    or turn(rest(differences), low, high) != (value(differences, high) > 0)
+
+  claim turns_once(differences, low, high)
+
+  prove every a in low..high + 1 {
+    (value(differences, a) > 0) != (value(differences, high) > 0)
+      or keeps_sign(differences, a, high)
+  } by {
+    if (value(differences, a) > 0) == (value(differences, high) > 0) {
+      prove every b in a..high + 1 {
+        (value(differences, b) > 0) == (value(differences, high) > 0)
+      } by {
+        moves_one_way(differences, low, a)
+        moves_one_way(differences, a, b)
+        moves_one_way(differences, b, high)
+      }
+    }
+  }
+}
+
+proof fn moves_one_way(differences: [Int], a: Int, b: Int) {
+  require 0 <= a <= b
+  decreases b
+  claim if every q in a..b { value(rest(differences), q) > 0 } {
+    value(differences, a) <= value(differences, b)
+  }
+
+  claim if every q in a..b { value(rest(differences), q) <= 0 } {
+    value(differences, a) >= value(differences, b)
+  }
+
+  if b > a { moves_one_way(differences, a, b - 1) }
 }
 
 // A positive value stays positive if no gap after it is negative.
