@@ -296,77 +296,92 @@ fn Parts.right_from(self, lengths: Parts) -> Integer {
   }
 
   // Searching is the slow work, so it's done with the bounds' own period, which may be far shorter.
-  exceptions = lengths.sequences.map(length => exceptions_of(length))
   var first = Integer.from_int(0)
-  for remainder in 0..@period() {
+  order = lengths.search_order()
+  for i, remainder in order {
     // `first` is just past a wrong size, and no remainder so far is wrong after it.
     invariant first.value() == 0 or (first.value() > 0 and @is_wrong_at(lengths, first.value() - 1))
     invariant every n: Natural {
-      if n.value >= first.value() and n.value % @period() < remainder {
+      if n.value >= first.value() and order[..i].has(n.value % lengths.period()) {
         not @is_wrong_at(lengths, n.value)
       }
     }
 
-    wrong = @last_wrong(lengths, exceptions[remainder % lengths.period()], remainder) else continue
-    if wrong.compare(first) >= 0 { first = wrong.add_int(1) }
+    if @last_wrong(lengths, remainder, first) is some(wrong) { first = wrong.add_int(1) }
   }
 
   first
 }
 
-spec fn are_exceptions(dips: [Dip], length: Sequence) -> Bool {
-  (every dip in dips { dip.low.value() >= 0 }) and every q: Natural {
-    ((length.value(q.value) > 0) != (length.final_sign() > 0))
-      == any dip in dips { dip.covers(q.value) }
+// Returns a sequence that dips just where a loop of this length doesn't do what it ends up doing.
+fn margin_of(length: Sequence) -> Sequence {
+  claim result.final_sign() > 0
+  claim every q: Natural {
+    (result.value(q.value) <= 0) == ((length.value(q.value) > 0) != (length.final_sign() > 0))
   }
-}
 
-// Returns the positions where a loop of this length doesn't do what it ends up doing.
-fn exceptions_of(length: Sequence) -> List<Dip> {
-  claim are_exceptions(result, length)
-
-  if length.final_sign() > 0 { return search.dips(length) }
+  if length.final_sign() > 0 { return length }
 
   // A length is positive just where `1 - length` isn't.
   shortfall = length.neg().raise(Integer.from_int(1))
   proof shortfall_ends_positive(length, shortfall)
-  search.dips(shortfall)
+  shortfall
 }
 
-// Returns the last size with this remainder where `in_the_end` is wrong, or none if it never is.
-fn Parts.last_wrong(self, lengths: Parts, exceptions: [Dip], remainder: Size) -> Integer? {
-  proved require divides(lengths.period(), @period()) and remainder < @period()
-  proved require are_exceptions(exceptions, lengths.sequences[remainder % lengths.period()])
-  claim if result is some(last) { last.value() >= 0 and @is_wrong_at(lengths, last.value()) }
+// Returns the last size from `first` on, with this remainder by the lengths' period, where
+// `in_the_end` is wrong.
+fn Parts.last_wrong(self, lengths: Parts, remainder: Size, first: Integer) -> Integer? {
+  spec period = lengths.sequences.size
+  proved require divides(period, @period()) and remainder < period and first.value() >= 0
+  claim if result is some(last) {
+    last.value() >= first.value() and @is_wrong_at(lengths, last.value())
+  }
+
   claim every n: Natural {
-    if n.value % @period() == remainder and @is_wrong_at(lengths, n.value) {
+    if n.value >= first.value()
+        and n.value % period == remainder
+        and @is_wrong_at(lengths, n.value) {
       result is some(last) and n.value <= last.value()
     }
   }
 
-  start = remainder / lengths.period()
-  stride = @period() / lengths.period()
-  positions = exceptions.map(dip => dip.section(start, stride))
-  prove every q: Natural {
-    @is_wrong_at(lengths, @period() * q.value + remainder)
-      == (@sequences[remainder].value(q.value) != 0
-        and any dip in positions { dip.covers(q.value) })
-  } by {
-    position = Natural { value: stride * q.value + start }
-    prove (any dip in positions { dip.covers(q.value) })
-      == any dip in exceptions { dip.covers(position.value) }
+  margin = margin_of(lengths.sequences[remainder])
+  var dips = Dips.from(margin, lengths.position_from(first, remainder))
+  while dips.next() is some(dip) {
+    decreases dips.end()
+
+    if @last_nonzero(dip, remainder, lengths.period()) is some(last) { return last }
   }
 
-  last = search.last_nonzero(@sequences[remainder], positions)
-  prove every n: Natural {
-    if n.value % @period() == remainder and @is_wrong_at(lengths, n.value) {
-      last is some(position) and n.value <= @period() * position.value() + remainder
+  none
+}
+
+// Returns the last size whose count isn't 0, of those that are `period * q + remainder` for a
+// position q in the dip.
+fn Parts.last_nonzero(self, dip: Dip, remainder: Size, period: Period) -> Integer? {
+  proved require divides(period, @period()) and remainder < period and dip.low.value() >= 0
+  claim if result is some(last) {
+    last.value() >= 0
+      and last.value() % period == remainder
+      and dip.covers(last.value() / period)
+      and @count(last.value()) != 0
+  }
+
+  claim every n: Natural {
+    if n.value % period == remainder and dip.covers(n.value / period) and @count(n.value) != 0 {
+      result is some(last) and n.value <= last.value()
     }
-  } by {
-    q = Natural { value: n.value / @period() }
-    prove n.value == @period() * q.value + remainder
-    prove last is some(position) and q.value <= position.value()
   }
 
-  (try last).mul_int(@period()).add_int(remainder)
+  stride = @period() / period
+  var latest: Integer? = none
+  for start in 0..stride {
+    own = period * start + remainder
+    position = search.last_nonzero(@sequences[own], dip.section(start, stride)) else continue
+    size = position.mul_int(@period()).add_int(own)
+    if latest is some(last) and last.compare(size) > 0 { continue }
+    latest = size
+  }
+
+  latest
 }

@@ -8,7 +8,7 @@ import ./factors { divides }
 import ./leftovers
 import ./newton { Natural }
 import ./periods { fits_period, has_shortest_period, keeps_factor }
-import ./search { Dip }
+import ./search { Dip, Dips }
 import ./sequence { Divisor, Sequence, divide }
 import ./signs
 
@@ -153,10 +153,10 @@ pub fn Parts.positive_from(self) -> Integer {
       if n.value >= first.value() and order[..i].has(n.value % @period()) { @count(n.value) > 0 }
     }
 
-    start = @position_from(first, remainder)
-    position = search.last_dip(@sequences[remainder], start) else continue
-    proof count_at(self, position.value(), remainder)
-    first = position.mul_int(@period()).add_int(remainder + 1)
+    var dips = Dips.from(@sequences[remainder], @position_from(first, remainder))
+    last = dips.next() else continue
+    proof count_at(self, last.high.value(), remainder)
+    first = last.high.mul_int(@period()).add_int(remainder + 1)
   }
 
   first

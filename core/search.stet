@@ -34,7 +34,7 @@ pub fn Dip.section(self, start: Size, stride: Size) -> Dip {
 // The spans follow one another from `start`, with no gaps, and each is as it says.
 spec fn are_in_order(spans: [Span], differences: [Integer], start: Int) -> Bool {
   every i in 0..spans.size {
-    spans[i].level < differences.size
+    spans[i].level <= differences.size
       and spans[i].low.value() == end_of(spans[..i], start)
       and start <= spans[i].low.value() <= spans[i].high.value()
       and keeps_sign(
@@ -50,37 +50,76 @@ spec fn end_of(spans: [Span], start: Int) -> Int {
   if spans.size == 0 { start } else { spans[spans.size - 1].high.value() + 1 }
 }
 
-// Returns the last position from `start` on whose value isn't positive, or none if they all are.
-pub fn last_dip(sequence: Sequence, start: Integer) -> Integer? {
+// A search that gives a sequence's dips from the last to the first, and does no more work than the
+// ones that it's asked for need. With recursion, a high degree would use up a small stack.
+pub type Dips { differences: [Integer], start: Integer, waiting: List<Span> }
+  claim @start.value() >= 0 and are_in_order(@waiting, @differences, @start.value())
+
+// The search hasn't reached this position yet.
+pub spec fn Dips.is_left(self, q: Int) -> Bool { @start.value() <= q < @end() }
+
+pub spec fn Dips.end(self) -> Int { end_of(@waiting, @start.value()) }
+
+pub spec fn Dips.is_dip(self, q: Int) -> Bool { value(exact(@differences), q) <= 0 }
+
+// Starts a search of all the positions from `start` on.
+pub fn Dips.from(sequence: Sequence, take start: Integer) -> Dips {
   require sequence.final_sign() > 0 and start.sign() >= 0
+  claim result.differences == sequence.differences and result.start == old start
+  claim every q: Natural {
+    if q.value >= (old start).value() and result.is_dip(q.value) { result.is_left(q.value) }
+  }
+
+  Dips.between(sequence, start, past_dips(sequence.differences))
+}
+
+// Starts a search of the positions `start..end`.
+fn Dips.between(sequence: Sequence, take start: Integer, take end: Integer) -> Dips {
+  require start.sign() >= 0
+  claim result.differences == sequence.differences and result.start == old start
+  claim result.end() == max((old end).value(), (old start).value())
+
+  differences = sequence.differences
+  var waiting = List<Span>()
+  if start.compare(end) < 0 {
+    top = max(differences.size - 1, 0)
+    prove every q in 0..end.value() {
+      value(exact(differences[top..]), q) == newton.entry(exact(differences[top..]), 0)
+    } by {
+      newton.constant_value(exact(differences[top..]), q)
+    }
+
+    waiting.push(Span { level: top, low: start, high: end.sub_int(1) })
+  }
+
+  Dips { differences, start, waiting }
+}
+
+// Returns the last dip that's left. It may start right after the next one.
+pub fn Dips.next(edit self) -> Dip? {
+  claim @differences == old @differences and @start == old @start
   claim if result is some(dip) {
-    dip.value() >= start.value() and sequence.value(dip.value()) <= 0
+    @start.value() <= dip.low.value() <= dip.high.value() < (old self).end()
+      and @end() == dip.low.value()
+      and every q in dip.low.value()..dip.high.value() + 1 { @is_dip(q) }
   }
 
   claim every q: Natural {
-    if q.value >= start.value() and sequence.value(q.value) <= 0 {
-      result is some(dip) and q.value <= dip.value()
+    if (old self).is_left(q.value) and @is_dip(q.value) {
+      result is some(dip) and q.value <= dip.high.value()
     }
   }
 
-  differences = sequence.differences
-  top = differences.size - 1
-  end = past_dips(differences)
-  if end.compare(start) <= 0 { return none }
-  prove every q in 0..end.value() + 1 {
-    value(exact(differences[top..]), q) == differences[top].value()
-  }
+  while @waiting.pop() is some(span) {
+    invariant are_in_order(@waiting, @differences, @start.value())
+    invariant @end() <= (old self).end()
+    invariant every q in @end()..(old self).end() { not @is_dip(q) }
+    decreases @end()
 
-  // The spans that are left to search. With recursion, a high degree would use up a small stack.
-  var waiting: List<Span> = [Span { level: top, low: start, high: end }]
-  while waiting.pop() is some(span) {
-    // What's waiting covers every position that isn't yet known to be positive.
-    invariant are_in_order(waiting, differences, start.value())
-    invariant is_positive_from(exact(differences), end_of(waiting, start.value()))
-    decreases end_of(waiting, start.value())
-
-    split_at_turns(differences, span, edit waiting)
-    if not is_positive(differences, span.high) { return span.high }
+    split_at_turns(@differences, span, edit @waiting)
+    if is_positive(@differences, span.high) { continue }
+    low = @waiting.last()?.high.add_int(1) else @start
+    return Dip { low, high: span.high }
   }
 
   none
@@ -101,17 +140,6 @@ pub fn first_dip(sequence: Sequence) -> Integer? {
   end = past_dips(rising.differences)
   earliest = try dips_through(sequence.differences, end).last()
   earliest.low
-}
-
-// Returns all the positions whose values aren't positive.
-pub fn dips(sequence: Sequence) -> List<Dip> {
-  require sequence.final_sign() > 0
-  claim every dip in result { dip.low.value() >= 0 }
-  claim every q: Natural {
-    (sequence.value(q.value) <= 0) == any dip in result { dip.covers(q.value) }
-  }
-
-  dips_through(sequence.differences, past_dips(sequence.differences))
 }
 
 // They're all the dips in `low..=high`, and none starts before the last one does.
@@ -151,33 +179,9 @@ fn dips_through(differences: [Integer], end: Integer) -> List<Dip> {
   found
 }
 
-// Returns the last position in any of these ranges whose value isn't 0.
-pub fn last_nonzero(sequence: Sequence, ranges: [Dip]) -> Integer? {
-  claim if result is some(last) {
-    any range in ranges { range.covers(last.value()) }
-  }
-
-  claim if result is some(last) and last.value() >= 0 { sequence.value(last.value()) != 0 }
-
-  claim every q: Natural {
-    if sequence.value(q.value) != 0 and any range in ranges { range.covers(q.value) } {
-      result is some(last) and q.value <= last.value()
-    }
-  }
-
-  var latest: Integer? = none
-  for range in ranges {
-    position = last_nonzero_in(sequence, range) else continue
-    if latest is some(last) and last.compare(position) > 0 { continue }
-    latest = position
-  }
-
-  latest
-}
-
-// This takes no more tries than the sequence has differences, since a polynomial has no more roots
-// than its degree.
-fn last_nonzero_in(sequence: Sequence, positions: Dip) -> Integer? {
+// Returns the last of these positions whose value isn't 0. That takes no more tries than the
+// sequence has differences, since a polynomial has no more roots than its degree.
+pub fn last_nonzero(sequence: Sequence, positions: Dip) -> Integer? {
   claim if result is some(last) { positions.covers(last.value()) }
   claim if result is some(last) and last.value() >= 0 { sequence.value(last.value()) != 0 }
 
@@ -295,7 +299,7 @@ fn cut_at_turn(
   high: Integer,
   edit waiting: List<Span>,
 ) -> Integer {
-  proved require level < differences.size and 0 <= low.value() <= high.value()
+  proved require level <= differences.size and 0 <= low.value() <= high.value()
   spec values = exact(differences[level..])
   proved require turns_once(values, low.value(), high.value())
   proved require signs.turn(values, low.value(), high.value()) is not none

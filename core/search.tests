@@ -26,16 +26,17 @@ test "the first dip is the one that visiting each position finds" (roots: Roots,
   expect first_dip(sequence) == visited_dips(sequence).first().map(q => Integer.from_int(q))
 }
 
-test "the dips are those that visiting each position finds" (roots: Roots, lift: Lift) {
+test "the dips are those that visiting each position finds" (roots: Roots, lift: Lift, from: Root) {
   sequence = with_roots(roots.map(root => Int(root)), lift)
   if sequence.final_sign() <= 0 { return }
 
-  var positions = List<Int>()
-  for dip in reverse dips(sequence) {
+  start = each(0, max(from, 0))
+  var dips = Dips.from(sequence, Integer.from_int(start)), positions = List<Int>()
+  while dips.next() is some(dip) {
     low = dip.low.to_int() else panic("it's small")
     high = dip.high.to_int() else panic("it's small")
-    for position in low..=high { positions.push(position) }
+    for position in reverse low..=high { positions.push(position) }
   }
 
-  expect positions == visited_dips(sequence)
+  expect positions.reversed() == visited_dips(sequence).filter(q => q >= start)
 }
