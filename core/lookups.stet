@@ -117,21 +117,21 @@ fn Parts.first_negative(self) -> Integer? {
   }
 
   var first: Integer? = none
-
-  // A count is negative just if one more than it isn't positive.
-  for remainder, sequence in @sequences {
+  order = @search_order()
+  for i, remainder in order {
     invariant if first is some(size) { size.value() >= 0 and @count(size.value()) < 0 }
     invariant every n: Natural {
-      if n.value % @period() < remainder and @count(n.value) < 0 {
+      if order[..i].has(n.value % @period()) and @count(n.value) < 0 {
         first is some(size) and size.value() <= n.value
       }
     }
 
-    position = search.first_dip(sequence.raise(Integer.from_int(1))) else continue
+    // A count is negative just if one more than it isn't positive.
+    raised = @sequences[remainder].raise(Integer.from_int(1))
+    limit = first.map(size => @position_from(size, remainder))
+    position = search.first_dip(raised, limit) else continue
     proof count_at(self, position.value(), remainder)
-    size = position.mul_int(@period()).add_int(remainder)
-    if first is some(earlier) and earlier.compare(size) < 0 { continue }
-    first = size
+    first = position.mul_int(@period()).add_int(remainder)
   }
 
   first

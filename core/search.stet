@@ -125,58 +125,63 @@ pub fn Dips.next(edit self) -> Dip? {
   none
 }
 
-// Returns the first position whose value isn't positive, or none if they all are.
-pub fn first_dip(sequence: Sequence) -> Integer? {
-  claim if result is some(dip) { dip.value() >= 0 and sequence.value(dip.value()) <= 0 }
-  claim every q: Natural {
-    if sequence.value(q.value) <= 0 { result is some(dip) and dip.value() <= q.value }
+// Returns the first position whose value isn't positive. If there's a limit, it's below that.
+pub fn first_dip(sequence: Sequence, limit: Integer?) -> Integer? {
+  claim if result is some(dip) {
+    dip.value() >= 0 and is_below(dip.value(), limit) and sequence.value(dip.value()) <= 0
   }
 
-  sign = sequence.final_sign()
-  if sign == 0 { return Integer.from_int(0) }
+  claim every q: Natural {
+    if is_below(q.value, limit) and sequence.value(q.value) <= 0 {
+      result is some(dip) and dip.value() <= q.value
+    }
+  }
 
   // From here on the values keep their final sign, so the first dip can't be any later.
-  rising = if sign > 0 { sequence } else { sequence.neg() }
-  end = past_dips(rising.differences)
-  earliest = try dips_through(sequence.differences, end).last()
-  earliest.low
-}
+  settled = match sequence.final_sign() {
+    1 => past_dips(sequence.differences)
+    -1 => past_dips(sequence.neg().differences)
+    else => Integer.from_int(0)
+  }
 
-// They're all the dips in `low..=high`, and none starts before the last one does.
-spec fn are_dips(found: [Dip], differences: [Int], low: Int, high: Int) -> Bool {
-  (every dip in found {
-    low <= found[found.size - 1].low.value() <= dip.low.value() <= dip.high.value()
-      and every q in dip.low.value()..dip.high.value() + 1 { value(differences, q) <= 0 }
-  })
-    and every q in low..high + 1 {
-      value(differences, q) > 0 or any dip in found { dip.covers(q) }
+  var end = settled.add_int(1)
+  if limit is some(earlier) and earlier.compare(end) < 0 { end = earlier }
+
+  // Each pass finds an earlier dip, and then halves the positions that could have one earlier
+  // still.
+  var start = Integer.from_int(0), first: Integer? = none
+  while last_dip_start(sequence, start, end) is some(dip) {
+    invariant start.value() >= 0 and every q in 0..start.value() { sequence.value(q) > 0 }
+    decreases end.value()
+
+    middle = start.add(dip).shr(1)
+    if last_dip_start(sequence, start, middle) is some(earlier) {
+      end = earlier
+    } else {
+      (start, end) = (middle, dip)
     }
+
+    first = end
+  }
+
+  first
 }
 
-// Returns the dips in `0..=end`, from the last to the first. One may start right after another.
-fn dips_through(differences: [Integer], end: Integer) -> List<Dip> {
-  proved require differences.size > 0 and end.value() >= 0
-  claim are_dips(result, exact(differences), 0, end.value())
-
-  top = differences.size - 1
-  prove every q in 0..end.value() + 1 {
-    value(exact(differences[top..]), q) == differences[top].value()
+// Returns where the last dip in `start..end` starts.
+fn last_dip_start(sequence: Sequence, start: Integer, end: Integer) -> Integer? {
+  require start.sign() >= 0
+  claim if result is some(low) {
+    start.value() <= low.value() < end.value() and sequence.value(low.value()) <= 0
+  } else {
+    every q in start.value()..end.value() { sequence.value(q) > 0 }
   }
 
-  var found = List<Dip>()
-  var waiting: List<Span> = [Span { level: top, low: Integer.from_int(0), high: end }]
-  while waiting.pop() is some(span) {
-    invariant are_in_order(waiting, differences, 0)
-    invariant are_dips(found, exact(differences), end_of(waiting, 0), end.value())
-    decreases end_of(waiting, 0)
+  var dips = Dips.between(sequence, start, end)
+  dips.next()?.low
+}
 
-    split_at_turns(differences, span, edit waiting)
-    if is_positive(differences, span.high) { continue }
-    low = waiting.last()?.high.add_int(1) else Integer.from_int(0)
-    found.push(Dip { low, high: span.high })
-  }
-
-  found
+pub spec fn is_below(position: Int, limit: Integer?) -> Bool {
+  limit is none or (limit is some(end) and position < end.value())
 }
 
 // Returns the last of these positions whose value isn't 0. That takes no more tries than the

@@ -21,9 +21,16 @@ fn visited_dips(sequence: Sequence) -> List<Int> {
   List.filled_by(settled, q => q).filter(q => sequence.at(Integer.from_int(q)).sign() <= 0)
 }
 
-test "the first dip is the one that visiting each position finds" (roots: Roots, lift: Lift) {
+test "the first dip is the one that visiting each position finds" (
+  roots: Roots,
+  lift: Lift,
+  limit: Root,
+) {
   sequence = with_roots(roots.map(root => Int(root)), lift).scale(Integer.from_int(each(-1, 0, 1)))
-  expect first_dip(sequence) == visited_dips(sequence).first().map(q => Integer.from_int(q))
+  visited = visited_dips(sequence)
+  expect first_dip(sequence, none) == visited.first().map(q => Integer.from_int(q))
+  expect first_dip(sequence, Integer.from_int(limit))
+    == visited.first_where(q => q < limit).map(q => Integer.from_int(q))
 }
 
 test "the dips are those that visiting each position finds" (roots: Roots, lift: Lift, from: Root) {
