@@ -1,7 +1,7 @@
 // Calls cost about what their answers warrant. Work is counted in a test's steps, which don't
 // depend on the machine, and is compared with that of a plainer call on the same formulas.
 
-import quasipoly { Formula, big_constant, constant, n }
+import quasipoly { Formula, NegativeSize, OnlyFrom, big_constant, constant, n }
 import runtime
 import ./lookups { ten_to }
 
@@ -77,20 +77,20 @@ fn Wave.formula(self) -> Formula {
   if @is_flipped { product.neg() } else { product }
 }
 
-type Comparison = max | min | at_formula | sum_range
+type Comparison = overtakes | max | min | at_formula | sum_range
 
-fn Comparison.with_zero(self, count: Formula) {
+// A refusal takes as much finding as an answer does.
+fn Comparison.steps_with_zero(self, count: Formula) -> Int {
   zero = constant(0)
-  _ = match self {
-    :max => count.max(zero)
-    :min => count.min(zero)
-    :at_formula => n().at_formula(count)
-    :sum_range => constant(1).sum_range(zero, count)
-  } catch _ {
-    return
-  }
-
-  panic("a count that crosses 0 is refused")
+  steps_of(() => {
+    match self {
+      :overtakes => _ = count.overtakes(zero)
+      :max => _ = count.max(zero) catch OnlyFrom(_) { return }
+      :min => _ = count.min(zero) catch OnlyFrom(_) { return }
+      :at_formula => _ = n().at_formula(count) catch NegativeSize(_) { return }
+      :sum_range => _ = constant(1).sum_range(zero, count) catch OnlyFrom(_) { return }
+    }
+  })
 }
 
 test "every call that compares costs about what overtakes and arithmetic do" (
@@ -105,5 +105,23 @@ test "every call that compares costs about what overtakes and arithmetic do" (
     _ = rising.mul(n())
   })
 
-  expect steps_of(() => comparison.with_zero(count)) <= 4 * usual_steps
+  expect comparison.steps_with_zero(count) <= 4 * usual_steps
+}
+
+type Lift = Int where -1 <= it <= 1
+
+// A power that levels off near 0, where it crosses, touches or just misses.
+fn brush(degree: Degree, digits: Digits, lift: Lift) -> Formula {
+  n().ceil_div(period).sub(big_constant(ten_to(digits))).pow(degree).add_int(lift)
+}
+
+test "counts that brush each other far off cost little more than ones that do so at once" (
+  degree: Degree,
+  digits: Digits,
+  lift: Lift,
+  comparison: Comparison,
+) {
+  set_time_limit(120s)
+  usual_steps = comparison.steps_with_zero(brush(degree, 1, lift))
+  expect comparison.steps_with_zero(brush(degree, digits, lift)) <= 4 * usual_steps
 }
