@@ -116,7 +116,7 @@ fn Parts.first_negative(self) -> Integer? {
     if @count(n.value) < 0 { result is some(size) and size.value() <= n.value }
   }
 
-  var first: Integer? = none
+  var first: Integer? = none, hints = Hints.new()
   order = @search_order()
   for i, remainder in order {
     invariant if first is some(size) { size.value() >= 0 and @count(size.value()) < 0 }
@@ -129,7 +129,7 @@ fn Parts.first_negative(self) -> Integer? {
     // A count is negative just if one more than it isn't positive.
     raised = @sequences[remainder].raise(Integer.from_int(1))
     limit = first.map(size => @position_from(size, remainder))
-    position = search.first_dip(raised, limit) else continue
+    position = search.first_dip(raised, limit, edit hints) else continue
     proof count_at(self, position.value(), remainder)
     first = position.mul_int(@period()).add_int(remainder)
   }

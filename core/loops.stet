@@ -296,7 +296,7 @@ fn Parts.right_from(self, lengths: Parts) -> Integer {
   }
 
   // Searching is the slow work, so it's done with the bounds' own period, which may be far shorter.
-  var first = Integer.from_int(0)
+  var first = Integer.from_int(0), hints = Hints.new()
   order = lengths.search_order()
   for i, remainder in order {
     // `first` is just past a wrong size, and no remainder so far is wrong after it.
@@ -307,7 +307,9 @@ fn Parts.right_from(self, lengths: Parts) -> Integer {
       }
     }
 
-    if @last_wrong(lengths, remainder, first) is some(wrong) { first = wrong.add_int(1) }
+    if @last_wrong(lengths, remainder, first, edit hints) is some(wrong) {
+      first = wrong.add_int(1)
+    }
   }
 
   first
@@ -330,7 +332,13 @@ fn margin_of(length: Sequence) -> Sequence {
 
 // Returns the last size from `first` on, with this remainder by the lengths' period, where
 // `in_the_end` is wrong.
-fn Parts.last_wrong(self, lengths: Parts, remainder: Size, first: Integer) -> Integer? {
+fn Parts.last_wrong(
+  self,
+  lengths: Parts,
+  remainder: Size,
+  first: Integer,
+  edit hints: Hints,
+) -> Integer? {
   spec period = lengths.sequences.size
   proved require divides(period, @period()) and remainder < period and first.value() >= 0
   claim if result is some(last) {
@@ -347,7 +355,7 @@ fn Parts.last_wrong(self, lengths: Parts, remainder: Size, first: Integer) -> In
 
   margin = margin_of(lengths.sequences[remainder])
   var dips = Dips.from(margin, lengths.position_from(first, remainder))
-  while dips.next() is some(dip) {
+  while dips.next(edit hints) is some(dip) {
     decreases dips.end()
 
     if @last_nonzero(dip, remainder, lengths.period()) is some(last) { return last }

@@ -8,7 +8,7 @@ import ./factors { divides }
 import ./leftovers
 import ./newton { Natural }
 import ./periods { fits_period, has_shortest_period, keeps_factor }
-import ./search { Dip, Dips }
+import ./search { Dip, Dips, Hints }
 import ./sequence { Divisor, Sequence, divide }
 import ./signs
 
@@ -145,7 +145,7 @@ pub fn Parts.positive_from(self) -> Integer {
     if n.value >= result.value() { @count(n.value) > 0 }
   }
 
-  var first = Integer.from_int(0)
+  var first = Integer.from_int(0), hints = Hints.new()
   order = @search_order()
   for i, remainder in order {
     invariant first.value() == 0 or (first.value() > 0 and @count(first.value() - 1) <= 0)
@@ -154,7 +154,7 @@ pub fn Parts.positive_from(self) -> Integer {
     }
 
     var dips = Dips.from(@sequences[remainder], @position_from(first, remainder))
-    last = dips.next() else continue
+    last = dips.next(edit hints) else continue
     proof count_at(self, last.high.value(), remainder)
     first = last.high.mul_int(@period()).add_int(remainder + 1)
   }

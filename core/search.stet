@@ -13,6 +13,15 @@ import ./signs { is_positive_from, keeps_sign, turns_once }
 // The positions `low..=high`, and a level that keeps its sign over them.
 data Span { level: Size, low: Integer, high: Integer }
 
+// For each level, the positions on both sides of its latest turns. A formula's parts mostly turn at
+// the same few places, so those are tried first. They never change an answer.
+pub type Hints { by_level: Map<Size, List<Integer>> }
+
+pub fn Hints.new() -> Hints { Hints { by_level: Map() } }
+
+// Any more would slow down the searches that they don't help.
+const max_guesses = 32
+
 // The positions `low..=high`, none of whose values is positive.
 pub data Dip { low: Integer, high: Integer }
 
@@ -96,7 +105,7 @@ fn Dips.between(sequence: Sequence, take start: Integer, take end: Integer) -> D
 }
 
 // Returns the last dip that's left. It may start right after the next one.
-pub fn Dips.next(edit self) -> Dip? {
+pub fn Dips.next(edit self, edit hints: Hints) -> Dip? {
   claim @differences == old @differences and @start == old @start
   claim if result is some(dip) {
     @start.value() <= dip.low.value() <= dip.high.value() < (old self).end()
@@ -116,7 +125,7 @@ pub fn Dips.next(edit self) -> Dip? {
     invariant every q in @end()..(old self).end() { not @is_dip(q) }
     decreases @end()
 
-    split_at_turns(@differences, span, edit @waiting)
+    split_at_turns(@differences, span, edit @waiting, edit hints)
     if is_positive(@differences, span.high) { continue }
     low = @waiting.last()?.high.add_int(1) else @start
     return Dip { low, high: span.high }
@@ -126,7 +135,7 @@ pub fn Dips.next(edit self) -> Dip? {
 }
 
 // Returns the first position whose value isn't positive. If there's a limit, it's below that.
-pub fn first_dip(sequence: Sequence, limit: Integer?) -> Integer? {
+pub fn first_dip(sequence: Sequence, limit: Integer?, edit hints: Hints) -> Integer? {
   claim if result is some(dip) {
     dip.value() >= 0 and is_below(dip.value(), limit) and sequence.value(dip.value()) <= 0
   }
@@ -150,12 +159,12 @@ pub fn first_dip(sequence: Sequence, limit: Integer?) -> Integer? {
   // Each pass finds an earlier dip, and then halves the positions that could have one earlier
   // still.
   var start = Integer.from_int(0), first: Integer? = none
-  while last_dip_start(sequence, start, end) is some(dip) {
+  while last_dip_start(sequence, start, end, edit hints) is some(dip) {
     invariant start.value() >= 0 and every q in 0..start.value() { sequence.value(q) > 0 }
     decreases end.value()
 
     middle = start.add(dip).shr(1)
-    if last_dip_start(sequence, start, middle) is some(earlier) {
+    if last_dip_start(sequence, start, middle, edit hints) is some(earlier) {
       end = earlier
     } else {
       (start, end) = (middle, dip)
@@ -168,7 +177,7 @@ pub fn first_dip(sequence: Sequence, limit: Integer?) -> Integer? {
 }
 
 // Returns where the last dip in `start..end` starts.
-fn last_dip_start(sequence: Sequence, start: Integer, end: Integer) -> Integer? {
+fn last_dip_start(sequence: Sequence, start: Integer, end: Integer, edit hints: Hints) -> Integer? {
   require start.sign() >= 0
   claim if result is some(low) {
     start.value() <= low.value() < end.value() and sequence.value(low.value()) <= 0
@@ -177,7 +186,7 @@ fn last_dip_start(sequence: Sequence, start: Integer, end: Integer) -> Integer? 
   }
 
   var dips = Dips.between(sequence, start, end)
-  dips.next()?.low
+  dips.next(edit hints)?.low
 }
 
 pub spec fn is_below(position: Int, limit: Integer?) -> Bool {
@@ -261,7 +270,7 @@ fn earliest_rise(differences: [Integer]) -> Integer {
 // that last piece, the values themselves keep their sign.
 //
 // Finding a turn is the slow work, so it's put off until the level before might turn twice.
-fn split_at_turns(differences: [Integer], span: Span, edit waiting: List<Span>) {
+fn split_at_turns(differences: [Integer], span: Span, edit waiting: List<Span>, edit hints: Hints) {
   spec start = (old waiting + [span])[0].low.value()
   proved require start >= 0 and are_in_order(waiting + [span], differences, start)
   claim are_in_order(waiting, differences, start)
@@ -285,7 +294,7 @@ fn split_at_turns(differences: [Integer], span: Span, edit waiting: List<Span>) 
 
     // A valley between positive ends might dip, and a hill between the others might not.
     if starts_positive == ends_positive and turns_positive == ends_positive {
-      low = cut_at_turn(differences, level + 1, low, high, edit waiting)
+      low = cut_at_turn(differences, level + 1, low, high, edit waiting, edit hints)
       starts_positive = is_positive(values, low)
     }
 
@@ -293,7 +302,9 @@ fn split_at_turns(differences: [Integer], span: Span, edit waiting: List<Span>) 
     turns_positive = if starts_positive == ends_positive { none } else { ends_positive }
   }
 
-  if turns_positive is not none { _ = cut_at_turn(differences, 0, low, high, edit waiting) }
+  if turns_positive is not none {
+    _ = cut_at_turn(differences, 0, low, high, edit waiting, edit hints)
+  }
 }
 
 // Leaves waiting the positions before a level's only turn, and returns the first one after it.
@@ -303,6 +314,7 @@ fn cut_at_turn(
   take low: Integer,
   high: Integer,
   edit waiting: List<Span>,
+  edit hints: Hints,
 ) -> Integer {
   proved require level <= differences.size and 0 <= low.value() <= high.value()
   spec values = exact(differences[level..])
@@ -317,13 +329,19 @@ fn cut_at_turn(
     and before.low == old low
     and before.high.value() == result.value() - 1
 
-  turn = last_before_turn(differences[level..], low, high)
+  edit guesses = hints.by_level.get_or_insert(level, [])
+  turn = last_before_turn(differences[level..], low, high, edit guesses)
   waiting.push(Span { level, low, high: turn })
   turn.add_int(1)
 }
 
 // The values change sign just once in `low..=high`. Returns the last position with the first sign.
-fn last_before_turn(differences: [Integer], low: Integer, high: Integer) -> Integer {
+fn last_before_turn(
+  differences: [Integer],
+  low: Integer,
+  high: Integer,
+  edit guesses: List<Integer>,
+) -> Integer {
   spec values = exact(differences)
   proved require 0 <= low.value() <= high.value()
   proved require (value(values, low.value()) > 0) != (value(values, high.value()) > 0)
@@ -333,6 +351,15 @@ fn last_before_turn(differences: [Integer], low: Integer, high: Integer) -> Inte
 
   starts_positive = is_positive(differences, low)
   var before = low, after = high
+  for guess in reverse guesses {
+    invariant low.value() <= before.value() < after.value() <= high.value()
+    invariant (value(exact(differences), after.value()) > 0) != starts_positive
+
+    if guess.compare(before) <= 0 or guess.compare(after) >= 0 { continue }
+    if is_positive(differences, guess) == starts_positive { before = guess } else { after = guess }
+  }
+
+  if before.add_int(1).compare(after) >= 0 { return before }
   while before.add_int(1).compare(after) < 0 {
     invariant low.value() <= before.value() < after.value() <= high.value()
     invariant (value(exact(differences), after.value()) > 0) != starts_positive
@@ -346,6 +373,8 @@ fn last_before_turn(differences: [Integer], low: Integer, high: Integer) -> Inte
     }
   }
 
+  if guesses.size >= max_guesses { guesses.remove_range(0, 2) }
+  guesses.extend([before, after])
   before
 }
 

@@ -28,8 +28,9 @@ test "the first dip is the one that visiting each position finds" (
 ) {
   sequence = with_roots(roots.map(root => Int(root)), lift).scale(Integer.from_int(each(-1, 0, 1)))
   visited = visited_dips(sequence)
-  expect first_dip(sequence, none) == visited.first().map(q => Integer.from_int(q))
-  expect first_dip(sequence, Integer.from_int(limit))
+  var hints = Hints.new()
+  expect first_dip(sequence, none, edit hints) == visited.first().map(q => Integer.from_int(q))
+  expect first_dip(sequence, Integer.from_int(limit), edit hints)
     == visited.first_where(q => q < limit).map(q => Integer.from_int(q))
 }
 
@@ -38,12 +39,23 @@ test "the dips are those that visiting each position finds" (roots: Roots, lift:
   if sequence.final_sign() <= 0 { return }
 
   start = each(0, max(from, 0))
-  var dips = Dips.from(sequence, Integer.from_int(start)), positions = List<Int>()
-  while dips.next() is some(dip) {
+  var dips = Dips.from(sequence, Integer.from_int(start))
+  var positions = List<Int>()
+  var hints = Hints.new()
+  while dips.next(edit hints) is some(dip) {
     low = dip.low.to_int() else panic("it's small")
     high = dip.high.to_int() else panic("it's small")
     for position in reverse low..=high { positions.push(position) }
   }
 
   expect positions.reversed() == visited_dips(sequence).filter(q => q >= start)
+}
+
+test "hints from other sequences change no answer" (others: List<Roots>, lift: Lift) {
+  var hints = Hints.new()
+  for roots in others {
+    sequence = with_roots(roots.map(root => Int(root)), lift)
+    expect first_dip(sequence, none, edit hints)
+      == visited_dips(sequence).first().map(q => Integer.from_int(q))
+  }
 }
