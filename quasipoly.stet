@@ -286,8 +286,8 @@ pub fn Formula.floor_div(
   }
 
   nonzero = Divisor.of(divisor) else fail DivisionByZero {}
-  @parts.check_period(max_period)
-  formula_of(@parts.floor_div(nonzero, max_period))
+  period = @parts.remainder_period(nonzero, max_period)
+  formula_of(@parts.floor_div(nonzero, period))
 }
 
 // Divides and rounds up, as in counting the pages that some lines need.
@@ -307,10 +307,10 @@ pub fn Formula.ceil_div(self, divisor: Int, max_period: NonNegative = default_ma
   }
 
   nonzero = Divisor.of(divisor) else fail DivisionByZero {}
-  @parts.check_period(max_period)
+  period = @parts.remainder_period(nonzero, max_period)
   negated = @parts.neg()
   proof parts.negation_divides_alike(@parts, negated, divisor)
-  formula_of(negated.floor_div(nonzero, max_period).neg())
+  formula_of(negated.floor_div(nonzero, period).neg())
 }
 
 spec fn is_rounded_up(quotient: Int, dividend: Int, divisor: Int) -> Bool {
@@ -341,8 +341,8 @@ pub fn Formula.floor_mod(
   }
 
   nonzero = Divisor.of(divisor) else fail DivisionByZero {}
-  @parts.check_period(max_period)
-  multiples = @parts.floor_div(nonzero, max_period).scale(Integer.from_int(divisor).neg())
+  period = @parts.remainder_period(nonzero, max_period)
+  multiples = @parts.floor_div(nonzero, period).scale(Integer.from_int(divisor).neg())
   formula_of(@parts.add(multiples, max_period))
 }
 

@@ -107,14 +107,14 @@ pub proof fn fits_power(fit: [Int], a: [Int], exponent: Int, count: Int, q: Int)
 }
 
 // How much the values change over `stride` positions.
-spec fn leaps(a: [Int], stride: Int) -> [Int] {
+pub spec fn leaps(a: [Int], stride: Int) -> [Int] {
   decreases stride
   claim result.size <= rest(a).size
 
   if stride <= 0 { [] } else { plus(leaps(a, stride - 1), shifted(rest(a), stride - 1)) }
 }
 
-proof fn leaps_value(a: [Int], stride: Int, q: Int) {
+pub proof fn leaps_value(a: [Int], stride: Int, q: Int) {
   require stride >= 0, q >= 0
   decreases stride
   claim value(leaps(a, stride), q) == value(a, q + stride) - value(a, q)

@@ -1,5 +1,6 @@
 // How soon the remainders that a sequence leaves on division can repeat. Nothing here is compiled.
 
+import ./closure
 import ./factors { divides }
 import ./newton { Natural, rest, value }
 
@@ -85,5 +86,97 @@ pub proof fn comes_round(differences: [Int], divisor: Int, k: Int, stride: Int) 
     comes_round(rest(differences), divisor, k - 1, stride)
   } else {
     moves_evenly(differences, divisor, stride)
+  }
+}
+
+// Differences that leave the same remainders give values that do.
+pub proof fn same_remainders(a: [Int], b: [Int], divisor: Int, q: Int) {
+  require divisor != 0, a.size == b.size
+  require every k in 0..a.size { divides(divisor, a[k] - b[k]) }
+  decreases q
+  claim divides(divisor, value(a, q) - value(b, q))
+
+  if q > 0 and a.size > 0 {
+    same_remainders(a, b, divisor, q - 1)
+    same_remainders(rest(a), rest(b), divisor, q - 1)
+  }
+}
+
+pub proof fn repeats_alike(a: [Int], b: [Int], divisor: Int, stride: Int) {
+  require stride >= 0, every q: Natural { divides(divisor, value(a, q.value) - value(b, q.value)) }
+  claim repeats(a, divisor, stride) == repeats(b, divisor, stride)
+
+  prove every q: Natural {
+    divides(divisor, value(a, q.value + stride) - value(a, q.value))
+      == divides(divisor, value(b, q.value + stride) - value(b, q.value))
+  } by {
+    later = Natural { value: q.value + stride }
+    prove divides(divisor, value(a, later.value) - value(b, later.value))
+  }
+}
+
+pub proof fn repeats_with_multiple(differences: [Int], divisor: Int, stride: Int, times: Int) {
+  require stride >= 0, times >= 1, repeats(differences, divisor, stride)
+  decreases times
+  claim repeats(differences, divisor, stride * times)
+
+  if times > 1 {
+    repeats_with_multiple(differences, divisor, stride, times - 1)
+    prove every q: Natural {
+      divides(divisor, value(differences, q.value + stride * times) - value(differences, q.value))
+    } by {
+      later = Natural { value: q.value + stride * (times - 1) }
+      prove divides(
+        divisor,
+        value(differences, later.value + stride) - value(differences, later.value),
+      )
+      prove divides(divisor, value(differences, later.value) - value(differences, q.value))
+    }
+  }
+}
+
+// If the first few remainders repeat, they all do.
+pub proof fn repeats_from_first(differences: [Int], divisor: Int, stride: Int) {
+  require divisor != 0, stride >= 0
+  require every q in 0..differences.size - 1 {
+    divides(divisor, value(differences, q + stride) - value(differences, q))
+  }
+
+  claim repeats(differences, divisor, stride)
+
+  changes = closure.leaps(differences, stride)
+  prove every q: Natural {
+    value(changes, q.value) == value(differences, q.value + stride) - value(differences, q.value)
+  } by {
+    closure.leaps_value(differences, stride, q.value)
+  }
+
+  prove every k in 0..changes.size { divides(divisor, changes[k]) } by {
+    divides_entry(changes, divisor, k)
+  }
+
+  prove every q: Natural { divides(divisor, value(changes, q.value)) } by {
+    divides_values(changes, divisor, q.value)
+  }
+}
+
+// A section's remainders repeat when the whole sequence's do.
+pub proof fn section_repeats(whole: [Int], section: [Int], divisor: Int, start: Int, stride: Int) {
+  require start >= 0, stride >= 0
+  require every q: Natural {
+    value(section, q.value) == value(whole, stride * q.value + start)
+  }
+
+  claim value(section, 1) - value(section, 0) == value(whole, start + stride) - value(whole, start)
+  claim every times: Natural {
+    if repeats(whole, divisor, stride * times.value) { repeats(section, divisor, times.value) }
+  } by {
+    prove every q: Natural {
+      divides(divisor, value(section, q.value + times.value) - value(section, q.value))
+    } by {
+      later = Natural { value: q.value + times.value }
+      position = Natural { value: stride * q.value + start }
+      prove value(section, later.value) == value(whole, position.value + stride * times.value)
+    }
   }
 }

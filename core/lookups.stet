@@ -81,24 +81,6 @@ fn Parts.at_each(self, sizes: Sequence) -> Sequence {
   @sequences[sizes.first_remainder(@period())].at_each(sizes.floor_div(@period()))
 }
 
-// Returns the least multiple of the period with which the counts' remainders repeat.
-fn Parts.remainder_period(self, divisor: Period, max_period: Limit) -> Period {
-  claim if succeeds {
-    result <= period_limit(max_period)
-      and @divides_with(divisor, result)
-      and @needs(divisor, result)
-  }
-
-  claim if fails PeriodTooLong(refusal) {
-    refusal.is_over(max_period) and @needs(divisor, refusal.needed.value())
-  }
-
-  @check_period(max_period)
-  spread = @spread_for(divisor, max_period)
-  proof divides_with_own_period(self, spread, divisor)
-  spread.period()
-}
-
 // Refuses counts that can't all be used as sizes.
 fn Parts.check_sizes(self) {
   claim if succeeds { @is_never_negative() }

@@ -82,12 +82,6 @@ pub spec fn Parts.divides_within(self, divisor: Int, limit: Int) -> Bool {
   any period in 1..limit + 1 { @divides_with(divisor, period) }
 }
 
-spec fn Parts.has_one_remainder_each(self, divisor: Int) -> Bool {
-  every sequence in @sequences {
-    newton.divides_gaps(divisor, newton.exact(sequence.differences))
-  }
-}
-
 // Every period that would do for dividing is a multiple of this factor.
 spec fn Parts.needs(self, divisor: Int, factor: Int) -> Bool {
   every period: Natural {
@@ -314,8 +308,8 @@ pub fn Parts.totals_through(self) -> Parts {
   Parts { sequences: List.filled_by(@period(), r => below.sequences[r].add(@sequences[r])) }
 }
 
-// Refuses parts whose period is too long already. A division does this before it copies them.
-pub fn Parts.check_period(self, max_period: Limit) {
+// Refuses parts whose period is too long already.
+fn Parts.check_period(self, max_period: Limit) {
   claim succeeds == (@period() <= period_limit(max_period))
   claim if fails PeriodTooLong(refusal) {
     refusal.is_over(max_period) and refusal.needed.value() == @period()
@@ -324,91 +318,74 @@ pub fn Parts.check_period(self, max_period: Limit) {
   _ = allowed(Integer.from_int(@period()), max_period)
 }
 
-pub fn Parts.floor_div(take self, divisor: Divisor, max_period: Limit) -> Parts {
-  proved require @period() <= period_limit(max_period)
-  claim succeeds == (old self).divides_within(divisor, period_limit(max_period))
+// Returns the least multiple of the period with which the counts' remainders repeat. It builds
+// nothing that long, so a refusal is cheap.
+pub fn Parts.remainder_period(self, divisor: Divisor, max_period: Limit) -> Period {
+  claim succeeds == @divides_within(divisor, period_limit(max_period))
+  claim if succeeds {
+    result <= period_limit(max_period)
+      and @divides_with(divisor, result)
+      and @needs(divisor, result)
+  }
+
   claim if fails PeriodTooLong(refusal) {
     refusal.is_over(max_period)
-      and not (old self).divides_within(divisor, refusal.needed.value() - 1)
+      and @needs(divisor, refusal.needed.value())
+      and not @divides_within(divisor, refusal.needed.value() - 1)
   }
 
-  claim if succeeds {
-    result.period() <= period_limit(max_period) and divides((old self).period(), result.period())
-  }
-
-  claim if succeeds {
-    every n: Natural {
-      result.count(n.value) == (old self).count(n.value).floor_div(divisor)
-    }
-  }
-
-  parts = @spread_for(divisor, max_period)
-  proof divides_with_own_period(old self, parts, divisor)
-  Parts { sequences: parts.sequences.map(sequence => sequence.floor_div(divisor)) }
-}
-
-// Lengthens the period until each part leaves just one remainder. Every pass lengthens it only by
-// what's unavoidable, and there are no more passes than the degree.
-fn Parts.spread_for(take self, divisor: Divisor, max_period: Limit) -> Parts {
-  proved require @period() <= period_limit(max_period)
-  claim if succeeds {
-    result.same_counts(old self) and result.has_one_remainder_each(divisor)
-  }
-
-  claim if succeeds {
-    result.period() <= period_limit(max_period) and divides((old self).period(), result.period())
-  }
-
-  claim if succeeds { (old self).needs(divisor, result.period()) }
-  claim if fails PeriodTooLong(refusal) {
-    refusal.is_over(max_period) and (old self).needs(divisor, refusal.needed.value())
-  }
-
-  var parts = self, period = parts.period()
-  loop {
-    invariant parts.same_counts(old self) and parts.period() == period
-
-    // This is why no refusal is needless: any period that would do is a multiple of this one.
-    invariant (old self).needs(divisor, period)
-    decreases Size.max_items() - period
-
-    proof needs_the_same(old self, parts, divisor)
-    needed = parts.period_needed(divisor, max_period)
-    if needed <= period { return parts }
-    parts = parts.spread(needed)
-    period = needed
-  }
-}
-
-fn Parts.period_needed(self, divisor: Divisor, max_period: Limit) -> Period {
-  proved require @period() <= period_limit(max_period)
-  claim if succeeds {
-    result <= period_limit(max_period) and divides(@period(), result)
-  }
-
-  claim if succeeds { @needs(divisor, result) }
-  claim if succeeds and not @has_one_remainder_each(divisor) { result > @period() }
-  claim if fails PeriodTooLong(refusal) {
-    refusal.is_over(max_period) and @needs(divisor, refusal.needed.value())
-  }
-
-  var period: Period = @period()
+  @check_period(max_period)
+  var period = @period(), stride: Period = 1
   for remainder, sequence in @sequences {
-    invariant period > @period() or every r in 0..remainder {
-      newton.divides_gaps(divisor, newton.exact(@sequences[r].differences))
-    }
+    // This is why no refusal is needless: any period that would do is a multiple of this one.
+    invariant @needs(divisor, period)
+    invariant period == @period() * stride and period <= period_limit(max_period)
+    invariant every r in 0..remainder { @sequences[r].repeats(divisor, stride) }
 
-    stride = sequence.stride_needed(divisor) else continue
-    proof needs_stride(self, divisor, remainder, stride.value())
-    needed = allowed(stride.mul_int(@period()), max_period)
-    proof needs_both(self, divisor, period, needed)
-    longer = common_multiple(period, needed, max_period)
-    proof factors.no_larger(period, longer)
-    proof factors.no_larger(needed, longer)
-    period = longer
+    reduced = sequence.reduced(divisor)
+    while reduced.factor_needed(divisor, stride) is some(factor) {
+      invariant @needs(divisor, period)
+      invariant period == @period() * stride and period <= period_limit(max_period)
+      invariant every r in 0..remainder { @sequences[r].repeats(divisor, stride) }
+      decreases Size.max_items() - period
+
+      proof needs_factor(self, divisor, remainder, stride, factor.value())
+      prove every r in 0..remainder { @sequences[r].repeats(divisor, stride * factor.value()) } by {
+        differences = newton.exact(@sequences[r].differences)
+        leftovers.repeats_with_multiple(differences, divisor, stride, factor.value())
+      }
+
+      period = allowed(factor.mul_int(period), max_period)
+      stride = period / @period()
+    }
   }
 
+  proof divides_with_stride(self, divisor, stride)
   period
+}
+
+pub fn Parts.floor_div(self, divisor: Divisor, period: Period) -> Parts {
+  proved require @divides_with(divisor, period)
+  claim result.period() == period
+  claim every n: Natural { result.count(n.value) == @count(n.value).floor_div(divisor) }
+
+  var sequences = List<Sequence>()
+  sequences.reserve(period)
+  for remainder in 0..period {
+    invariant sequences.size == remainder
+    invariant every r in 0..remainder {
+      every q: Natural {
+        sequences[r].value(q.value) == @count(period * q.value + r).floor_div(divisor)
+      }
+    }
+
+    dividends = @part(remainder, period)
+    proof part_has_one_remainder(self, dividends, remainder, period, divisor)
+    proof gaps_are_multiples(dividends, divisor)
+    sequences.push(dividends.floor_div(divisor))
+  }
+
+  Parts { sequences }
 }
 
 // Returns the same counts with their shortest period. That divides every other period, so it's
@@ -511,14 +488,6 @@ fn Parts.merged_part(self, remainder: Size, period: Period) -> Sequence? {
   }
 
   candidate
-}
-
-// Returns the same counts with a longer period, which is a multiple of this one.
-fn Parts.spread(self, period: Period) -> Parts {
-  proved require period % @period() == 0
-  claim result.same_counts(self) and result.period() == period
-
-  Parts { sequences: List.filled_by(period, remainder => @part(remainder, period)) }
 }
 
 // Returns the part for one remainder of a longer period, which is a multiple of this one.

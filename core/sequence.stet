@@ -313,12 +313,69 @@ pub fn Sequence.first_remainder(self, divisor: Int) -> Int {
   divide(@at(Integer.from_int(0)), Integer.from_int(divisor)).remainder.to_int() else never
 }
 
+// Values that are `stride` positions apart leave the same remainder.
+pub spec fn Sequence.repeats(self, divisor: Int, stride: Int) -> Bool {
+  leftovers.repeats(exact(@differences), divisor, stride)
+}
+
+// Returns a sequence whose values leave the same remainders, and whose differences are smaller than
+// the divisor. Its degree is often lower too.
+pub fn Sequence.reduced(self, divisor: Divisor) -> Sequence {
+  claim every stride: Natural {
+    result.repeats(divisor, stride.value) == @repeats(divisor, stride.value)
+  } by {
+    leftovers.repeats_alike(exact(@differences), exact(result.differences), divisor, stride.value)
+  }
+
+  exact_divisor = Integer.from_int(divisor)
+  remainders = @differences.map(difference => divide(difference, exact_divisor).remainder)
+  prove every q: Natural {
+    divides(divisor, @value(q.value) - newton.value(exact(remainders), q.value))
+  } by {
+    leftovers.same_remainders(exact(@differences), exact(remainders), divisor, q.value)
+  }
+
+  Sequence.new(remainders)
+}
+
+// Returns none if the values' remainders repeat after `stride` positions. Otherwise the stride has
+// to be multiplied by this factor, and perhaps by more.
+pub fn Sequence.factor_needed(self, divisor: Divisor, stride: Size) -> Integer? {
+  claim if result is some(factor) { factor.value() > 1 } else { @repeats(divisor, stride) }
+  claim every times: Natural {
+    if result is some(factor) and @repeats(divisor, stride * times.value) {
+      divides(factor.value(), times.value)
+    }
+  }
+
+  // The changes over one stride are a sequence of a lower degree, so the first few settle the rest.
+  for start in 0..@size() - 1 {
+    invariant every q in 0..start { divides(divisor, @value(q + stride) - @value(q)) }
+
+    change = @at(Integer.from_int(start + stride)).sub(@at(Integer.from_int(start)))
+    if divide(change, Integer.from_int(divisor)).remainder.is_zero() { continue }
+    section = @section(start, stride)
+    proof leftovers.section_repeats(
+      exact(@differences),
+      exact(section.differences),
+      divisor,
+      start,
+      stride,
+    )
+
+    return section.stride_needed(divisor)
+  }
+
+  proof leftovers.repeats_from_first(exact(@differences), divisor, stride)
+  none
+}
+
 // The values' remainders repeat only after a multiple of this many positions. It's none if
 // they're all the same.
 //
 // Take the last difference that the divisor doesn't divide. At each position, the remainder of the
 // difference before it moves on by that much, and nothing repeats until it has come full circle.
-pub fn Sequence.stride_needed(self, divisor: Divisor) -> Integer? {
+fn Sequence.stride_needed(self, divisor: Divisor) -> Integer? {
   claim (result is none) == newton.divides_gaps(divisor, exact(@differences))
   claim if result is some(needed) { needed.value() > 1 }
   claim every stride: Natural {

@@ -25,7 +25,7 @@ proof fn keeps_first_remainder(sequence: Sequence, divisor: Int, q: Int) {
 proof fn gaps_are_multiples(sequence: Sequence, divisor: Int) {
   spec differences = newton.exact(sequence.differences)
 
-  require divisor > 0, sequence.has_one_remainder(divisor)
+  require divisor != 0, sequence.has_one_remainder(divisor)
 
   claim newton.divides_gaps(divisor, differences)
 

@@ -83,76 +83,49 @@ proof fn splits_back(
 
 // If the counts' remainders repeat after some whole rounds, each part's do after that many
 // positions.
-proof fn needs_stride(parts: Parts, divisor: Int, remainder: Int, factor: Int) {
+proof fn needs_factor(parts: Parts, divisor: Int, remainder: Int, stride: Int, factor: Int) {
   spec size = parts.sequences.size
 
-  require 0 <= remainder < size
+  require 0 <= remainder < size, stride > 0, parts.needs(divisor, size * stride)
 
-  spec differences = newton.exact(parts.sequences[remainder].differences)
+  spec sequence = parts.sequences[remainder]
 
-  require every stride: Natural {
-    if leftovers.repeats(differences, divisor, stride.value) { divides(factor, stride.value) }
+  require every times: Natural {
+    if sequence.repeats(divisor, stride * times.value) { divides(factor, times.value) }
   }
 
-  claim parts.needs(divisor, factor * size)
+  claim parts.needs(divisor, factor * (size * stride))
 
   prove every period: Natural {
-    if parts.divides_with(divisor, period.value) { divides(factor * size, period.value) }
+    if parts.divides_with(divisor, period.value) { divides(factor * (size * stride), period.value) }
   } by {
-    stride = Natural { value: period.value / size }
+    times = Natural { value: period.value / (size * stride) }
+    prove period.value == size * (stride * times.value)
     prove every q: Natural {
-      divides(
-        divisor,
-        newton.value(differences, q.value + stride.value) - newton.value(differences, q.value),
-      )
+      divides(divisor, sequence.value(q.value + stride * times.value) - sequence.value(q.value))
     } by {
       count_at(parts, q.value, remainder)
-      count_at(parts, q.value + stride.value, remainder)
+      count_at(parts, q.value + stride * times.value, remainder)
     }
 
-    factors.multiplied(factor, stride.value, size)
+    factors.multiplied(factor, times.value, size * stride)
   }
 }
 
-proof fn needs_both(parts: Parts, divisor: Int, a: Int, b: Int) {
-  require a > 0, b > 0, parts.needs(divisor, a), parts.needs(divisor, b)
-  claim parts.needs(divisor, factors.least_multiple(a, b))
+// It works the other way too.
+proof fn divides_with_stride(parts: Parts, divisor: Int, stride: Int) {
+  spec size = parts.sequences.size
 
-  prove every period: Natural {
-    if parts.divides_with(divisor, period.value) {
-      divides(factors.least_multiple(a, b), period.value)
-    }
-  } by {
-    factors.least_divides(a, b, period.value)
-  }
-}
+  require stride > 0, every r in 0..size { parts.sequences[r].repeats(divisor, stride) }
 
-// Spreading the parts over a period that's unavoidable rules out no period that would have done.
-proof fn needs_the_same(original: Parts, spread: Parts, divisor: Int) {
-  require spread.same_counts(original), original.needs(divisor, spread.sequences.size)
-  claim every period: Natural {
-    if original.divides_with(divisor, period.value) { spread.divides_with(divisor, period.value) }
-  }
-}
-
-// Once each part leaves one remainder, the counts' remainders repeat with the period.
-proof fn divides_with_own_period(original: Parts, spread: Parts, divisor: Int) {
-  spec period = spread.sequences.size
-
-  require spread.same_counts(original), spread.has_one_remainder_each(divisor)
-  require divides(original.sequences.size, period)
-
-  claim original.divides_with(divisor, period)
+  claim parts.divides_with(divisor, size * stride)
 
   prove every n: Natural {
-    divides(divisor, original.count(n.value + period) - original.count(n.value))
+    divides(divisor, parts.count(n.value + size * stride) - parts.count(n.value))
   } by {
-    q = n.value / period
-    later = Natural { value: n.value + period }
-    differences = newton.exact(spread.sequences[n.value % period].differences)
-    count_at(spread, q + 1, n.value % period)
-    prove original.count(later.value) == newton.value(differences, q + 1)
-    leftovers.divides_values(newton.rest(differences), divisor, q)
+    q = Natural { value: n.value / size }
+    count_at(parts, q.value, n.value % size)
+    count_at(parts, q.value + stride, n.value % size)
   }
 }
 
