@@ -172,3 +172,17 @@ test "a long formula that would get too long is refused without being copied" {
     division.apply(long, parity, 30_000)
   }) fails PeriodTooLong { .. }
 }
+
+type HighDegree = Int where 1 <= it <= 40
+
+test "a power's remainders cost little more than dividing n" (degree: HighDegree, is_lookup: Bool) {
+  set_time_limit(120s)
+  prime = 10_007
+  leftover = n().floor_mod(prime)
+  power = n().pow(degree)
+  steps = steps_of(() => {
+    _ = if is_lookup { leftover.at_formula(power) } else { power.floor_mod(prime) }
+  })
+
+  expect steps <= 3 * steps_of(() => { _ = n().floor_div(prime) })
+}
