@@ -129,11 +129,9 @@ pub fn constant(count: Int) -> Formula {
 }
 
 pub fn big_constant(take count: Integer) -> Formula {
-  claim every size: Natural { result.count(size.value) == (old count).value() } by {
-    newton.constant_value(newton.exact([old count]), size.value)
-  }
+  claim every size: Natural { result.count(size.value) == (old count).value() }
 
-  formula_of(Parts.single(Sequence.new([count])))
+  formula_of(Parts.single(Sequence.constant(count)))
 }
 
 // The number of remainders, each of which has a polynomial. No shorter period would do.
@@ -342,8 +340,7 @@ pub fn Formula.floor_mod(
 
   nonzero = Divisor.of(divisor) else fail DivisionByZero {}
   period = @parts.remainder_period(nonzero, max_period)
-  multiples = @parts.floor_div(nonzero, period).scale(Integer.from_int(divisor).neg())
-  formula_of(@parts.add(multiples, max_period))
+  formula_of(@parts.floor_mod(nonzero, period))
 }
 
 // Returns the total of this formula's counts at the sizes `0..n`, which leaves out n itself.

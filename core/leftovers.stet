@@ -89,6 +89,26 @@ pub proof fn comes_round(differences: [Int], divisor: Int, k: Int, stride: Int) 
   }
 }
 
+// The row has what each level leaves over at position q.
+pub spec fn are_remainders_at(row: [Int], differences: [Int], divisor: Int, q: Int) -> Bool {
+  divisor != 0
+    and row.size == differences.size
+    and every k in 0..row.size { row[k] == value(differences[k..], q).floor_mod(divisor) }
+}
+
+// Adding to each the one after it moves the row on by one position.
+pub proof fn steps_remainders(row: [Int], next: [Int], differences: [Int], divisor: Int, q: Int) {
+  require q >= 0, are_remainders_at(row, differences, divisor, q)
+  require next.size == row.size, next.last() == row.last()
+  require every k in 0..row.size - 1 { next[k] == (row[k] + row[k + 1]).floor_mod(divisor) }
+  claim are_remainders_at(next, differences, divisor, q + 1)
+
+  prove every k in 0..row.size { next[k] == value(differences[k..], q + 1).floor_mod(divisor) } by {
+    newton.one_step(differences[k..], q)
+    prove rest(differences[k..]) == differences[k + 1..]
+  }
+}
+
 // Differences that leave the same remainders give values that do.
 pub proof fn same_remainders(a: [Int], b: [Int], divisor: Int, q: Int) {
   require divisor != 0, a.size == b.size

@@ -48,10 +48,27 @@ pub fn Parts.at_parts(self, inner: Parts, max_period: Limit) -> Parts {
   period = inner.remainder_period(@period(), max_period)
   inner.check_sizes()
 
+  // If each part is a constant, only the sizes' remainders matter, whatever their degree.
+  if @sequences.all(sequence => sequence.size() <= 1) { return @at_remainders(inner, period) }
+
   // Stet can't prove that `List.filled_by` would end here, given what `at_part` requires.
   var sequences = List<Sequence>()
   for r in 0..period { sequences.push(@at_part(inner, r, period)) }
   Parts { sequences }
+}
+
+fn Parts.at_remainders(self, inner: Parts, period: Period) -> Parts {
+  proved require inner.divides_with(@period(), period)
+  proved require every sequence in @sequences { sequence.size() <= 1 }
+  claim result.period() == period
+  claim every n: Natural { result.count(n.value) == @count(inner.count(n.value)) } by {
+    size = inner.count(n.value)
+    differences = newton.exact(@sequences[size.floor_mod(@period())].differences)
+    newton.constant_value(differences, n.value / period)
+    newton.constant_value(differences, size.floor_div(@period()))
+  }
+
+  Parts { sequences: inner.remainders(@period(), period).map(remainder => @sequences[remainder]) }
 }
 
 // Returns one remainder's part of the answer.

@@ -244,11 +244,7 @@ pub fn Parts.raise(self, take amount: Integer) -> Parts {
     result.count(n.value) == @count(n.value) + (old amount).value()
   }
 
-  constant = Sequence.new([amount])
-  prove every q: Natural { constant.value(q.value) == (old amount).value() } by {
-    newton.constant_value(newton.exact([old amount]), q.value)
-  }
-
+  constant = Sequence.constant(amount)
   Parts { sequences: @sequences.map(sequence => sequence.add(constant)) }
 }
 
@@ -386,6 +382,29 @@ pub fn Parts.floor_div(self, divisor: Divisor, period: Period) -> Parts {
   }
 
   Parts { sequences }
+}
+
+pub fn Parts.floor_mod(self, divisor: Divisor, period: Period) -> Parts {
+  proved require @divides_with(divisor, period)
+  claim result.period() == period
+  claim every n: Natural { result.count(n.value) == @count(n.value).floor_mod(divisor) }
+
+  remainders = @remainders(divisor, period)
+  Parts { sequences: remainders.map(left => Sequence.constant(Integer.from_int(left))) }
+}
+
+// Returns what each count in one period leaves over when it's divided.
+fn Parts.remainders(self, divisor: Divisor, period: Period) -> List<Int> {
+  proved require @divides_with(divisor, period)
+  claim result.size == period
+  claim every n: Natural {
+    result[n.value % period] == @count(n.value).floor_mod(divisor)
+  } by {
+    keeps_remainder(self, divisor, period, n.value)
+  }
+
+  by_part = @sequences.map(sequence => sequence.first_remainders(divisor, period / @period()))
+  List.filled_by(period, size => by_part[size % @period()][size / @period()])
 }
 
 // Returns the same counts with their shortest period. That divides every other period, so it's

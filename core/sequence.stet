@@ -36,6 +36,14 @@ pub fn Sequence.new(take differences: List<Integer>) -> Sequence {
   Sequence { differences }
 }
 
+pub fn Sequence.constant(take amount: Integer) -> Sequence {
+  claim every q: Natural { result.value(q.value) == (old amount).value() } by {
+    newton.constant_value(exact([old amount]), q.value)
+  }
+
+  Sequence.new([amount])
+}
+
 // Returns the sequence of the lowest degree that starts with these values.
 pub fn Sequence.starting_with(take values: List<Integer>) -> Sequence {
   spec given = exact(old values)
@@ -177,11 +185,9 @@ pub fn Sequence.sub(self, other: Sequence) -> Sequence {
 pub fn Sequence.raise(self, take amount: Integer) -> Sequence {
   claim every q: Natural {
     result.value(q.value) == @value(q.value) + (old amount).value()
-  } by {
-    newton.constant_value(exact([old amount]), q.value)
   }
 
-  @add(Sequence.new([amount]))
+  @add(Sequence.constant(amount))
 }
 
 pub fn Sequence.scale(self, factor: Integer) -> Sequence {
@@ -311,6 +317,43 @@ pub fn Sequence.first_remainder(self, divisor: Int) -> Int {
   claim result == @value(0).floor_mod(divisor)
 
   divide(@at(Integer.from_int(0)), Integer.from_int(divisor)).remainder.to_int() else never
+}
+
+// Returns what each of the first values leaves over when it's divided. Only the remainders of the
+// differences matter, so this steps through the positions with no large numbers.
+pub fn Sequence.first_remainders(self, divisor: Divisor, count: Size) -> List<Int> {
+  claim result.size == count
+  claim every q in 0..count { result[q] == @value(q).floor_mod(divisor) }
+
+  spec differences = exact(@differences)
+  exact_divisor = Integer.from_int(divisor)
+  var row = @differences.map(first => divide(first, exact_divisor).remainder.to_int() else never)
+  var remainders = List<Int>()
+  for q in 0..count {
+    invariant leftovers.are_remainders_at(row, differences, divisor, q)
+    invariant remainders.size == q
+    invariant every i in 0..q { remainders[i] == @value(i).floor_mod(divisor) }
+
+    remainders.push(row.first() else 0)
+    spec before = row
+    add_gaps(edit row, divisor)
+    proof leftovers.steps_remainders(before, row, differences, divisor, q)
+  }
+
+  remainders
+}
+
+// Adds to each remainder the one after it.
+fn add_gaps(edit row: [Int], divisor: Divisor) {
+  claim every k in 0..row.size - 1 {
+    row[k] == ((old row)[k] + (old row)[k + 1]).floor_mod(divisor)
+  }
+
+  claim row.last() == (old row).last()
+
+  for k in 1..row.size {
+    row[k - 1] = Int((i128(row[k - 1]) + row[k]).floor_mod(divisor))
+  }
 }
 
 // Values that are `stride` positions apart leave the same remainder.

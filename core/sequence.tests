@@ -54,6 +54,16 @@ test "a section picks evenly spaced values" (differences: Differences) {
   expect section.first_values(10) == List.filled_by(10, i => values[start + stride * i])
 }
 
+test "remainders are those of the values, for any divisor" (
+  differences: Differences,
+  drawn: Divisor,
+) {
+  divisor = each(drawn, Int.min_value(), Int.max_value())
+  exact_divisor = Integer.from_int(divisor)
+  remainders = stepped(differences, 20).map(value => divide(value, exact_divisor).remainder)
+  expect integers(Sequence.new(integers(differences)).first_remainders(divisor, 20)) == remainders
+}
+
 test "a polynomial carries on to negative positions" {
   squares = Sequence.starting_with(integers([0, 1, 4]))
   countdown = Sequence.starting_with(integers([2, 1]))

@@ -129,6 +129,18 @@ proof fn divides_with_stride(parts: Parts, divisor: Int, stride: Int) {
   }
 }
 
+proof fn keeps_remainder(parts: Parts, divisor: Int, period: Int, n: Int) {
+  require n >= 0, period > 0, parts.divides_with(divisor, period)
+  decreases n
+  claim parts.count(n).floor_mod(divisor) == parts.count(n % period).floor_mod(divisor)
+
+  if n >= period {
+    earlier = Natural { value: n - period }
+    keeps_remainder(parts, divisor, period, earlier.value)
+    prove divides(divisor, parts.count(earlier.value + period) - parts.count(earlier.value))
+  }
+}
+
 pub proof fn negation_divides_alike(parts: Parts, negated: Parts, divisor: Int) {
   require negated.sequences.size == parts.sequences.size
   require every n: Natural { negated.count(n.value) == -parts.count(n.value) }
