@@ -125,13 +125,32 @@ fn Parts.first_negative(self) -> Integer? {
       }
     }
 
-    // A count is negative just if one more than it isn't positive.
-    raised = @sequences[remainder].raise(Integer.from_int(1))
-    limit = first.map(size => @position_from(size, remainder))
-    position = search.first_dip(raised, limit, edit hints) else continue
-    proof count_at(self, position.value(), remainder)
-    first = position.mul_int(@period()).add_int(remainder)
+    if @first_negative_in(remainder, first, edit hints) is some(size) { first = size }
   }
 
   first
+}
+
+// The same, of the sizes with this remainder. If there's a limit, it's below that.
+fn Parts.first_negative_in(self, remainder: Size, limit: Integer?, edit hints: Hints) -> Integer? {
+  require remainder < @period()
+  claim if result is some(size) {
+    size.value() >= 0 and is_below(size.value(), limit) and @count(size.value()) < 0
+  }
+
+  claim every n: Natural {
+    if n.value % @period() == remainder and is_below(n.value, limit) and @count(n.value) < 0 {
+      result is some(size) and size.value() <= n.value
+    }
+  } by {
+    q = Natural { value: n.value / @period() }
+    prove n.value == @period() * q.value + n.value % @period()
+  }
+
+  // A count is negative just if one more than it isn't positive.
+  raised = @sequences[remainder].raise(Integer.from_int(1))
+  end = limit.map(size => @position_from(size, remainder))
+  position = try search.first_dip(raised, end, edit hints)
+  proof count_at(self, position.value(), remainder)
+  position.mul_int(@period()).add_int(remainder)
 }

@@ -355,7 +355,17 @@ fn Parts.last_wrong(
 
   margin = margin_of(lengths.sequences[remainder])
   var dips = Dips.from(margin, lengths.position_from(first, remainder))
+  spec start = dips.start
   while dips.next(edit hints) is some(dip) {
+    invariant dips.differences == margin.differences and dips.start == start
+    invariant every n: Natural {
+      if n.value >= first.value()
+          and n.value % period == remainder
+          and @is_wrong_at(lengths, n.value) {
+        dips.is_left(n.value / period) and dips.is_dip(n.value / period)
+      }
+    }
+
     decreases dips.end()
 
     if @last_nonzero(dip, remainder, lengths.period()) is some(last) { return last }
@@ -364,19 +374,18 @@ fn Parts.last_wrong(
   none
 }
 
-// Returns the last size whose count isn't 0, of those that are `period * q + remainder` for a
-// position q in the dip.
+// The size has this remainder by the period, its position is in the dip, and its count isn't 0.
+spec fn Parts.is_nonzero_in(self, dip: Dip, remainder: Int, period: Int, n: Int) -> Bool {
+  period > 0 and n >= 0 and n % period == remainder and dip.covers(n / period) and @count(n) != 0
+}
+
+// Returns the last size in a dip whose count isn't 0. The dip is in the part with this remainder,
+// of a period that divides this one.
 fn Parts.last_nonzero(self, dip: Dip, remainder: Size, period: Period) -> Integer? {
   proved require divides(period, @period()) and remainder < period and dip.low.value() >= 0
-  claim if result is some(last) {
-    last.value() >= 0
-      and last.value() % period == remainder
-      and dip.covers(last.value() / period)
-      and @count(last.value()) != 0
-  }
-
+  claim if result is some(last) { @is_nonzero_in(dip, remainder, period, last.value()) }
   claim every n: Natural {
-    if n.value % period == remainder and dip.covers(n.value / period) and @count(n.value) != 0 {
+    if @is_nonzero_in(dip, remainder, period, n.value) {
       result is some(last) and n.value <= last.value()
     }
   }
@@ -384,12 +393,57 @@ fn Parts.last_nonzero(self, dip: Dip, remainder: Size, period: Period) -> Intege
   stride = @period() / period
   var latest: Integer? = none
   for start in 0..stride {
-    own = period * start + remainder
-    position = search.last_nonzero(@sequences[own], dip.section(start, stride)) else continue
-    size = position.mul_int(@period()).add_int(own)
+    invariant if latest is some(last) { @is_nonzero_in(dip, remainder, period, last.value()) }
+    invariant every n: Natural {
+      if @is_nonzero_in(dip, remainder, period, n.value) and n.value / period % stride < start {
+        latest is some(last) and n.value <= last.value()
+      }
+    }
+
+    size = @last_nonzero_in_section(dip, remainder, period, start) else continue
     if latest is some(last) and last.compare(size) > 0 { continue }
     latest = size
   }
 
   latest
+}
+
+// The same, of the positions that use one part, which are every few from `start` on.
+fn Parts.last_nonzero_in_section(
+  self,
+  dip: Dip,
+  remainder: Size,
+  period: Period,
+  start: Size,
+) -> Integer? {
+  proved require divides(period, @period()) and remainder < period and dip.low.value() >= 0
+  proved require start < @period() / period
+  claim if result is some(last) { @is_nonzero_in(dip, remainder, period, last.value()) }
+  claim every n: Natural {
+    if @is_nonzero_in(dip, remainder, period, n.value)
+        and n.value / period % (@period() / period) == start {
+      result is some(last) and n.value <= last.value()
+    }
+  }
+
+  stride = @period() / period
+  own = period * start + remainder
+  positions = dip.section(start, stride)
+  last = search.last_nonzero(@sequences[own], positions)
+  prove every n: Natural {
+    if @is_nonzero_in(dip, remainder, period, n.value) and n.value / period % stride == start {
+      last is some(position) and n.value <= @period() * position.value() + own
+    }
+  } by {
+    q = Natural { value: n.value / period / stride }
+    prove n.value == @period() * q.value + own
+    count_at(self, q.value, own)
+    prove positions.covers(q.value)
+    prove last is some(position) and q.value <= position.value()
+  }
+
+  position = try last
+  proof count_at(self, position.value(), own)
+  proof splits_evenly(own, period, @period(), position.value())
+  position.mul_int(@period()).add_int(own)
 }

@@ -8,7 +8,7 @@ import ./factors { divides }
 import ./leftovers
 import ./newton { Natural }
 import ./periods { fits_period, has_shortest_period, keeps_factor }
-import ./search { Dip, Dips, Hints }
+import ./search { Dip, Dips, Hints, is_below }
 import ./sequence { Divisor, Sequence, divide }
 import ./signs
 
@@ -147,13 +147,30 @@ pub fn Parts.positive_from(self) -> Integer {
       if n.value >= first.value() and order[..i].has(n.value % @period()) { @count(n.value) > 0 }
     }
 
-    var dips = Dips.from(@sequences[remainder], @position_from(first, remainder))
-    last = dips.next(edit hints) else continue
-    proof count_at(self, last.high.value(), remainder)
-    first = last.high.mul_int(@period()).add_int(remainder + 1)
+    if @last_dip(remainder, first, edit hints) is some(dip) { first = dip.add_int(1) }
   }
 
   first
+}
+
+// Returns the last size from `first` on, with this remainder, whose count isn't positive.
+fn Parts.last_dip(self, remainder: Size, first: Integer, edit hints: Hints) -> Integer? {
+  proved require remainder < @period() and @sequences[remainder].final_sign() > 0
+  proved require first.value() >= 0
+  claim if result is some(last) { last.value() >= first.value() and @count(last.value()) <= 0 }
+  claim every n: Natural {
+    if n.value >= first.value() and n.value % @period() == remainder and @count(n.value) <= 0 {
+      result is some(last) and n.value <= last.value()
+    }
+  } by {
+    q = Natural { value: n.value / @period() }
+    prove n.value == @period() * q.value + n.value % @period()
+  }
+
+  var dips = Dips.from(@sequences[remainder], @position_from(first, remainder))
+  position = (try dips.next(edit hints)).high
+  proof count_at(self, position.value(), remainder)
+  position.mul_int(@period()).add_int(remainder)
 }
 
 // Returns every remainder, after a scattered sample of them. Searching a remainder is only slow if

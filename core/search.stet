@@ -61,7 +61,11 @@ spec fn end_of(spans: [Span], start: Int) -> Int {
 
 // A search that gives a sequence's dips from the last to the first, and does no more work than the
 // ones that it's asked for need. With recursion, a high degree would use up a small stack.
-pub type Dips { differences: [Integer], start: Integer, waiting: List<Span> }
+pub type Dips {
+  pub readonly differences: [Integer],
+  pub readonly start: Integer,
+  waiting: List<Span>,
+}
   claim @start.value() >= 0 and are_in_order(@waiting, @differences, @start.value())
 
 // The search hasn't reached this position yet.
@@ -156,11 +160,22 @@ pub fn first_dip(sequence: Sequence, limit: Integer?, edit hints: Hints) -> Inte
   var end = settled.add_int(1)
   if limit is some(earlier) and earlier.compare(end) < 0 { end = earlier }
 
+  spec whole = end.value()
+
   // Each pass finds an earlier dip, and then halves the positions that could have one earlier
   // still.
   var start = Integer.from_int(0), first: Integer? = none
   while last_dip_start(sequence, start, end, edit hints) is some(dip) {
     invariant start.value() >= 0 and every q in 0..start.value() { sequence.value(q) > 0 }
+    invariant if first is some(found) {
+      found == end
+        and end.value() >= 0
+        and is_below(end.value(), limit)
+        and sequence.value(end.value()) <= 0
+    } else {
+      end.value() == whole
+    }
+
     decreases end.value()
 
     middle = start.add(dip).shr(1)

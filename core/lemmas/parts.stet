@@ -86,7 +86,7 @@ proof fn splits_back(
 proof fn needs_factor(parts: Parts, divisor: Int, remainder: Int, stride: Int, factor: Int) {
   spec size = parts.sequences.size
 
-  require 0 <= remainder < size, stride > 0, parts.needs(divisor, size * stride)
+  require 0 <= remainder < size, stride > 0, factor > 0, parts.needs(divisor, size * stride)
 
   spec sequence = parts.sequences[remainder]
 
@@ -108,6 +108,7 @@ proof fn needs_factor(parts: Parts, divisor: Int, remainder: Int, stride: Int, f
       count_at(parts, q.value + stride * times.value, remainder)
     }
 
+    prove sequence.repeats(divisor, stride * times.value)
     factors.multiplied(factor, times.value, size * stride)
   }
 }
