@@ -105,7 +105,6 @@ pub proof fn steps_remainders(row: [Int], next: [Int], differences: [Int], divis
 
   prove every k in 0..row.size { next[k] == value(differences[k..], q + 1).floor_mod(divisor) } by {
     newton.one_step(differences[k..], q)
-    prove rest(differences[k..]) == differences[k + 1..]
   }
 }
 
@@ -125,14 +124,6 @@ pub proof fn same_remainders(a: [Int], b: [Int], divisor: Int, q: Int) {
 pub proof fn repeats_alike(a: [Int], b: [Int], divisor: Int, stride: Int) {
   require stride >= 0, every q: Natural { divides(divisor, value(a, q.value) - value(b, q.value)) }
   claim repeats(a, divisor, stride) == repeats(b, divisor, stride)
-
-  prove every q: Natural {
-    divides(divisor, value(a, q.value + stride) - value(a, q.value))
-      == divides(divisor, value(b, q.value + stride) - value(b, q.value))
-  } by {
-    later = Natural { value: q.value + stride }
-    prove divides(divisor, value(a, later.value) - value(b, later.value))
-  }
 }
 
 pub proof fn repeats_with_multiple(differences: [Int], divisor: Int, stride: Int, times: Int) {
@@ -142,16 +133,6 @@ pub proof fn repeats_with_multiple(differences: [Int], divisor: Int, stride: Int
 
   if times > 1 {
     repeats_with_multiple(differences, divisor, stride, times - 1)
-    prove every q: Natural {
-      divides(divisor, value(differences, q.value + stride * times) - value(differences, q.value))
-    } by {
-      later = Natural { value: q.value + stride * (times - 1) }
-      prove divides(
-        divisor,
-        value(differences, later.value + stride) - value(differences, later.value),
-      )
-      prove divides(divisor, value(differences, later.value) - value(differences, q.value))
-    }
   }
 }
 

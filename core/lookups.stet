@@ -65,7 +65,6 @@ fn Parts.at_remainders(self, inner: Parts, period: Period) -> Parts {
     size = inner.count(n.value)
     differences = newton.exact(@sequences[size.floor_mod(@period())].differences)
     newton.constant_value(differences, n.value / period)
-    newton.constant_value(differences, size.floor_div(@period()))
   }
 
   Parts { sequences: inner.remainders(@period(), period).map(remainder => @sequences[remainder]) }
@@ -118,7 +117,6 @@ fn Parts.first_negative(self) -> Integer? {
   var first: Integer? = none, hints = Hints.new()
   order = @search_order()
   for i, remainder in order {
-    invariant if first is some(size) { size.value() >= 0 and @count(size.value()) < 0 }
     invariant every n: Natural {
       if order[..i].has(n.value % @period()) and @count(n.value) < 0 {
         first is some(size) and size.value() <= n.value

@@ -332,6 +332,9 @@ fn margin_of(length: Sequence) -> Sequence {
 
 // Returns the last size from `first` on, with this remainder by the lengths' period, where
 // `in_the_end` is wrong.
+//
+// If this or its helpers had a `proved require`, a program that says `must terminate` couldn't
+// prove that its loop ends.
 fn Parts.last_wrong(
   self,
   lengths: Parts,
@@ -340,7 +343,7 @@ fn Parts.last_wrong(
   edit hints: Hints,
 ) -> Integer? {
   spec period = lengths.sequences.size
-  proved require divides(period, @period()) and remainder < period and first.value() >= 0
+  require @period() % lengths.period() == 0 and remainder < lengths.period() and first.sign() >= 0
   claim if result is some(last) {
     last.value() >= first.value() and @is_wrong_at(lengths, last.value())
   }
@@ -355,9 +358,7 @@ fn Parts.last_wrong(
 
   margin = margin_of(lengths.sequences[remainder])
   var dips = Dips.from(margin, lengths.position_from(first, remainder))
-  spec start = dips.start
   while dips.next(edit hints) is some(dip) {
-    invariant dips.differences == margin.differences and dips.start == start
     invariant every n: Natural {
       if n.value >= first.value()
           and n.value % period == remainder
@@ -382,7 +383,7 @@ spec fn Parts.is_nonzero_in(self, dip: Dip, remainder: Int, period: Int, n: Int)
 // Returns the last size in a dip whose count isn't 0. The dip is in the part with this remainder,
 // of a period that divides this one.
 fn Parts.last_nonzero(self, dip: Dip, remainder: Size, period: Period) -> Integer? {
-  proved require divides(period, @period()) and remainder < period and dip.low.value() >= 0
+  require @period() % period == 0 and remainder < period and dip.low.sign() >= 0
   claim if result is some(last) { @is_nonzero_in(dip, remainder, period, last.value()) }
   claim every n: Natural {
     if @is_nonzero_in(dip, remainder, period, n.value) {
@@ -416,8 +417,8 @@ fn Parts.last_nonzero_in_section(
   period: Period,
   start: Size,
 ) -> Integer? {
-  proved require divides(period, @period()) and remainder < period and dip.low.value() >= 0
-  proved require start < @period() / period
+  require @period() % period == 0 and remainder < period and dip.low.sign() >= 0
+  require start < @period() / period
   claim if result is some(last) { @is_nonzero_in(dip, remainder, period, last.value()) }
   claim every n: Natural {
     if @is_nonzero_in(dip, remainder, period, n.value)
@@ -437,13 +438,9 @@ fn Parts.last_nonzero_in_section(
   } by {
     q = Natural { value: n.value / period / stride }
     prove n.value == @period() * q.value + own
-    count_at(self, q.value, own)
-    prove positions.covers(q.value)
     prove last is some(position) and q.value <= position.value()
   }
 
   position = try last
-  proof count_at(self, position.value(), own)
-  proof splits_evenly(own, period, @period(), position.value())
   position.mul_int(@period()).add_int(own)
 }

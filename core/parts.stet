@@ -142,7 +142,6 @@ pub fn Parts.positive_from(self) -> Integer {
   var first = Integer.from_int(0), hints = Hints.new()
   order = @search_order()
   for i, remainder in order {
-    invariant first.value() == 0 or (first.value() > 0 and @count(first.value() - 1) <= 0)
     invariant every n: Natural {
       if n.value >= first.value() and order[..i].has(n.value % @period()) { @count(n.value) > 0 }
     }
@@ -169,7 +168,6 @@ fn Parts.last_dip(self, remainder: Size, first: Integer, edit hints: Hints) -> I
 
   var dips = Dips.from(@sequences[remainder], @position_from(first, remainder))
   position = (try dips.next(edit hints)).high
-  proof count_at(self, position.value(), remainder)
   position.mul_int(@period()).add_int(remainder)
 }
 
@@ -352,8 +350,6 @@ pub fn Parts.remainder_period(self, divisor: Divisor, max_period: Limit) -> Peri
   for remainder, sequence in @sequences {
     // This is why no refusal is needless: any period that would do is a multiple of this one.
     invariant @needs(divisor, period)
-    invariant period == @period() * stride and period <= period_limit(max_period)
-    invariant every r in 0..remainder { @sequences[r].repeats(divisor, stride) }
 
     reduced = sequence.reduced(divisor)
     while reduced.factor_needed(divisor, stride) is some(factor) {

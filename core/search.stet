@@ -61,11 +61,7 @@ spec fn end_of(spans: [Span], start: Int) -> Int {
 
 // A search that gives a sequence's dips from the last to the first, and does no more work than the
 // ones that it's asked for need. With recursion, a high degree would use up a small stack.
-pub type Dips {
-  pub readonly differences: [Integer],
-  pub readonly start: Integer,
-  waiting: List<Span>,
-}
+pub type Dips { differences: [Integer], start: Integer, waiting: List<Span> }
   claim @start.value() >= 0 and are_in_order(@waiting, @differences, @start.value())
 
 // The search hasn't reached this position yet.
@@ -98,8 +94,6 @@ fn Dips.between(sequence: Sequence, take start: Integer, take end: Integer) -> D
     top = max(differences.size - 1, 0)
     prove every q in 0..end.value() {
       value(exact(differences[top..]), q) == newton.entry(exact(differences[top..]), 0)
-    } by {
-      newton.constant_value(exact(differences[top..]), q)
     }
 
     waiting.push(Span { level: top, low: start, high: end.sub_int(1) })
@@ -367,9 +361,6 @@ fn last_before_turn(
   starts_positive = is_positive(differences, low)
   var before = low, after = high
   for guess in reverse guesses {
-    invariant low.value() <= before.value() < after.value() <= high.value()
-    invariant (value(exact(differences), after.value()) > 0) != starts_positive
-
     if guess.compare(before) <= 0 or guess.compare(after) >= 0 { continue }
     if is_positive(differences, guess) == starts_positive { before = guess } else { after = guess }
   }

@@ -41,35 +41,6 @@ pub proof fn still_turns_once(differences: [Int], low: Int, high: Int) {
     or turn(rest(differences), low, high) != (value(differences, high) > 0)
 
   claim turns_once(differences, low, high)
-
-  prove every a in low..high + 1 {
-    (value(differences, a) > 0) != (value(differences, high) > 0)
-      or keeps_sign(differences, a, high)
-  } by {
-    if (value(differences, a) > 0) == (value(differences, high) > 0) {
-      prove every b in a..high + 1 {
-        (value(differences, b) > 0) == (value(differences, high) > 0)
-      } by {
-        moves_one_way(differences, low, a)
-        moves_one_way(differences, a, b)
-        moves_one_way(differences, b, high)
-      }
-    }
-  }
-}
-
-proof fn moves_one_way(differences: [Int], a: Int, b: Int) {
-  require 0 <= a <= b
-  decreases b
-  claim if every q in a..b { value(rest(differences), q) > 0 } {
-    value(differences, a) <= value(differences, b)
-  }
-
-  claim if every q in a..b { value(rest(differences), q) <= 0 } {
-    value(differences, a) >= value(differences, b)
-  }
-
-  if b > a { moves_one_way(differences, a, b - 1) }
 }
 
 // A positive value stays positive if no gap after it is negative.

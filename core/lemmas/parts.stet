@@ -100,12 +100,10 @@ proof fn needs_factor(parts: Parts, divisor: Int, remainder: Int, stride: Int, f
     if parts.divides_with(divisor, period.value) { divides(factor * (size * stride), period.value) }
   } by {
     times = Natural { value: period.value / (size * stride) }
-    prove period.value == size * (stride * times.value)
     prove every q: Natural {
       divides(divisor, sequence.value(q.value + stride * times.value) - sequence.value(q.value))
     } by {
       count_at(parts, q.value, remainder)
-      count_at(parts, q.value + stride * times.value, remainder)
     }
 
     prove sequence.repeats(divisor, stride * times.value)
@@ -120,14 +118,6 @@ proof fn divides_with_stride(parts: Parts, divisor: Int, stride: Int) {
   require stride > 0, every r in 0..size { parts.sequences[r].repeats(divisor, stride) }
 
   claim parts.divides_with(divisor, size * stride)
-
-  prove every n: Natural {
-    divides(divisor, parts.count(n.value + size * stride) - parts.count(n.value))
-  } by {
-    q = Natural { value: n.value / size }
-    count_at(parts, q.value, n.value % size)
-    count_at(parts, q.value + stride, n.value % size)
-  }
 }
 
 proof fn keeps_remainder(parts: Parts, divisor: Int, period: Int, n: Int) {
