@@ -28,6 +28,9 @@ fn check_page_table() {
 
 fn check_at_the_limit() {
   if n().floor_div(4_194_304).period() != 4_194_304 { fail Wrong { what: "the longest period" } }
+  if n().floor_div(3_000_000).period() != 3_000_000 {
+    fail Wrong { what: "a period too long for JavaScript" }
+  }
 }
 
 // A higher limit is for one call, and the calls that take none don't need it.
