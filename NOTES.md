@@ -10,7 +10,7 @@ There are none.
 4. When it doesn't overtake, the remainders that are listed are exactly those where it ends up behind or level.
 5. The polynomials that are shown give the same counts as the formula, and remainders that agree share one.
 6. Arithmetic, a division or a comparison fails with `PeriodTooLong` just if the shortest period that suits both its formulas and its answer is over the limit, and with `DivisionByZero` just if its divisor is 0.
-7. A call never works with a period over its limit, which is 4,194,304 unless it's given a `max_period`.
+7. A call never works with a period over its limit, which is 4,194,304 on every target unless it's given a `max_period`. A call that's refused for its period builds no formula first.
 8. Every call ends, and none panics unless it's given a size, an exponent, a step or a `max_period` that's out of range, or needs more memory than there is. The stack that a call needs has a fixed limit.
 9. A formula from `at_formula` or `sum_range` gives exactly what looking up the count, or running the loop, would give at every size from 0 up. A loop that doesn't run totals 0.
 10. Those two calls are refused only for these reasons, and the first that applies wins:
@@ -22,6 +22,8 @@ There are none.
 13. Those two calls are refused only for these reasons, and the first that applies wins:
     - `PeriodTooLong`, just when `add` would be, and with the same failure.
     - `OnlyFrom`, just if no one formula gives the answer. That's when each count is the greater at some size, and those two sizes have the same remainder by the least common multiple of the periods. Its formula is right at its size and every later one, and wrong at the size before.
+14. Within README.md's `max_period` for JavaScript, each call fits in node's default heap, for formulas and answers of degree up to 3 with coefficients of ordinary size.
+15. Each time and amount of memory in README.md has been measured, and says what degree and target it's for.
 
 ## Other rules
 - "Beats" means strictly greater, so a tie doesn't count. To ask when a count becomes the cheaper one, swap the two.

@@ -22,8 +22,8 @@ import ./core/polynomial
 import ./core/sequence { Divisor, Sequence }
 import ./core/signs
 
-// The `max_period` of a call that isn't given one. It's 2^22, and a formula of low degree with that
-// period takes about a gigabyte.
+// The `max_period` of a call that isn't given one. It's 2^22, at which a call takes from half a
+// gigabyte to several in native code. That's too much for JavaScript, so see README.md.
 pub const default_max_period: Size = 4_194_304
 
 pub type NonNegative = Int where it >= 0

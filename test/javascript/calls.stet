@@ -13,7 +13,7 @@ export fn period_of_total(period: Positive) -> Size fails DivisionByZero | Perio
   n().ceil_div(period, max_period: period).pow(2).sum_through().period()
 }
 
-// A count whose polynomials are all different, with coefficients about as large as an Int holds.
+// A count whose polynomials are all different, with coefficients of 10^12 and more.
 fn dense(degree: Size, period: Positive) -> Formula {
   scale = 1_000_000_000_000
   n().add(n().floor_mod(period)).add_int(1).pow(degree).mul_int(scale)
