@@ -1,5 +1,7 @@
 // What test/javascript.sh calls from node. Every formula has the longest period that's allowed.
 
+must terminate
+
 import quasipoly { DivisionByZero, Formula, NonNegative, PeriodTooLong, Positive, n }
 
 // Returns the answer's period, or none if it's refused.
