@@ -1,5 +1,5 @@
-// Checks the answers and the times of some large comparisons. tests/costs.tests counts the steps of
-// smaller ones, which doesn't depend on the machine.
+// Checks the answers and the times of some large comparisons, for test/comparing_costs.sh.
+// tests/costs.tests counts the steps of smaller ones, which doesn't depend on the machine.
 
 import big { Integer }
 import quasipoly { Formula, NegativeSize, OnlyFrom, constant, n }
@@ -43,11 +43,9 @@ fn power(base: Int, exponent: Size) -> Integer { Integer.from_int(base).pow(expo
 fn check_far_crossings() {
   tiles = n().ceil_div(1_000_000)
   cube = tiles.pow(3)
-  check(
-    "a cube",
-    20s,
-    () => cube.overtakes(n().pow(2)) == :from(power(10, 18).add_int(1).magnitude),
-  )
+  check("a cube", 20s, () => {
+    cube.overtakes(n().pow(2)) == :from(power(10, 18).add_int(1).magnitude)
+  })
 
   fourth = tiles.pow(4)
   check("a fourth power", 20s, () => {
