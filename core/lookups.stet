@@ -57,6 +57,7 @@ pub fn Parts.at_parts(self, inner: Parts, max_period: Limit) -> Parts {
   Parts { sequences }
 }
 
+// Looks up counts that are a constant for each remainder.
 fn Parts.at_remainders(self, inner: Parts, period: Period) -> Parts {
   proved require inner.divides_with(@period(), period)
   proved require every sequence in @sequences { sequence.size() <= 1 }

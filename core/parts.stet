@@ -178,6 +178,7 @@ fn Parts.search_order(self) -> List<Size> {
   claim every remainder in result { remainder < @period() }
   claim every remainder in 0..@period() { result.has(remainder) }
 
+  // Multiples of this fall into no pattern that a formula's remainders are likely to share.
   golden_ratio: u64 = 0x9e37_79b9_7f4a_7c15
   var order = List<Size>()
   for i in 0..@period() / 16 { order.push(Int((u64(i) *% golden_ratio) % u64(@period()))) }

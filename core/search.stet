@@ -365,6 +365,7 @@ fn last_before_turn(
     if is_positive(differences, guess) == starts_positive { before = guess } else { after = guess }
   }
 
+  // A turn that was guessed is among the guesses already.
   if before.add_int(1).compare(after) >= 0 { return before }
   while before.add_int(1).compare(after) < 0 {
     invariant low.value() <= before.value() < after.value() <= high.value()
