@@ -1,4 +1,4 @@
-import big { Integer, Nat }
+import big { Nat }
 
 test "gcd agrees with the library's, for small and long numbers" (a: u64, b: u64, shared: u64) {
   factor = Nat.from_u64(shared).pow(each(0, 1, 3))

@@ -1,29 +1,9 @@
-// The polynomials that are shown give the same counts as the formula.
+// A formula's polynomials give its counts, and so does its text, read back as a person would.
 
 import big { Integer }
-import quasipoly { Formula, constant, n }
-import ./recipes { Recipe, counted, formula_of }
-
-// Checks the polynomials against some counts, which start at size 0.
-pub fn expect_cases_give(formula: Formula, counts: [Integer]) {
-  cases = formula.cases()
-  period = formula.period()
-  expect cases.flat_map(case => case.remainders).sorted() == List.filled_by(period, i => i)
-
-  for case in cases {
-    for remainder in case.remainders {
-      for size in remainder..counts.size by period {
-        var numerator = Integer.from_int(0)
-        for power, coefficient in case.polynomial.coefficients {
-          numerator = numerator.add(coefficient.mul(Integer.from_int(size).pow(power)))
-        }
-
-        expect numerator == counts[size].mul(case.polynomial.denominator)
-        expect formula.polynomial_for(size) == case.polynomial
-      }
-    }
-  }
-}
+import quasipoly { constant, n }
+import ./helpers/recipes { Recipe, counted, formula_of }
+import ./helpers/shown { expect_cases_give, expect_text_gives }
 
 test "each remainder is in one case, whose polynomial gives its counts" (recipe: Recipe) {
   formula = formula_of(recipe)
@@ -62,4 +42,9 @@ test "remainders that agree share a line" {
     """
 
   expect "{n().floor_mod(4).ceil_div(4)}" == "0 if n mod 4 is 0\n1 if n mod 4 is 1, 2 or 3"
+}
+
+test "the text gives the counts" (recipe: Recipe) {
+  formula = formula_of(recipe)
+  expect_text_gives("{formula}", counted(recipe, 4 * formula.period() + 20))
 }

@@ -4,8 +4,8 @@
 import quasipoly { Formula, NegativeSize, OnlyFrom, PeriodTooLong, big_constant, constant, n }
 import runtime
 import tasks
-import ./limits { shared_period }
-import ./lookups { ten_to }
+import ./helpers/periods { shared_period }
+import ./helpers/values { ten_to }
 
 fn steps_so_far() -> Int {
   runtime.read(:test_steps) else panic("a test counts its steps")

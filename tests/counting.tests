@@ -4,7 +4,7 @@ import big { Integer, Nat }
 import quasipoly { constant, n }
 import sim
 import tasks
-import ./recipes { Recipe, counted, counted_at, formula_of }
+import ./helpers/recipes { Recipe, counted, counted_at, formula_of }
 
 test "a formula agrees with counting at small sizes" (recipe: Recipe) {
   formula = formula_of(recipe)

@@ -1,15 +1,14 @@
 import big { Integer }
-import quasipoly { DivisionByZero, Formula, PeriodTooLong, constant, n }
-
-fn first_counts(formula: Formula) -> Text { "{List.filled_by(7, size => formula.at(size))}" }
+import quasipoly { DivisionByZero, PeriodTooLong, constant, n }
+import ./helpers/values { first_counts }
 
 test "division rounds down or up, whatever the signs" {
   around_zero = n().sub_int(3)
-  expect first_counts(around_zero.floor_div(2)) == "[-2, -1, -1, 0, 0, 1, 1]"
-  expect first_counts(around_zero.ceil_div(2)) == "[-1, -1, 0, 0, 1, 1, 2]"
-  expect first_counts(around_zero.floor_div(-2)) == "[1, 1, 0, 0, -1, -1, -2]"
-  expect first_counts(around_zero.floor_mod(3)) == "[0, 1, 2, 0, 1, 2, 0]"
-  expect first_counts(around_zero.floor_mod(-3)) == "[0, -2, -1, 0, -2, -1, 0]"
+  expect first_counts(around_zero.floor_div(2), 7) == "-2 -1 -1 0 0 1 1"
+  expect first_counts(around_zero.ceil_div(2), 7) == "-1 -1 0 0 1 1 2"
+  expect first_counts(around_zero.floor_div(-2), 7) == "1 1 0 0 -1 -1 -2"
+  expect first_counts(around_zero.floor_mod(3), 7) == "0 1 2 0 1 2 0"
+  expect first_counts(around_zero.floor_mod(-3), 7) == "0 -2 -1 0 -2 -1 0"
 }
 
 test "dividing by 0 fails" {

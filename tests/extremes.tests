@@ -2,16 +2,11 @@
 
 import big { Integer, Nat }
 import quasipoly { Formula, OnlyFrom, PeriodTooLong, big_constant, constant, n }
-import ./limits { shared_period }
-import ./lookups { ten_to }
-import ./loops { only_from }
-import ./recipes { Recipe, counted, formula_of }
+import ./helpers/periods { shared_period }
+import ./helpers/recipes { Recipe, counted, formula_of }
+import ./helpers/values { first_counts, only_from, ten_to }
 
 fn odd() -> Formula { n().mul(n().floor_mod(2)) }
-
-fn first_counts(formula: Formula, how_many: Size) -> Text {
-  List.filled_by(how_many, size => "{formula.at(size)}").join(" ")
-}
 
 test "one count may be the greater at every size" {
   expect n().ceil_div(2).max(n().floor_div(2)) == n().ceil_div(2)

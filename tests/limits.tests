@@ -2,43 +2,11 @@
 // both the formulas that it's given and its answer.
 
 import big { Integer }
-import quasipoly { Formula, PeriodTooLong, n }
+import quasipoly { PeriodTooLong, n }
 import sim
 import tasks
-import ./recipes { Divisor, Recipe, formula_of }
-
-// Tries each multiple of the longer period in turn.
-pub fn shared_period(a: Formula, b: Formula) -> Size {
-  longer = max(a.period(), b.period())
-  var period = longer
-  while period % a.period() != 0 or period % b.period() != 0 { period += longer }
-  period
-}
-
-pub fn expect_tight_arithmetic(a: Formula, b: Formula) {
-  needed = shared_period(a, b)
-  expect a.add(b, max_period: needed) succeeds
-  expect a.sub(b, max_period: needed) succeeds
-  expect a.mul(b, max_period: needed) succeeds
-
-  refusal = PeriodTooLong { needed: Integer.from_int(needed), max_period: needed - 1 }
-  expect a.add(b, max_period: needed - 1) fails error and error == refusal
-  expect a.sub(b, max_period: needed - 1) fails error and error == refusal
-  expect a.mul(b, max_period: needed - 1) fails error and error == refusal
-  expect a.max(b, max_period: needed - 1) fails PeriodTooLong(error) and error == refusal
-  expect a.min(b, max_period: needed - 1) fails PeriodTooLong(error) and error == refusal
-}
-
-pub fn expect_tight_division(formula: Formula, divisor: Int) {
-  needed = shared_period(formula, formula.floor_div(divisor))
-  expect formula.floor_div(divisor, max_period: needed) succeeds
-  expect formula.ceil_div(divisor, max_period: needed) succeeds
-  expect formula.floor_mod(divisor, max_period: needed) succeeds
-
-  expect formula.floor_div(divisor, max_period: needed - 1) fails PeriodTooLong { .. }
-  expect formula.ceil_div(divisor, max_period: needed - 1) fails PeriodTooLong { .. }
-  expect formula.floor_mod(divisor, max_period: needed - 1) fails PeriodTooLong { .. }
-}
+import ./helpers/periods { expect_tight_arithmetic, expect_tight_division }
+import ./helpers/recipes { Divisor, Recipe, formula_of }
 
 test "periods that share a factor need only their least common multiple" {
   quarters = n().floor_div(4)

@@ -1,31 +1,10 @@
 // `at_formula` gives what looking up the count would, and is refused only when it has to be.
 
-import big { Integer, Nat }
+import big { Integer }
 import quasipoly { Formula, NegativeSize, PeriodTooLong, big_constant, constant, n }
-import ./recipes { Step, counted, formula_of }
-
-// A lookup multiplies its formulas' degrees and periods, so these are shorter than a Recipe.
-pub type ShortRecipe = List<Step> where it.size <= 4
-
-pub fn ten_to(exponent: Size) -> Integer { Integer.from_int(10).pow(exponent) }
-
-pub fn negative_size(size: Int, value: Int) -> NegativeSize {
-  NegativeSize { size: Nat.from_u64(u64(size)), value: Integer.from_int(value) }
-}
-
-// Tries each multiple of the formulas' periods in turn, until their remainders repeat with it.
-pub fn period_needed(formulas: [Formula], divisor: Size, limit: Size) -> Size? {
-  remainders = formulas.map(formula => formula.floor_mod(divisor, max_period: limit)) catch _ {
-    return none
-  }
-
-  periods = formulas.map(formula => formula.period()) + remainders.map(left => left.period())
-  for period in 1..=limit {
-    if periods.all(own => period % own == 0) { return max(period, divisor) }
-  }
-
-  none
-}
+import ./helpers/periods { period_needed }
+import ./helpers/recipes { ShortRecipe, Step, counted, formula_of }
+import ./helpers/values { first_counts, negative_size, ten_to }
 
 // The failure names the first negative count, as far as the counts go.
 fn expect_first_negative(refusal: NegativeSize, formula: Formula, counts: [Integer]) {
@@ -48,7 +27,7 @@ test "a lookup has its shortest period" {
 
   parity = n().floor_mod(2).at_formula(n().sum_below())
   expect parity.period() == 4
-  expect List.filled_by(4, size => "{parity.at(size)}").join(" ") == "0 0 1 1"
+  expect first_counts(parity, 4) == "0 0 1 1"
 }
 
 test "there's no count at a negative size" {

@@ -4,12 +4,9 @@ import big { Integer }
 import quasipoly { Formula, NegativeSize, OnlyFrom, PeriodTooLong, big_constant, constant, n }
 import sim
 import tasks
-import ./lookups { ShortRecipe, negative_size, period_needed, ten_to }
-import ./recipes { counted, formula_of }
-
-pub fn only_from(size: Integer, take formula: Formula) -> OnlyFrom {
-  OnlyFrom { size: size.magnitude, formula }
-}
+import ./helpers/periods { period_needed }
+import ./helpers/recipes { ShortRecipe, counted, formula_of }
+import ./helpers/values { negative_size, only_from, ten_to }
 
 test "a loop can go in steps" {
   expect constant(1).sum_range(constant(0), n(), step: 8) == n().ceil_div(8)

@@ -1,6 +1,6 @@
-import big { Integer, Nat }
+import big { Nat }
 import quasipoly { Formula, Overtaking, PeriodTooLong, Remainders, big_constant, constant, n }
-import ./recipes { Recipe, counted, formula_of }
+import ./helpers/recipes { Recipe, counted, formula_of }
 
 fn from(size: u64) -> Overtaking { :from(Nat.from_u64(size)) }
 

@@ -1,26 +1,8 @@
 // A formula is stored with its shortest period.
 
-import big { Integer }
 import quasipoly { constant, n }
-import ./recipes { Recipe, Step, counted, degree_limit, formula_of }
-
-// Counts that are `period` apart lie on a polynomial of this degree just if taking their gaps one
-// more time than the degree leaves 0.
-pub fn fits_period(counts: [Integer], period: Size, degree: Size) -> Bool {
-  starts = counts.size - period * (degree + 1)
-  for turn in 0..starts {
-    // A large prime visits every start in a scattered order, which finds a misfit much sooner.
-    start = turn * 2_654_435_761 % starts
-    var row = List.filled_by(degree + 2, i => counts[start + period * i])
-    while row.size > 1 {
-      row = List.filled_by(row.size - 1, i => row[i + 1].sub(row[i]))
-    }
-
-    if not row[0].is_zero() { return false }
-  }
-
-  true
-}
+import ./helpers/periods { fits_period }
+import ./helpers/recipes { Recipe, Step, counted, degree_limit, formula_of }
 
 test "the counts fit the formula's period, and no shorter one" (recipe: Recipe) {
   period = formula_of(recipe).period()

@@ -2,12 +2,10 @@
 // partly cancel with them, and powers up to 7.
 
 import big { Integer, Nat }
-import quasipoly { Formula, PeriodTooLong, constant, n }
-import ./cases { expect_cases_give }
-import ./limits { expect_tight_arithmetic, expect_tight_division }
-import ./periods { fits_period }
-import ./recipes { Step, rounded }
-import ./text { expect_text_gives }
+import quasipoly { Formula, PeriodTooLong, n }
+import ./helpers/periods { expect_tight_arithmetic, expect_tight_division, fits_period }
+import ./helpers/recipes { Step, rounded }
+import ./helpers/shown { expect_cases_give, expect_text_gives }
 
 // Two of these usually share a factor, which two numbers drawn from a range seldom do.
 table Magnitude | value: Int {

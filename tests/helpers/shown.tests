@@ -1,7 +1,28 @@
-// A formula's text, read back as a person would read it, gives the formula's counts.
+// Works out counts from what a formula shows, which is its polynomials or its text.
 
 import big { Integer }
-import ./recipes { Recipe, counted, formula_of }
+import quasipoly { Formula }
+
+// Checks the polynomials against some counts, which start at size 0.
+pub fn expect_cases_give(formula: Formula, counts: [Integer]) {
+  cases = formula.cases()
+  period = formula.period()
+  expect cases.flat_map(case => case.remainders).sorted() == List.filled_by(period, i => i)
+
+  for case in cases {
+    for remainder in case.remainders {
+      for size in remainder..counts.size by period {
+        var numerator = Integer.from_int(0)
+        for power, coefficient in case.polynomial.coefficients {
+          numerator = numerator.add(coefficient.mul(Integer.from_int(size).pow(power)))
+        }
+
+        expect numerator == counts[size].mul(case.polynomial.denominator)
+        expect formula.polynomial_for(size) == case.polynomial
+      }
+    }
+  }
+}
 
 fn number(text: Str) -> Integer {
   Integer.parse_decimal(text) else panic("not a number: {text}")
@@ -59,9 +80,4 @@ pub fn expect_text_gives(text: Str, counts: [Integer]) {
   }
 
   expect lines_for.all(lines => lines == 1)
-}
-
-test "the text gives the counts" (recipe: Recipe) {
-  formula = formula_of(recipe)
-  expect_text_gives("{formula}", counted(recipe, 4 * formula.period() + 20))
 }

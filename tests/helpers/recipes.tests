@@ -27,6 +27,9 @@ pub type Step =
 
 pub type Recipe = List<Step> where it.size <= 6
 
+// A lookup multiplies its formulas' degrees and periods, so these are shorter than a Recipe.
+pub type ShortRecipe = List<Step> where it.size <= 4
+
 pub fn formula_of(recipe: [Step]) -> Formula {
   var first = quasipoly.n(), second = quasipoly.n()
   for step in recipe { step_formulas(edit first, edit second, step) }
