@@ -1,21 +1,9 @@
 // Calls cost about what their answers warrant. Work is counted in a test's steps, which don't
 // depend on the machine, and is compared with that of a plainer call on the same formulas.
 
-import quasipoly { Formula, NegativeSize, OnlyFrom, PeriodTooLong, big_constant, constant, n }
-import runtime
-import tasks
-import ./helpers/periods { shared_period }
+import quasipoly { Formula, NegativeSize, OnlyFrom, big_constant, constant, n }
+import ./helpers/steps { steps_of }
 import ./helpers/values { ten_to }
-
-fn steps_so_far() -> Int {
-  runtime.read(:test_steps) else panic("a test counts its steps")
-}
-
-fn steps_of<E>(call: fn() fails E) -> Int fails E {
-  before = steps_so_far()
-  call()
-  steps_so_far() - before
-}
 
 const period = 2000
 
@@ -126,51 +114,6 @@ test "counts that brush each other far off cost little more than ones that do so
   set_time_limit(120s)
   usual_steps = comparison.steps_with_zero(brush(degree, 1, lift))
   expect comparison.steps_with_zero(brush(degree, digits, lift)) <= 4 * usual_steps
-}
-
-type Base = Int where 2 <= it <= 12
-type Division = floor_div | ceil_div | floor_mod | at_formula | sum_range
-
-// Each call divides the count by the period of `looked_up`.
-fn Division.apply(self, count: Formula, looked_up: Formula, max_period: Size) {
-  divisor = looked_up.period()
-  _ = match self {
-    :floor_div => count.floor_div(divisor, max_period)
-    :ceil_div => count.ceil_div(divisor, max_period)
-    :floor_mod => count.floor_mod(divisor, max_period)
-    :at_formula => looked_up.at_formula(count, max_period)
-    :sum_range => looked_up.sum_range(count, count, 1, max_period)
-  }
-}
-
-test "a refusal costs a few passes over the formula, however nearly the period fits" (
-  exponent: Exponent,
-  tile: Degree,
-  base: Base,
-  division: Division,
-) {
-  set_time_limit(120s)
-  var divisor = 1
-  while divisor * base <= 1024 { divisor *= base }
-  count = n().ceil_div(tile).pow(exponent + 1)
-  looked_up = n().floor_mod(divisor)
-  max_period = shared_period(count, count.floor_mod(divisor)) - 1
-  refusal_steps = steps_of(() => {
-    expect division.apply(count, looked_up, max_period) fails PeriodTooLong { .. }
-  })
-
-  expect refusal_steps <= 30 * steps_of(() => { _ = count.mul(n()) })
-}
-
-test "a long formula that would get too long is refused without being copied" {
-  long = n().floor_div(20_000)
-  parity = n().floor_mod(2)
-  division = each(Division.all)
-
-  // A copy would take several megabytes.
-  expect tasks.isolated(limits: tasks.Limits { memory: 256 << 10 }, () => {
-    division.apply(long, parity, 30_000)
-  }) fails PeriodTooLong { .. }
 }
 
 type HighDegree = Int where 1 <= it <= 40

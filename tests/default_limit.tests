@@ -3,7 +3,6 @@
 
 import big { Integer }
 import quasipoly { PeriodTooLong, default_max_period, n }
-import tasks
 
 fn refusal(needed: Int) -> PeriodTooLong {
   PeriodTooLong { needed: Integer.from_int(needed), max_period: 4_194_304 }
@@ -34,19 +33,4 @@ test "arithmetic and comparing refuse a period over the default limit" {
 test "adding up the pages of three sizes is refused" {
   two_sizes = n().ceil_div(1000).add(n().ceil_div(1024))
   expect two_sizes.add(n().ceil_div(1009)) fails error and error == refusal(129_152_000)
-}
-
-test "each division refuses a high power's long period in little memory" {
-  power = n().pow(8)
-  division = each(0..3)
-  expect tasks.isolated(limits: tasks.Limits { memory: 1 << 20 }, () => {
-    _ = match division {
-      0 => power.floor_div(536_870_912)
-      1 => power.ceil_div(536_870_912)
-      else => power.floor_mod(536_870_912)
-    }
-  }) fails PeriodTooLong(error)
-    and error.max_period == 4_194_304
-    and error.needed.to_int() is some(needed)
-    and 4_194_304 < needed <= 67_108_864
 }

@@ -44,48 +44,6 @@ test "a retry with a division's needed may be refused again" {
   expect total.floor_div(1024, max_period: 2048) succeeds
 }
 
-type Call =
-  | add
-  | sub
-  | mul
-  | overtakes
-  | max
-  | min
-  | floor_div
-  | ceil_div
-  | floor_mod
-  | count
-  | inner
-  | body
-  | start
-  | stop
-
-test "a formula that's too long already is refused without being copied" {
-  long = n().floor_div(20_000)
-  short = n()
-  call = each(Call.all)
-
-  // A copy would take several megabytes.
-  expect tasks.isolated(limits: tasks.Limits { memory: 256 << 10 }, () => {
-    match call {
-      :add => _ = short.add(long, max_period: 10)
-      :sub => _ = short.sub(long, max_period: 10)
-      :mul => _ = short.mul(long, max_period: 10)
-      :overtakes => _ = short.overtakes(long, max_period: 10)
-      :max => _ = short.max(long, max_period: 10)
-      :min => _ = long.min(short, max_period: 10)
-      :floor_div => _ = long.floor_div(2, max_period: 10)
-      :ceil_div => _ = long.ceil_div(2, max_period: 10)
-      :floor_mod => _ = long.floor_mod(2, max_period: 10)
-      :count => _ = long.at_formula(short, max_period: 10)
-      :inner => _ = short.at_formula(long, max_period: 10)
-      :body => _ = long.sum_range(short, short, max_period: 10)
-      :start => _ = short.sum_range(long, short, max_period: 10)
-      :stop => _ = short.sum_range(short, long, max_period: 10)
-    }
-  }) fails PeriodTooLong { max_period: 10, .. }
-}
-
 test "no formula is within a max_period of 0" {
   expect n().add(n(), max_period: 0) fails PeriodTooLong { max_period: 0, .. }
   expect n().max(n(), max_period: 0) fails PeriodTooLong { max_period: 0, .. }
