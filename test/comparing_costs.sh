@@ -3,5 +3,5 @@
 set -e
 folder=$(mktemp -d)
 trap 'rm -rf "$folder"' EXIT
-stet build bench/comparisons.stet -o "$folder/comparisons"
+stet build tests/timed/comparisons.stet -o "$folder/comparisons"
 "$folder/comparisons"

@@ -2,12 +2,7 @@
 
 import big { Nat }
 import quasipoly { OnlyFrom, constant, n }
-
-data Wrong { what: Text }
-
-Wrong is Shown {
-  fn text(self) -> Text { "wrong answer for {@what}" }
-}
+import ./helpers/wrong { Wrong }
 
 fn check_own_winners() {
   a = n().floor_mod(1000).mul(n())

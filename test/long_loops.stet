@@ -2,12 +2,7 @@
 
 import big { Nat }
 import quasipoly { OnlyFrom, constant, n }
-
-data Wrong { what: Text }
-
-Wrong is Shown {
-  fn text(self) -> Text { "wrong answer for {@what}" }
-}
+import ./helpers/wrong { Wrong }
 
 fn check_long_lookup() {
   pages = n().ceil_div(1_000_000).at_formula(n().pow(2).add(n().mul_int(2)).floor_div(2))

@@ -2,12 +2,7 @@
 
 import big { Integer }
 import quasipoly { Formula, PeriodTooLong, n }
-
-data Wrong { what: Text }
-
-Wrong is Shown {
-  fn text(self) -> Text { "wrong answer for {@what}" }
-}
+import ./helpers/wrong { Wrong }
 
 fn check_count(what: Str, formula: Formula, size: Size, count: Int) {
   if formula.at(size).to_int() != count { fail Wrong { what } }

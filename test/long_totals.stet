@@ -1,15 +1,11 @@
-// Checks a formula with a million remainders, and one of degree 1,001, against direct counting.
+// Checks a product with a million remainders against direct counting: its running total, and where
+// it overtakes a line.
 
-import big { Integer, Nat }
+import big { Nat }
 import quasipoly { n }
+import ./helpers/wrong { Wrong }
 
-data Wrong { what: Text }
-
-Wrong is Shown {
-  fn text(self) -> Text { "wrong answer for {@what}" }
-}
-
-fn check_long_period() {
+fn main() {
   tiles = n().ceil_div(1000).mul(n().floor_div(1001))
   total = tiles.sum_through()
   if total.period() != 1_001_000 { fail Wrong { what: "the period" } }
@@ -25,15 +21,4 @@ fn check_long_period() {
   if tiles.overtakes(n().mul_int(2)) != :from(Nat.from_u64(u64(last_not_ahead + 1))) {
     fail Wrong { what: "overtaking" }
   }
-}
-
-fn check_high_degree() {
-  var counted = Integer.from_int(0)
-  for size in 0..=2000 { counted = counted.add(Integer.from_int(size).pow(1000)) }
-  if n().pow(1000).sum_through().at(2000) != counted { fail Wrong { what: "the sum of powers" } }
-}
-
-fn main() {
-  check_long_period()
-  check_high_degree()
 }

@@ -4,12 +4,7 @@
 import big { Integer }
 import quasipoly { Formula, NegativeSize, OnlyFrom, constant, n }
 import tasks
-
-data Wrong { what: Text }
-
-Wrong is Shown {
-  fn text(self) -> Text { "wrong answer for {@what}" }
-}
+import /test/helpers/wrong { Wrong }
 
 fn check<E: Copy>(what: Str, limit: Duration, is_right: concurrent fn() -> Bool fails E) {
   Console.print(what)
