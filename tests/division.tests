@@ -11,11 +11,25 @@ test "division rounds down or up, whatever the signs" {
   expect first_counts(around_zero.floor_mod(-3), 7) == "0 -2 -1 0 -2 -1 0"
 }
 
+test "a negative divisor leaves over 0 or less, down to the smallest Int" {
+  cubes = n().pow(3).floor_mod(-7)
+  expect cubes.period() == 7 and first_counts(cubes, 7) == "0 -6 -6 -1 -6 -1 -1"
+
+  halves = n().mul_int(1 << 62).floor_mod(Int.min_value())
+  expect halves.period() == 2 and first_counts(halves, 2) == "0 -4611686018427387904"
+}
+
 test "dividing by 0 fails" {
   expect n().floor_div(0) fails DivisionByZero {}
   expect n().ceil_div(0) fails DivisionByZero {}
   expect n().floor_mod(0) fails DivisionByZero {}
   expect "{DivisionByZero {}}" == "a formula can't be divided by 0"
+}
+
+test "dividing by 0 is reported ahead of a period that's too long" {
+  expect n().floor_div(0, max_period: 0) fails DivisionByZero {}
+  expect n().ceil_div(0, max_period: 0) fails DivisionByZero {}
+  expect n().floor_mod(0, max_period: 0) fails DivisionByZero {}
 }
 
 test "a large divisor costs nothing if the period stays short" {

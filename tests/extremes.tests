@@ -1,10 +1,10 @@
 // `max` and `min` give the greater and the lesser count, and are refused only when they have to be.
 
 import big { Integer, Nat }
-import quasipoly { Formula, OnlyFrom, PeriodTooLong, big_constant, constant, n }
+import quasipoly { Formula, NegativeSize, OnlyFrom, PeriodTooLong, big_constant, constant, n }
 import ./helpers/periods { shared_period }
 import ./helpers/recipes { Recipe, counted, formula_of }
-import ./helpers/values { first_counts, only_from, ten_to }
+import ./helpers/values { first_counts, negative_size, only_from, ten_to }
 
 fn odd() -> Formula { n().mul(n().floor_mod(2)) }
 
@@ -78,6 +78,12 @@ test "counts that cross have a formula only from some size on" {
   expect n().min(constant(5)) fails OnlyFrom(lesser) and lesser == only_from(five, constant(5))
 }
 
+test "a cap on a count that grows has a formula that's wrong below the cap" {
+  expect n().min(constant(64)) fails OnlyFrom(capped)
+    and capped.size.to_u64() == 64
+    and capped.formula.at(3).to_int() == 64
+}
+
 test "the remainder that crosses last sets the size" {
   // Odd sizes are behind up to 99, and even ones always are.
   expect odd().max(constant(100)) fails OnlyFrom(only)
@@ -100,6 +106,21 @@ test "counts may trade places at just one far-off size" {
     and greater == only_from(far.add_int(1), valley)
   expect constant(1).min(valley) fails OnlyFrom(lesser)
     and lesser == only_from(far.add_int(1), constant(1))
+}
+
+test "every call that compares finds a dip that's in just three of 36 remainders" {
+  zero = constant(0)
+  valley = n().sub_int(1000).sub(n().floor_mod(36).mul_int(2)).pow(2).sub_int(1)
+  expect valley.period() == 36
+  expect first_counts(valley.at_formula(n().add_int(1014)), 5) == "3 0 -1 0 3"
+
+  past_dip = Integer.from_int(1017)
+  expect valley.overtakes(zero) == :from(Nat.from_u64(1018))
+  expect valley.max(zero) fails OnlyFrom(greater) and greater == only_from(past_dip, valley)
+  expect valley.min(zero) fails OnlyFrom(lesser) and lesser == only_from(past_dip, zero)
+  expect constant(1).sum_range(zero, valley) fails OnlyFrom(passes)
+    and passes == only_from(past_dip, valley)
+  expect n().at_formula(valley) fails NegativeSize(refusal) and refusal == negative_size(1016, -1)
 }
 
 test "a period that's too long is reported ahead of a crossing" {

@@ -41,6 +41,14 @@ test "there's no count at a negative size" {
   expect "{negative_size(0, -3)}" == "the size would be -3 when n is 0"
 }
 
+test "a size can't be negative even if only its remainder matters" {
+  square = n().sub_int(5).pow(2)
+  found = n().floor_mod(4).at_formula(square)
+  expect found.period() == 2 and first_counts(found, 4) == "1 0 1 0"
+  expect n().floor_mod(4).at_formula(square.sub_int(1)) fails NegativeSize(refusal)
+    and refusal == negative_size(5, -1)
+}
+
 test "the first negative size and its value can have any number of digits" {
   inner = big_constant(ten_to(100)).sub(n()).mul(big_constant(ten_to(50)))
   expect n().at_formula(inner) fails NegativeSize(refusal)

@@ -49,6 +49,24 @@ test "a loop may have a formula only from some size on" {
     and "{total.formula}" == "(n^2 - 3n + 2)/2"
 }
 
+test "a nest whose inner loop has no formula is counted from the size where it has one" {
+  var counted_passes = 0
+  for i in 0..=10 {
+    for _ in 1..i - 1 { counted_passes += 1 }
+  }
+
+  expect counted_passes == 36
+  expect constant(1).sum_range(constant(1), n().sub_int(1)) fails OnlyFrom(inner)
+    and inner == only_from(Integer.from_int(2), n().sub_int(2))
+
+  // A total from 0 takes in the sizes where that formula is wrong.
+  expect n().sub_int(2).sum_through().at(10).to_int() == 33
+  expect n().sub_int(2).sum_range(constant(2), n().add_int(1)) fails OnlyFrom(nest)
+    and nest.size.to_u64() == 1
+    and "{nest.formula}" == "(n^2 - 3n + 2)/2"
+    and nest.formula.at(10).to_int() == 36
+}
+
 test "the size from which a formula is right can have any number of digits" {
   far = ten_to(each(18, 100))
   expect constant(1).sum_range(n(), big_constant(far)) fails OnlyFrom(stopped)
@@ -82,6 +100,12 @@ test "a loop can't start at a negative size, even where it wouldn't run" {
   stop = each(n(), constant(-100), constant(50))
   expect constant(1).sum_range(n().sub_int(3), stop) fails NegativeSize(refusal)
     and refusal == negative_size(0, -3)
+}
+
+test "a loop over the last three items is counted by shifting the size" {
+  expect n().sum_range(n().sub_int(3), n()) fails NegativeSize(refusal)
+    and refusal == negative_size(0, -3)
+  expect "{n().sum_range(n(), n().add_int(3))}" == "3n + 3"
 }
 
 test "a loop can stop at a negative size" {
