@@ -1,7 +1,8 @@
 // A formula's *parts* are a sequence for each remainder, so their number is its period. The count
 // at the size `period * q + r` is the value of part r at position q.
 
-part lookups, loops, lemmas/parts, lemmas/lookups, lemmas/loops
+part limits, merging, lookups, loops
+part lemmas/parts, lemmas/merging, lemmas/lookups, lemmas/loops
 
 import big { Integer, Nat }
 import ./factors { divides }
@@ -13,26 +14,6 @@ import ./sequence { Divisor, Sequence, divide }
 import ./signs
 
 pub type Period = Int where 1 <= it <= Size.max_items()
-
-// What a caller may ask for. One that no list could hold acts as the longest that one could.
-type Limit = Int where it >= 0
-
-// The work would need a period of at least `needed`.
-pub data PeriodTooLong { needed: Integer, max_period: Size }
-
-pub PeriodTooLong is Shown {
-  fn text(self) -> Text {
-    "the formula needs a period of at least {@needed}, but max_period is {@max_period}"
-  }
-}
-
-// The longest period that a call may work with.
-pub spec fn period_limit(max_period: Int) -> Int { min(max_period, Size.max_items()) }
-
-// The failure names the limit, and a period that's over it.
-pub spec fn PeriodTooLong.is_over(self, max_period: Int) -> Bool {
-  @max_period == period_limit(max_period) and @needed.value() > @max_period
-}
 
 pub type Parts { pub readonly sequences: List<Sequence> } where sequences.size > 0
 
@@ -63,13 +44,6 @@ spec fn Parts.has_totals(self, sequence: Sequence, remainder: Int) -> Bool {
 
 pub spec fn Parts.same_counts(self, other: Parts) -> Bool {
   every n: Natural { @count(n.value) == other.count(n.value) }
-}
-
-// Some period up to the limit is a multiple of both of theirs.
-pub spec fn Parts.combines_within(self, other: Parts, limit: Int) -> Bool {
-  any period in 1..limit + 1 {
-    divides(@sequences.size, period) and divides(other.sequences.size, period)
-  }
 }
 
 // The period is a multiple of this one, and dividing leaves remainders that repeat with it.
@@ -235,18 +209,6 @@ pub fn Parts.mul(self, other: Parts, max_period: Limit) -> Parts {
   Parts { sequences: List.filled_by(period, r => @part(r, period).mul(other.part(r, period))) }
 }
 
-pub fn Parts.shared_period(self, other: Parts, max_period: Limit) -> Period {
-  claim succeeds == @combines_within(other, period_limit(max_period))
-  claim if succeeds { result % @period() == 0 and result % other.period() == 0 }
-  claim if succeeds { result == factors.least_multiple(@period(), other.period()) }
-  claim if fails PeriodTooLong(refusal) {
-    refusal.is_over(max_period) and not @combines_within(other, refusal.needed.value() - 1)
-  }
-
-  proof factors.is_least_multiple(@period(), other.period())
-  common_multiple(@period(), other.period(), max_period)
-}
-
 pub fn Parts.neg(self) -> Parts {
   claim result.period() == @period()
   claim every n: Natural { result.count(n.value) == -@count(n.value) }
@@ -318,16 +280,6 @@ pub fn Parts.totals_through(self) -> Parts {
 
   below = @totals_below()
   Parts { sequences: List.filled_by(@period(), r => below.sequences[r].add(@sequences[r])) }
-}
-
-// Refuses parts whose period is too long already.
-fn Parts.check_period(self, max_period: Limit) {
-  claim succeeds == (@period() <= period_limit(max_period))
-  claim if fails PeriodTooLong(refusal) {
-    refusal.is_over(max_period) and refusal.needed.value() == @period()
-  }
-
-  _ = allowed(Integer.from_int(@period()), max_period)
 }
 
 // Returns the least multiple of the period with which the counts' remainders repeat. It builds
@@ -421,139 +373,10 @@ fn Parts.remainders(self, divisor: Divisor, period: Period) -> List<Int> {
   List.filled_by(period, size => by_part[size % @period()][size / @period()])
 }
 
-// Returns the same counts with their shortest period. That divides every other period, so it's
-// reached by taking out one factor at a time. If a factor can't be taken out, nor can its
-// multiples, so only primes are ever tried.
-pub fn Parts.shortest(take self) -> Parts {
-  claim result.same_counts(old self) and has_shortest_period(result)
-  claim result.period() <= (old self).period() and divides(result.period(), (old self).period())
-
-  var parts = self, period = parts.period(), factor = 2, refused = List<Int>()
-  while factor <= period {
-    invariant period == parts.period() and divides(period, (old self).period())
-
-    // No smaller factor can be taken out.
-    invariant every tried in 2..factor { keeps_factor(old self, period, tried) }
-    invariant every tried in refused {
-      2 <= tried < factor and keeps_factor(old self, period, tried)
-    }
-
-    decreases period - factor
-
-    if period % factor != 0 or refused.any(smaller => factor % smaller == 0) {
-      prove every tried in refused {
-        if factor % tried == 0 { keeps_factor(old self, period, factor) }
-      } by {
-        periods.still_keeps(old self, period, tried, period, factor)
-      }
-
-      factor += 1
-    } else if parts.merged(period / factor) is some(fewer) {
-      parts = fewer
-      period /= factor
-    } else {
-      prove not fits_period(old self, period / factor) by {
-        if fits_period(old self, period / factor) {
-          periods.same_counts_fit(old self, parts, period / factor)
-        }
-      }
-
-      refused.push(factor)
-      factor += 1
-    }
-  }
-
-  proof periods.is_shortest(parts, old self)
-  parts
-}
-
-// Returns the same counts with a period that divides this one, or none if they don't have it.
-fn Parts.merged(self, period: Period) -> Parts? {
-  proved require @period() % period == 0
-  claim if result is some(fewer) {
-    fewer.same_counts(self) and fewer.period() == period
-  } else {
-    not fits_period(self, period)
-  }
-
-  var sequences = List<Sequence>()
-  for remainder in 0..period { sequences.push(try @merged_part(remainder, period)) }
-  Parts { sequences }
-}
-
-// Only one sequence could stand for all the parts that share this remainder: the one that starts
-// with the right counts. So this makes it, and sees whether it splits back into those parts.
-fn Parts.merged_part(self, remainder: Size, period: Period) -> Sequence? {
-  proved require @period() % period == 0 and remainder < period
-  claim if result is some(sequence) {
-    @has_part(sequence, remainder, period)
-  } else {
-    not fits_period(self, period)
-  }
-
-  first_counts = List.filled_by(@sequences[remainder].size(), i => {
-    @at(Integer.from_int(period).mul_int(i).add_int(remainder))
-  })
-
-  candidate = Sequence.starting_with(first_counts)
-  prove if fits_period(self, period) { @has_part(candidate, remainder, period) } by {
-    prove every q: Natural {
-      candidate.value(q.value) == @count(period * q.value + remainder)
-    } by {
-      periods.goes_on(self, candidate, remainder, period, q.value)
-    }
-  }
-
-  stride = @period() / period
-  for start in 0..stride {
-    section = candidate.section(start, stride)
-    prove if fits_period(self, period) { section == @sequences[period * start + remainder] } by {
-      splits_back(self, candidate, section, remainder, period, start)
-    }
-
-    if section != @sequences[period * start + remainder] { return none }
-  }
-
-  prove every q: Natural {
-    candidate.value(q.value) == @count(period * q.value + remainder)
-  } by {
-    interleaved(self, candidate, remainder, period, q.value)
-  }
-
-  candidate
-}
-
 // Returns the part for one remainder of a longer period, which is a multiple of this one.
 fn Parts.part(self, remainder: Size, period: Period) -> Sequence {
   proved require period % @period() == 0
   claim @has_part(result, remainder, period)
 
   @sequences[remainder % @period()].section(remainder / @period(), period / @period())
-}
-
-// Returns the least one.
-fn common_multiple(a: Period, b: Step, max_period: Limit) -> Period {
-  spec least = factors.least_multiple(a, b)
-  claim succeeds == (least <= period_limit(max_period))
-  claim if succeeds {
-    result == least and divides(a, result) and divides(b, result)
-  }
-
-  claim if fails PeriodTooLong(refusal) {
-    refusal.is_over(max_period) and refusal.needed.value() == least
-  }
-
-  proof factors.is_euclid(a, b)
-  allowed(Integer.from_int(a / a.gcd(b)).mul_int(b), max_period)
-}
-
-fn allowed(needed: Integer, max_period: Limit) -> Period {
-  proved require needed.value() >= 1
-  claim succeeds == (needed.value() <= period_limit(max_period))
-  claim if succeeds { result == needed.value() }
-  claim if fails PeriodTooLong(refusal) { refusal.is_over(max_period) and refusal.needed == needed }
-
-  limit = min(max_period, Size.max_items())
-  if needed.to_int() is some(period) and period <= limit { return period }
-  fail PeriodTooLong { needed, max_period: limit }
 }
