@@ -2,26 +2,6 @@
 
 part of parts
 
-proof fn divides_with_multiple(parts: Parts, divisor: Int, period: Int, multiple: Int) {
-  require period > 0, multiple > 0, divides(period, multiple), parts.divides_with(divisor, period)
-  decreases multiple
-  claim parts.divides_with(divisor, multiple)
-
-  if multiple > period {
-    divides_with_multiple(parts, divisor, period, multiple - period)
-    prove every n: Natural {
-      divides(divisor, parts.count(n.value + multiple) - parts.count(n.value))
-    } by {
-      later = Natural { value: n.value + period }
-      prove divides(
-        divisor,
-        parts.count(later.value + (multiple - period)) - parts.count(later.value),
-      )
-      prove divides(divisor, parts.count(later.value) - parts.count(n.value))
-    }
-  }
-}
-
 // The gaps from one sequence to the other are the counts that leave this remainder.
 spec fn grows_by_part(body: Parts, from: Sequence, to: Sequence, remainder: Int, lap: Int) -> Bool {
   every q: Natural {
