@@ -255,7 +255,7 @@ pub fn Formula.pow(self, exponent: Size) -> Formula {
 }
 
 // Some period up to the limit is a multiple of this formula's, and counts that are that far apart
-// leave the same remainder when they're divided.
+// leave over the same amount when they're divided.
 pub spec fn Formula.divides_within(self, divisor: Int, limit: Int) -> Bool {
   any period in 1..limit + 1 {
     divides(@period(), period) and every size: Natural {
@@ -284,7 +284,7 @@ pub fn Formula.floor_div(
   }
 
   nonzero = Divisor.of(divisor) else fail DivisionByZero {}
-  period = @parts.remainder_period(nonzero, max_period)
+  period = @parts.leftover_period(nonzero, max_period)
   formula_of(@parts.floor_div(nonzero, period))
 }
 
@@ -305,7 +305,7 @@ pub fn Formula.ceil_div(self, divisor: Int, max_period: NonNegative = default_ma
   }
 
   nonzero = Divisor.of(divisor) else fail DivisionByZero {}
-  period = @parts.remainder_period(nonzero, max_period)
+  period = @parts.leftover_period(nonzero, max_period)
   negated = @parts.neg()
   proof parts.negation_divides_alike(@parts, negated, divisor)
   formula_of(negated.floor_div(nonzero, period).neg())
@@ -339,7 +339,7 @@ pub fn Formula.floor_mod(
   }
 
   nonzero = Divisor.of(divisor) else fail DivisionByZero {}
-  period = @parts.remainder_period(nonzero, max_period)
+  period = @parts.leftover_period(nonzero, max_period)
   formula_of(@parts.floor_mod(nonzero, period))
 }
 
@@ -362,7 +362,7 @@ pub fn Formula.sum_through(self) -> Formula {
 }
 
 // This formula's period is within the limit. So is some multiple of `inner`'s, with which its
-// counts repeat their remainders by this formula's period.
+// counts repeat what they leave over by this formula's period.
 pub spec fn Formula.looks_up_within(self, inner: Formula, limit: Int) -> Bool {
   @period() <= limit and inner.divides_within(@period(), limit)
 }
@@ -424,7 +424,7 @@ pub spec fn Formula.has_totals_from(
 }
 
 // The least common multiple of this formula's period and the step is within the limit. So is some
-// multiple of both bounds' periods, with which they repeat their remainders by that number.
+// multiple of both bounds' periods, with which they repeat what they leave over by that number.
 pub spec fn Formula.loops_within(
   self,
   start: Formula,

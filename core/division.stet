@@ -1,8 +1,12 @@
 // Divides counts by a constant.
+//
+// A *leftover* is what a count leaves over when it's divided. A *remainder* is only ever a size's,
+// by the period, and picks a part. Dividing a part gives a polynomial if all its counts have one
+// leftover, so a division first finds a period that's long enough for that.
 
 part of parts
 
-// The period is a multiple of this one, and dividing leaves remainders that repeat with it.
+// The period is a multiple of this one, and the leftovers repeat with it.
 pub spec fn Parts.divides_with(self, divisor: Int, period: Int) -> Bool {
   divides(@sequences.size, period)
     and every n: Natural { divides(divisor, @count(n.value + period) - @count(n.value)) }
@@ -19,9 +23,9 @@ spec fn Parts.needs(self, divisor: Int, factor: Int) -> Bool {
   }
 }
 
-// Returns the least multiple of the period with which the counts' remainders repeat. It builds
+// Returns the least multiple of the period with which the counts' leftovers repeat. It builds
 // nothing that long, so a refusal is cheap.
-pub fn Parts.remainder_period(self, divisor: Divisor, max_period: Limit) -> Period {
+pub fn Parts.leftover_period(self, divisor: Divisor, max_period: Limit) -> Period {
   claim succeeds == @divides_within(divisor, period_limit(max_period))
   claim if succeeds {
     result <= period_limit(max_period)
@@ -79,7 +83,7 @@ pub fn Parts.floor_div(self, divisor: Divisor, period: Period) -> Parts {
     }
 
     dividends = @part(remainder, period)
-    proof part_has_one_remainder(self, dividends, remainder, period, divisor)
+    proof part_has_one_leftover(self, dividends, remainder, period, divisor)
     proof gaps_are_multiples(dividends, divisor)
     sequences.push(dividends.floor_div(divisor))
   }
@@ -92,20 +96,20 @@ pub fn Parts.floor_mod(self, divisor: Divisor, period: Period) -> Parts {
   claim result.period() == period
   claim every n: Natural { result.count(n.value) == @count(n.value).floor_mod(divisor) }
 
-  remainders = @remainders(divisor, period)
-  Parts { sequences: remainders.map(left => Sequence.constant(Integer.from_int(left))) }
+  counts = @leftovers(divisor, period)
+  Parts { sequences: counts.map(count => Sequence.constant(Integer.from_int(count))) }
 }
 
 // Returns what each count in one period leaves over when it's divided.
-fn Parts.remainders(self, divisor: Divisor, period: Period) -> List<Int> {
+fn Parts.leftovers(self, divisor: Divisor, period: Period) -> List<Int> {
   proved require @divides_with(divisor, period)
   claim result.size == period
   claim every n: Natural {
     result[n.value % period] == @count(n.value).floor_mod(divisor)
   } by {
-    keeps_remainder(self, divisor, period, n.value)
+    leftover_from_first_period(self, divisor, period, n.value)
   }
 
-  by_part = @sequences.map(sequence => sequence.first_remainders(divisor, period / @period()))
+  by_part = @sequences.map(sequence => sequence.first_leftovers(divisor, period / @period()))
   List.filled_by(period, size => by_part[size % @period()][size / @period()])
 }

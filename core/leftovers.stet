@@ -1,10 +1,11 @@
-// How soon the remainders that a sequence leaves on division can repeat. Nothing here is compiled.
+// How soon a sequence's *leftovers* can repeat. Those are what its values leave over when they're
+// divided. Nothing here is compiled.
 
 import ./closure
 import ./factors { divides }
 import ./newton { Natural, rest, value }
 
-// Values that are `stride` positions apart leave the same remainder.
+// Values that are `stride` positions apart have the same leftover.
 pub spec fn repeats(differences: [Int], divisor: Int, stride: Int) -> Bool {
   every q: Natural {
     divides(divisor, value(differences, q.value + stride) - value(differences, q.value))
@@ -42,16 +43,16 @@ pub proof fn divides_entry(differences: [Int], divisor: Int, k: Int) {
   }
 }
 
-// If it divides all the gaps, every value leaves the first one's remainder.
-proof fn keeps_remainder(differences: [Int], divisor: Int, q: Int) {
+// If it divides all the gaps, it divides the distance from the first value to any other.
+proof fn gaps_total_a_multiple(differences: [Int], divisor: Int, q: Int) {
   require divisor != 0, divides_after(divisor, differences, 0), q >= 0
   decreases q
   claim divides(divisor, value(differences, q) - value(differences, 0))
 
-  if q > 0 { keeps_remainder(differences, divisor, q - 1) }
+  if q > 0 { gaps_total_a_multiple(differences, divisor, q - 1) }
 }
 
-// If all the gaps leave one remainder, each position moves the value's remainder on by that.
+// If all the gaps have one leftover, each position moves the value's leftover on by that.
 proof fn moves_evenly(differences: [Int], divisor: Int, q: Int) {
   require divisor != 0, differences.size > 1, divides_after(divisor, differences, 1), q >= 0
   decreases q
@@ -59,7 +60,7 @@ proof fn moves_evenly(differences: [Int], divisor: Int, q: Int) {
 
   if q > 0 {
     moves_evenly(differences, divisor, q - 1)
-    keeps_remainder(rest(differences), divisor, q - 1)
+    gaps_total_a_multiple(rest(differences), divisor, q - 1)
   }
 }
 
@@ -74,7 +75,7 @@ proof fn gaps_repeat(differences: [Int], divisor: Int, stride: Int) {
   }
 }
 
-// The remainders can't repeat until the last difference that leaves one has come full circle.
+// The leftovers can't repeat until the last difference that leaves anything has come full circle.
 pub proof fn comes_round(differences: [Int], divisor: Int, k: Int, stride: Int) {
   require divisor != 0, 1 <= k < differences.size, divides_after(divisor, differences, k)
   require stride >= 0, repeats(differences, divisor, stride)
@@ -90,34 +91,34 @@ pub proof fn comes_round(differences: [Int], divisor: Int, k: Int, stride: Int) 
 }
 
 // The row has what each level leaves over at position q.
-pub spec fn are_remainders_at(row: [Int], differences: [Int], divisor: Int, q: Int) -> Bool {
+pub spec fn are_leftovers_at(row: [Int], differences: [Int], divisor: Int, q: Int) -> Bool {
   divisor != 0
     and row.size == differences.size
     and every k in 0..row.size { row[k] == value(differences[k..], q).floor_mod(divisor) }
 }
 
 // Adding to each the one after it moves the row on by one position.
-pub proof fn steps_remainders(row: [Int], next: [Int], differences: [Int], divisor: Int, q: Int) {
-  require q >= 0, are_remainders_at(row, differences, divisor, q)
+pub proof fn steps_leftovers(row: [Int], next: [Int], differences: [Int], divisor: Int, q: Int) {
+  require q >= 0, are_leftovers_at(row, differences, divisor, q)
   require next.size == row.size, next.last() == row.last()
   require every k in 0..row.size - 1 { next[k] == (row[k] + row[k + 1]).floor_mod(divisor) }
-  claim are_remainders_at(next, differences, divisor, q + 1)
+  claim are_leftovers_at(next, differences, divisor, q + 1)
 
   prove every k in 0..row.size { next[k] == value(differences[k..], q + 1).floor_mod(divisor) } by {
     newton.one_step(differences[k..], q)
   }
 }
 
-// Differences that leave the same remainders give values that do.
-pub proof fn same_remainders(a: [Int], b: [Int], divisor: Int, q: Int) {
+// Differences that have the same leftovers give values that do.
+pub proof fn same_leftovers(a: [Int], b: [Int], divisor: Int, q: Int) {
   require divisor != 0, a.size == b.size
   require every k in 0..a.size { divides(divisor, a[k] - b[k]) }
   decreases q
   claim divides(divisor, value(a, q) - value(b, q))
 
   if q > 0 and a.size > 0 {
-    same_remainders(a, b, divisor, q - 1)
-    same_remainders(rest(a), rest(b), divisor, q - 1)
+    same_leftovers(a, b, divisor, q - 1)
+    same_leftovers(rest(a), rest(b), divisor, q - 1)
   }
 }
 
@@ -136,7 +137,7 @@ pub proof fn repeats_with_multiple(differences: [Int], divisor: Int, stride: Int
   }
 }
 
-// If the first few remainders repeat, they all do.
+// If the first few leftovers repeat, they all do.
 pub proof fn repeats_from_first(differences: [Int], divisor: Int, stride: Int) {
   require divisor != 0, stride >= 0
   require every q in 0..differences.size - 1 {
@@ -161,7 +162,7 @@ pub proof fn repeats_from_first(differences: [Int], divisor: Int, stride: Int) {
   }
 }
 
-// A section's remainders repeat when the whole sequence's do.
+// A section's leftovers repeat when the whole sequence's do.
 pub proof fn section_repeats(whole: [Int], section: [Int], divisor: Int, start: Int, stride: Int) {
   require start >= 0, stride >= 0
   require every q: Natural {

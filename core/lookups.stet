@@ -1,7 +1,8 @@
 // Looks up counts at the sizes that other parts give.
 //
-// If the sizes all leave one remainder by the period, they all use the same part, and their counts
-// are one polynomial. So the parts that give the sizes are split until each of them does that.
+// The inner counts are used as sizes, so what one leaves over by this period picks the part to look
+// in. Inner counts with one leftover all use the same part, and what they find there is one
+// polynomial. So the inner parts are split until each has one leftover, as for a division.
 
 part of parts
 
@@ -45,11 +46,11 @@ pub fn Parts.at_parts(self, inner: Parts, max_period: Limit) -> Parts {
   }
 
   @check_period(max_period)
-  period = inner.remainder_period(@period(), max_period)
+  period = inner.leftover_period(@period(), max_period)
   inner.check_sizes()
 
-  // If each part is a constant, only the sizes' remainders matter, whatever their degree.
-  if @sequences.all(sequence => sequence.size() <= 1) { return @at_remainders(inner, period) }
+  // If each part is a constant, only the inner leftovers matter, whatever their degree.
+  if @sequences.all(sequence => sequence.size() <= 1) { return @constants_at(inner, period) }
 
   // Stet can't prove that `List.filled_by` would end here, given what `at_part` requires.
   var sequences = List<Sequence>()
@@ -58,7 +59,7 @@ pub fn Parts.at_parts(self, inner: Parts, max_period: Limit) -> Parts {
 }
 
 // Looks up counts that are a constant for each remainder.
-fn Parts.at_remainders(self, inner: Parts, period: Period) -> Parts {
+fn Parts.constants_at(self, inner: Parts, period: Period) -> Parts {
   proved require inner.divides_with(@period(), period)
   proved require every sequence in @sequences { sequence.size() <= 1 }
   claim result.period() == period
@@ -68,7 +69,7 @@ fn Parts.at_remainders(self, inner: Parts, period: Period) -> Parts {
     newton.constant_value(differences, n.value / period)
   }
 
-  Parts { sequences: inner.remainders(@period(), period).map(remainder => @sequences[remainder]) }
+  Parts { sequences: inner.leftovers(@period(), period).map(leftover => @sequences[leftover]) }
 }
 
 // Returns one remainder's part of the answer.
@@ -81,21 +82,21 @@ fn Parts.at_part(self, inner: Parts, remainder: Size, period: Period) -> Sequenc
   sizes = inner.part(remainder, period)
 
   // The period is long enough that these sizes all use the same part.
-  proof part_has_one_remainder(inner, sizes, remainder, period, @period())
+  proof part_has_one_leftover(inner, sizes, remainder, period, @period())
   @at_each(sizes)
 }
 
-// Returns the sequence of the counts at some sizes, which all leave one remainder by the period.
+// Returns the sequence of the counts at some sizes, which all have one leftover by the period.
 fn Parts.at_each(self, sizes: Sequence) -> Sequence {
-  proved require sizes.has_one_remainder(@period())
+  proved require sizes.has_one_leftover(@period())
   claim every q: Natural {
     if sizes.value(q.value) >= 0 { result.value(q.value) == @count(sizes.value(q.value)) }
   } by {
-    keeps_first_remainder(sizes, @period(), q.value)
+    keeps_first_leftover(sizes, @period(), q.value)
   }
 
   proof gaps_are_multiples(sizes, @period())
-  @sequences[sizes.first_remainder(@period())].at_each(sizes.floor_div(@period()))
+  @sequences[sizes.first_leftover(@period())].at_each(sizes.floor_div(@period()))
 }
 
 // Refuses counts that can't all be used as sizes.

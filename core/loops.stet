@@ -25,7 +25,7 @@ pub spec fn Parts.loop_total(self, start: Parts, stop: Parts, step: Int, n: Int)
   @total_over(start.count(n), stop.count(n), step)
 }
 
-// A lap, and a period with which both bounds repeat their remainders by it, are within the limit.
+// A lap, and a period with which both bounds repeat their leftovers by it, are within the limit.
 pub spec fn Parts.loops_within(self, start: Parts, stop: Parts, step: Int, limit: Int) -> Bool {
   require step >= 1
 
@@ -101,7 +101,7 @@ pub fn Parts.passes(self) -> LoopTotals {
 }
 
 // The least period that two bounds share, and the least multiple of it with which they both repeat
-// their remainders by a lap.
+// their leftovers by a lap.
 data BoundPeriods { shared: Period, whole: Period }
 
 spec fn BoundPeriods.suit(self, start: Parts, stop: Parts, lap: Int) -> Bool {
@@ -125,8 +125,8 @@ fn bound_periods(start: Parts, stop: Parts, lap: Period, max_period: Limit) -> B
 
   proof factors.is_least_multiple(start.period(), stop.period())
   shared = common_multiple(start.period(), stop.period(), max_period)
-  for_start = start.remainder_period(lap, max_period)
-  for_stop = stop.remainder_period(lap, max_period)
+  for_start = start.leftover_period(lap, max_period)
+  for_stop = stop.leftover_period(lap, max_period)
   proof factors.is_least_multiple(for_start, for_stop)
   whole = common_multiple(for_start, for_stop, max_period)
   proof divides_with_multiple(start, lap, for_start, whole)
@@ -218,7 +218,7 @@ spec fn exit_index(start: Int, stop: Int, step: Int) -> Int {
 }
 
 // Returns, for one remainder, how much these running totals grow from the loop's first index to
-// the one where it exits. Each bound leaves one remainder by the step, so that index is always the
+// the one where it exits. Each bound has one leftover by the step, so that index is always the
 // same distance past `stop`.
 fn Parts.growth(
   self,
@@ -241,10 +241,10 @@ fn Parts.growth(
   starts = start.part(remainder, period)
   stops = stop.part(remainder, period)
 
-  // The period is long enough that each bound leaves one remainder by a lap.
-  proof part_has_one_remainder(start, starts, remainder, period, @period())
-  proof part_has_one_remainder(stop, stops, remainder, period, @period())
-  overshoot = (starts.first_remainder(step) - stops.first_remainder(step)).floor_mod(step)
+  // The period is long enough that each bound has one leftover by a lap.
+  proof part_has_one_leftover(start, starts, remainder, period, @period())
+  proof part_has_one_leftover(stop, stops, remainder, period, @period())
+  overshoot = (starts.first_leftover(step) - stops.first_leftover(step)).floor_mod(step)
   ends = stops.raise(Integer.from_int(overshoot))
   prove every q: Natural {
     ends.value(q.value) == exit_index(starts.value(q.value), stops.value(q.value), step)

@@ -174,10 +174,10 @@ pub proof fn settled(a: [Int], b: [Int], count: Int, q: Int) {
   }
 }
 
-pub proof fn quotient_is_unique(dividend: Int, divisor: Int, quotient: Int, remainder: Int) {
-  require 0 <= remainder < divisor or divisor < remainder <= 0
-  require dividend == quotient * divisor + remainder
-  claim dividend.floor_div(divisor) == quotient and dividend.floor_mod(divisor) == remainder
+pub proof fn quotient_is_unique(dividend: Int, divisor: Int, quotient: Int, leftover: Int) {
+  require 0 <= leftover < divisor or divisor < leftover <= 0
+  require dividend == quotient * divisor + leftover
+  claim dividend.floor_div(divisor) == quotient and dividend.floor_mod(divisor) == leftover
 }
 
 // All the differences but the first are multiples of the divisor.
@@ -185,15 +185,15 @@ pub spec fn divides_gaps(divisor: Int, differences: [Int]) -> Bool {
   divisor != 0 and every k in 1..differences.size { differences[k].floor_mod(divisor) == 0 }
 }
 
-// Then dividing the differences divides the values, which all leave the first one's remainder.
+// Then dividing the differences divides the values, which all have the first one's leftover.
 pub proof fn divided(quotients: [Int], differences: [Int], divisor: Int, q: Int) {
   require divides_gaps(divisor, differences), quotients.size == differences.size
   require every k in 0..differences.size { quotients[k] == differences[k].floor_div(divisor) }
   claim value(quotients, q) == value(differences, q).floor_div(divisor)
 
-  remainder = entry(differences, 0).floor_mod(divisor)
-  linear(differences, divisor, quotients, 1, [remainder], q)
-  constant_value([remainder], q)
+  leftover = entry(differences, 0).floor_mod(divisor)
+  linear(differences, divisor, quotients, 1, [leftover], q)
+  constant_value([leftover], q)
 }
 
 // Lists that give the same values have the same differences.

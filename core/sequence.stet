@@ -291,7 +291,7 @@ pub fn Sequence.section(self, start: Size, stride: Size) -> Sequence {
   Sequence.starting_with(values)
 }
 
-// Divides each value and rounds down. That's only a polynomial if they all leave one remainder.
+// Divides each value and rounds down. That's only a polynomial if they all have one leftover.
 pub fn Sequence.floor_div(self, divisor: Divisor) -> Sequence {
   proved require newton.divides_gaps(divisor, exact(@differences))
   claim every q: Natural { result.value(q.value) == @value(q.value).floor_div(divisor) }
@@ -307,43 +307,43 @@ pub fn Sequence.floor_div(self, divisor: Divisor) -> Sequence {
   Sequence.new(quotients)
 }
 
-pub spec fn Sequence.has_one_remainder(self, divisor: Int) -> Bool {
+pub spec fn Sequence.has_one_leftover(self, divisor: Int) -> Bool {
   every q: Natural { divides(divisor, @value(q.value + 1) - @value(q.value)) }
 }
 
 // Returns what the first value leaves over when it's divided.
-pub fn Sequence.first_remainder(self, divisor: Int) -> Int {
+pub fn Sequence.first_leftover(self, divisor: Int) -> Int {
   require divisor >= 1
   claim result == @value(0).floor_mod(divisor)
 
   divide(@at(Integer.from_int(0)), Integer.from_int(divisor)).remainder.to_int() else never
 }
 
-// Returns what each of the first values leaves over when it's divided. Only the remainders of the
+// Returns what each of the first values leaves over when it's divided. Only the leftovers of the
 // differences matter, so this steps through the positions with no large numbers.
-pub fn Sequence.first_remainders(self, divisor: Divisor, count: Size) -> List<Int> {
+pub fn Sequence.first_leftovers(self, divisor: Divisor, count: Size) -> List<Int> {
   claim result.size == count
   claim every q in 0..count { result[q] == @value(q).floor_mod(divisor) }
 
   spec differences = exact(@differences)
   exact_divisor = Integer.from_int(divisor)
   var row = @differences.map(first => divide(first, exact_divisor).remainder.to_int() else never)
-  var remainders = List<Int>()
+  var found = List<Int>()
   for q in 0..count {
-    invariant leftovers.are_remainders_at(row, differences, divisor, q)
-    invariant remainders.size == q
-    invariant every i in 0..q { remainders[i] == @value(i).floor_mod(divisor) }
+    invariant leftovers.are_leftovers_at(row, differences, divisor, q)
+    invariant found.size == q
+    invariant every i in 0..q { found[i] == @value(i).floor_mod(divisor) }
 
-    remainders.push(row.first() else 0)
+    found.push(row.first() else 0)
     spec before = row
     add_gaps(edit row, divisor)
-    proof leftovers.steps_remainders(before, row, differences, divisor, q)
+    proof leftovers.steps_leftovers(before, row, differences, divisor, q)
   }
 
-  remainders
+  found
 }
 
-// Adds to each remainder the one after it.
+// Adds to each leftover the one after it.
 fn add_gaps(edit row: [Int], divisor: Divisor) {
   claim every k in 0..row.size - 1 {
     row[k] == ((old row)[k] + (old row)[k + 1]).floor_mod(divisor)
@@ -356,12 +356,12 @@ fn add_gaps(edit row: [Int], divisor: Divisor) {
   }
 }
 
-// Values that are `stride` positions apart leave the same remainder.
+// Values that are `stride` positions apart have the same leftover.
 pub spec fn Sequence.repeats(self, divisor: Int, stride: Int) -> Bool {
   leftovers.repeats(exact(@differences), divisor, stride)
 }
 
-// Returns a sequence whose values leave the same remainders, and whose differences are smaller than
+// Returns a sequence whose values have the same leftovers, and whose differences are smaller than
 // the divisor. Its degree is often lower too.
 pub fn Sequence.reduced(self, divisor: Divisor) -> Sequence {
   claim every stride: Natural {
@@ -371,17 +371,17 @@ pub fn Sequence.reduced(self, divisor: Divisor) -> Sequence {
   }
 
   exact_divisor = Integer.from_int(divisor)
-  remainders = @differences.map(difference => divide(difference, exact_divisor).remainder)
+  smaller = @differences.map(difference => divide(difference, exact_divisor).remainder)
   prove every q: Natural {
-    divides(divisor, @value(q.value) - newton.value(exact(remainders), q.value))
+    divides(divisor, @value(q.value) - newton.value(exact(smaller), q.value))
   } by {
-    leftovers.same_remainders(exact(@differences), exact(remainders), divisor, q.value)
+    leftovers.same_leftovers(exact(@differences), exact(smaller), divisor, q.value)
   }
 
-  Sequence.new(remainders)
+  Sequence.new(smaller)
 }
 
-// Returns none if the values' remainders repeat after `stride` positions. Otherwise the stride has
+// Returns none if the values' leftovers repeat after `stride` positions. Otherwise the stride has
 // to be multiplied by this factor, and perhaps by more.
 pub fn Sequence.factor_needed(self, divisor: Divisor, stride: Size) -> Integer? {
   claim if result is some(factor) { factor.value() > 1 } else { @repeats(divisor, stride) }
@@ -413,10 +413,10 @@ pub fn Sequence.factor_needed(self, divisor: Divisor, stride: Size) -> Integer? 
   none
 }
 
-// The values' remainders repeat only after a multiple of this many positions. It's none if
+// The values' leftovers repeat only after a multiple of this many positions. It's none if
 // they're all the same.
 //
-// Take the last difference that the divisor doesn't divide. At each position, the remainder of the
+// Take the last difference that the divisor doesn't divide. At each position, the leftover of the
 // difference before it moves on by that much, and nothing repeats until it has come full circle.
 fn Sequence.stride_needed(self, divisor: Divisor) -> Integer? {
   claim (result is none) == newton.divides_gaps(divisor, exact(@differences))
@@ -444,7 +444,7 @@ fn Sequence.stride_needed(self, divisor: Divisor) -> Integer? {
   divide(circle, factors.gcd(circle.magnitude, step)).quotient
 }
 
-// The first difference is left out, since it only sets the remainder that the values start with.
+// The first difference is left out, since it only sets the leftover that the values start with.
 fn Sequence.last_indivisible(self, divisor: Divisor) -> Size? {
   claim (result is none) == newton.divides_gaps(divisor, exact(@differences))
   claim if result is some(k) {

@@ -54,14 +54,14 @@ test "a section picks evenly spaced values" (differences: Differences) {
   expect section.first_values(10) == List.filled_by(10, i => values[start + stride * i])
 }
 
-test "remainders are those of the values, for any divisor" (
+test "leftovers are those of the values, for any divisor" (
   differences: Differences,
   drawn: Divisor,
 ) {
   divisor = each(drawn, Int.min_value(), Int.max_value())
   exact_divisor = Integer.from_int(divisor)
-  remainders = stepped(differences, 20).map(value => divide(value, exact_divisor).remainder)
-  expect integers(Sequence.new(integers(differences)).first_remainders(divisor, 20)) == remainders
+  expected = stepped(differences, 20).map(value => divide(value, exact_divisor).remainder)
+  expect integers(Sequence.new(integers(differences)).first_leftovers(divisor, 20)) == expected
 }
 
 test "a polynomial carries on to negative positions" {

@@ -118,7 +118,7 @@ test "counts that brush each other far off cost little more than ones that do so
 
 type HighDegree = Int where 1 <= it <= 40
 
-test "a power's remainders cost little more than dividing n" (degree: HighDegree, is_lookup: Bool) {
+test "a power's leftovers cost little more than dividing n" (degree: HighDegree, is_lookup: Bool) {
   set_time_limit(120s)
   prime = 10_007
   leftover = n().floor_mod(prime)

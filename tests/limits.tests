@@ -22,7 +22,7 @@ test "a factor that cancels with the divisor doesn't count" {
   expect n().mul_int(1 << 62).floor_div(Int.min_value(), max_period: 2) == n().floor_div(-2)
 }
 
-test "a power's remainders may repeat long before the divisor" {
+test "a power's leftovers may repeat long before the divisor" {
   power = n().pow(8)
   expect power.floor_mod(65_536).period() == 8192
   expect power.floor_mod(65_536, max_period: 8192) succeeds

@@ -69,7 +69,7 @@ test "a size may touch 0, and its polynomial may be negative between sizes" {
   expect n().at_formula(inner) == inner
 }
 
-test "a lookup needs the period with which the sizes' remainders repeat" {
+test "a lookup needs the period with which the inner leftovers repeat" {
   pages = n().ceil_div(64)
   expect pages.at_formula(n().sum_below(), max_period: 127) fails PeriodTooLong { .. }
   expect pages.at_formula(n().sum_below(), max_period: 128) succeeds

@@ -115,7 +115,7 @@ test "a loop can stop at a negative size" {
     and "{refusal.formula}" == "(n^2 - 11n + 30)/2"
 }
 
-test "a loop needs the period with which its bounds' remainders repeat" {
+test "a loop needs the period with which its bounds' leftovers repeat" {
   thirds = n().floor_div(3)
   half = n().floor_div(2)
   expect thirds.sum_range(half, n(), step: 4, max_period: 23) fails PeriodTooLong { .. }

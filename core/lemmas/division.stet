@@ -2,7 +2,7 @@
 
 part of parts
 
-proof fn part_has_one_remainder(
+proof fn part_has_one_leftover(
   parts: Parts,
   sequence: Sequence,
   remainder: Int,
@@ -11,21 +11,21 @@ proof fn part_has_one_remainder(
 ) {
   require remainder >= 0, period > 0
   require parts.divides_with(divisor, period), parts.has_part(sequence, remainder, period)
-  claim sequence.has_one_remainder(divisor)
+  claim sequence.has_one_leftover(divisor)
 }
 
-proof fn keeps_first_remainder(sequence: Sequence, divisor: Int, q: Int) {
-  require divisor > 0, sequence.has_one_remainder(divisor), q >= 0
+proof fn keeps_first_leftover(sequence: Sequence, divisor: Int, q: Int) {
+  require divisor > 0, sequence.has_one_leftover(divisor), q >= 0
   decreases q
   claim sequence.value(q).floor_mod(divisor) == sequence.value(0).floor_mod(divisor)
 
-  if q > 0 { keeps_first_remainder(sequence, divisor, q - 1) }
+  if q > 0 { keeps_first_leftover(sequence, divisor, q - 1) }
 }
 
 proof fn gaps_are_multiples(sequence: Sequence, divisor: Int) {
   spec differences = newton.exact(sequence.differences)
 
-  require divisor != 0, sequence.has_one_remainder(divisor)
+  require divisor != 0, sequence.has_one_leftover(divisor)
 
   claim newton.divides_gaps(divisor, differences)
 
@@ -36,7 +36,7 @@ proof fn gaps_are_multiples(sequence: Sequence, divisor: Int) {
   }
 }
 
-// If the counts' remainders repeat after some whole rounds, each part's do after that many
+// If the counts' leftovers repeat after some whole rounds, each part's do after that many
 // positions.
 proof fn needs_factor(parts: Parts, divisor: Int, remainder: Int, stride: Int, factor: Int) {
   spec size = parts.sequences.size
@@ -95,14 +95,14 @@ proof fn divides_with_multiple(parts: Parts, divisor: Int, period: Int, multiple
   }
 }
 
-proof fn keeps_remainder(parts: Parts, divisor: Int, period: Int, n: Int) {
+proof fn leftover_from_first_period(parts: Parts, divisor: Int, period: Int, n: Int) {
   require n >= 0, period > 0, parts.divides_with(divisor, period)
   decreases n
   claim parts.count(n).floor_mod(divisor) == parts.count(n % period).floor_mod(divisor)
 
   if n >= period {
     earlier = Natural { value: n - period }
-    keeps_remainder(parts, divisor, period, earlier.value)
+    leftover_from_first_period(parts, divisor, period, earlier.value)
     prove divides(divisor, parts.count(earlier.value + period) - parts.count(earlier.value))
   }
 }

@@ -61,15 +61,15 @@ proof fn telescopes(running: Parts, body: Parts, start: Int, stop: Int, step: In
 
 proof fn same_overshoot(starts: Sequence, stops: Sequence, step: Int, lap: Int, q: Int) {
   require step >= 1, q >= 0, divides(step, lap)
-  require starts.has_one_remainder(lap), stops.has_one_remainder(lap)
+  require starts.has_one_leftover(lap), stops.has_one_leftover(lap)
   claim (starts.value(q) - stops.value(q)).floor_mod(step)
     == (starts.value(0).floor_mod(step) - stops.value(0).floor_mod(step)).floor_mod(step)
 
-  // Neither bound's remainder by the step ever changes.
-  keeps_first_remainder(starts, step, q)
+  // Neither bound's leftover by the step ever changes.
+  keeps_first_leftover(starts, step, q)
 
   // This mirrors the line above.
-  keeps_first_remainder(stops, step, q)
+  keeps_first_leftover(stops, step, q)
 }
 
 // Where a size falls in a period that divides another.

@@ -29,13 +29,13 @@ pub fn shared_period(a: Formula, b: Formula) -> Size {
   period
 }
 
-// Tries each multiple of the formulas' periods in turn, until their remainders repeat with it.
+// Tries each multiple of the formulas' periods in turn, until their leftovers repeat with it.
 pub fn period_needed(formulas: [Formula], divisor: Size, limit: Size) -> Size? {
-  remainders = formulas.map(formula => formula.floor_mod(divisor, max_period: limit)) catch _ {
+  leftovers = formulas.map(formula => formula.floor_mod(divisor, max_period: limit)) catch _ {
     return none
   }
 
-  periods = formulas.map(formula => formula.period()) + remainders.map(left => left.period())
+  periods = formulas.map(formula => formula.period()) + leftovers.map(left => left.period())
   for period in 1..=limit {
     if periods.all(own => period % own == 0) { return max(period, divisor) }
   }
