@@ -413,21 +413,19 @@ pub fn Sequence.factor_needed(self, divisor: Divisor, stride: Size) -> Integer? 
   none
 }
 
-// The values' leftovers repeat only after a multiple of this many positions. It's none if
-// they're all the same.
+// The values' leftovers repeat only after a multiple of this many positions. They mustn't all be
+// the same.
 //
 // Take the last difference that the divisor doesn't divide. At each position, the leftover of the
 // difference before it moves on by that much, and nothing repeats until it has come full circle.
-fn Sequence.stride_needed(self, divisor: Divisor) -> Integer? {
-  claim (result is none) == newton.divides_gaps(divisor, exact(@differences))
-  claim if result is some(needed) { needed.value() > 1 }
+fn Sequence.stride_needed(self, divisor: Divisor) -> Integer {
+  proved require not newton.divides_gaps(divisor, exact(@differences))
+  claim result.value() > 1
   claim every stride: Natural {
-    if result is some(needed) and leftovers.repeats(exact(@differences), divisor, stride.value) {
-      divides(needed.value(), stride.value)
-    }
+    if @repeats(divisor, stride.value) { divides(result.value(), stride.value) }
   }
 
-  k = try @last_indivisible(divisor)
+  k = @last_indivisible(divisor)
   circle = Integer.from_int(divisor).abs()
   step = @differences[k].magnitude
   proof factors.divides_magnitude(divisor, @differences[k].value())
@@ -445,20 +443,18 @@ fn Sequence.stride_needed(self, divisor: Divisor) -> Integer? {
 }
 
 // The first difference is left out, since it only sets the leftover that the values start with.
-fn Sequence.last_indivisible(self, divisor: Divisor) -> Size? {
-  claim (result is none) == newton.divides_gaps(divisor, exact(@differences))
-  claim if result is some(k) {
-    1 <= k < @size()
-      and not divides(divisor, @differences[k].value())
-      and leftovers.divides_after(divisor, exact(@differences), k)
-  }
+fn Sequence.last_indivisible(self, divisor: Divisor) -> Size {
+  proved require not newton.divides_gaps(divisor, exact(@differences))
+  claim 1 <= result < @size()
+    and not divides(divisor, @differences[result].value())
+    and leftovers.divides_after(divisor, exact(@differences), result)
 
   exact_divisor = Integer.from_int(divisor)
-  for k in reverse 1..@size() {
+  for k in reverse 2..@size() {
     if not divide(@differences[k], exact_divisor).remainder.is_zero() { return k }
   }
 
-  none
+  1
 }
 
 pub proof fn Sequence.equals_by_values(self, other: Sequence) {
