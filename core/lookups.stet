@@ -150,7 +150,7 @@ fn Parts.first_negative_in(self, remainder: Size, limit: Integer?, edit hints: H
   // A count is negative just if one more than it isn't positive.
   raised = @sequences[remainder].raise(Integer.from_int(1))
   end = limit.map(size => @position_from(size, remainder))
-  position = try search.first_dip(raised, end, edit hints)
+  position = try first_dip_start(raised, end, edit hints)
   proof count_at(self, position.value(), remainder)
-  position.mul_int(@period()).add_int(remainder)
+  @size_at(position, remainder)
 }

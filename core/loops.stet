@@ -363,84 +363,76 @@ fn Parts.last_wrong(
       if n.value >= first.value()
           and n.value % period == remainder
           and @is_wrong_at(lengths, n.value) {
-        dips.is_left(n.value / period) and dips.is_dip(n.value / period)
+        dips.is_left(n.value / period) and dips.is_in_dip(n.value / period)
       }
     }
 
     decreases dips.end()
 
-    if @last_nonzero(dip, remainder, lengths.period()) is some(last) { return last }
+    sizes = lengths.sizes_at(dip, remainder)
+    prove every n: Natural {
+      if n.value >= first.value()
+          and n.value % period == remainder
+          and @is_wrong_at(lengths, n.value) {
+        dips.is_left(n.value / period) or sizes.covers(n.value)
+      }
+    }
+
+    if @last_nonzero_size(sizes, remainder, lengths.period()) is some(last) { return last }
   }
 
   none
 }
 
-// The size has this remainder by the period, its position is in the dip, and its count isn't 0.
-spec fn Parts.is_nonzero_in(self, dip: Dip, remainder: Int, period: Int, n: Int) -> Bool {
-  period > 0 and n >= 0 and n % period == remainder and dip.covers(n / period) and @count(n) != 0
+// The size is in the interval, it has this remainder by the period, and its count isn't 0.
+spec fn Parts.is_nonzero_in(self, sizes: Interval, remainder: Int, period: Int, n: Int) -> Bool {
+  period > 0 and n >= 0 and n % period == remainder and sizes.covers(n) and @count(n) != 0
 }
 
-// Returns the last size in a dip whose count isn't 0. The dip is in the part with this remainder,
-// of a period that divides this one.
-fn Parts.last_nonzero(self, dip: Dip, remainder: Size, period: Period) -> Integer? {
-  require @period() % period == 0 and remainder < period and dip.low.sign() >= 0
-  claim if result is some(last) { @is_nonzero_in(dip, remainder, period, last.value()) }
+// Returns the last of these sizes whose count isn't 0, and that has this remainder by the period.
+// That period divides this one, so several parts may share the remainder.
+fn Parts.last_nonzero_size(self, sizes: Interval, remainder: Size, period: Period) -> Integer? {
+  require @period() % period == 0 and remainder < period
+  claim if result is some(last) and sizes.low.value() >= 0 {
+    @is_nonzero_in(sizes, remainder, period, last.value())
+  }
+
   claim every n: Natural {
-    if @is_nonzero_in(dip, remainder, period, n.value) {
+    if @is_nonzero_in(sizes, remainder, period, n.value) {
       result is some(last) and n.value <= last.value()
     }
   }
 
-  stride = @period() / period
   var latest: Integer? = none
-  for start in 0..stride {
-    invariant if latest is some(last) { @is_nonzero_in(dip, remainder, period, last.value()) }
+  for round in 0..@period() / period {
+    invariant if latest is some(last) and sizes.low.value() >= 0 {
+      @is_nonzero_in(sizes, remainder, period, last.value())
+    }
+
     invariant every n: Natural {
-      if @is_nonzero_in(dip, remainder, period, n.value) and n.value / period % stride < start {
+      if @is_nonzero_in(sizes, remainder, period, n.value)
+          and n.value % @period() / period < round {
         latest is some(last) and n.value <= last.value()
       }
     }
 
-    size = @last_nonzero_in_section(dip, remainder, period, start) else continue
+    own = period * round + remainder
+    position = last_nonzero_position(@sequences[own], sizes.section(own, @period()))
+    prove every n: Natural {
+      if @is_nonzero_in(sizes, remainder, period, n.value)
+          and n.value % @period() / period == round {
+        position is some(last) and n.value <= @period() * last.value() + own
+      }
+    } by {
+      q = Natural { value: n.value / @period() }
+      prove n.value == @period() * q.value + own
+      prove position is some(last) and q.value <= last.value()
+    }
+
+    size = @size_at(position else continue, own)
     if latest is some(last) and last.compare(size) > 0 { continue }
     latest = size
   }
 
   latest
-}
-
-// The same, of the positions that use one part, which are every few from `start` on.
-fn Parts.last_nonzero_in_section(
-  self,
-  dip: Dip,
-  remainder: Size,
-  period: Period,
-  start: Size,
-) -> Integer? {
-  require @period() % period == 0 and remainder < period and dip.low.sign() >= 0
-  require start < @period() / period
-  claim if result is some(last) { @is_nonzero_in(dip, remainder, period, last.value()) }
-  claim every n: Natural {
-    if @is_nonzero_in(dip, remainder, period, n.value)
-        and n.value / period % (@period() / period) == start {
-      result is some(last) and n.value <= last.value()
-    }
-  }
-
-  stride = @period() / period
-  own = period * start + remainder
-  positions = dip.section(start, stride)
-  last = search.last_nonzero(@sequences[own], positions)
-  prove every n: Natural {
-    if @is_nonzero_in(dip, remainder, period, n.value) and n.value / period % stride == start {
-      last is some(position) and n.value <= @period() * position.value() + own
-    }
-  } by {
-    q = Natural { value: n.value / period / stride }
-    prove n.value == @period() * q.value + own
-    prove last is some(position) and q.value <= position.value()
-  }
-
-  position = try last
-  position.mul_int(@period()).add_int(own)
 }

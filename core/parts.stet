@@ -9,7 +9,7 @@ import ./factors { divides }
 import ./leftovers
 import ./newton { Natural }
 import ./periods { fits_period, has_shortest_period, keeps_factor }
-import ./search { Dip, Dips, Hints, is_below }
+import ./position_search { Dips, Hints, Interval, first_dip_start, is_below, last_nonzero_position }
 import ./sequence { Divisor, Sequence, divide }
 import ./signs
 
@@ -124,8 +124,8 @@ fn Parts.last_dip(self, remainder: Size, first: Integer, edit hints: Hints) -> I
   }
 
   var dips = Dips.from(@sequences[remainder], @position_from(first, remainder))
-  position = (try dips.next(edit hints)).high
-  position.mul_int(@period()).add_int(remainder)
+  dip = try dips.next(edit hints)
+  @size_at(dip.high, remainder)
 }
 
 // Returns every remainder, after a scattered sample of them. Searching a remainder is only slow if
@@ -143,12 +143,34 @@ fn Parts.search_order(self) -> List<Size> {
   order
 }
 
+// Returns the size that a position in one part stands for.
+fn Parts.size_at(self, position: Integer, remainder: Size) -> Integer {
+  claim result.value() == @period() * position.value() + remainder
+
+  position.mul_int(@period()).add_int(remainder)
+}
+
+// Returns the interval of sizes that some positions in one part stand for.
+fn Parts.sizes_at(self, positions: Interval, remainder: Size) -> Interval {
+  require remainder < @period()
+  claim if positions.low.value() >= 0 { result.low.value() >= 0 }
+  claim every n: Natural {
+    if n.value % @period() == remainder {
+      result.covers(n.value) == positions.covers(n.value / @period())
+    }
+  }
+
+  Interval { low: @size_at(positions.low, remainder), high: @size_at(positions.high, remainder) }
+}
+
 // Returns the first of a part's positions that's at this size or a larger one.
 fn Parts.position_from(self, size: Integer, remainder: Size) -> Integer {
   require remainder < @period()
   claim if size.value() >= 0 { result.value() >= 0 }
-  claim every q: Natural {
-    (q.value >= result.value()) == (@period() * q.value + remainder >= size.value())
+  claim every n: Natural {
+    if n.value % @period() == remainder {
+      (n.value / @period() >= result.value()) == (n.value >= size.value())
+    }
   }
 
   divide(size.add_int(@period() - 1 - remainder), Integer.from_int(@period())).quotient

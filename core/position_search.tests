@@ -29,8 +29,9 @@ test "the first dip is the one that visiting each position finds" (
   sequence = with_roots(roots.map(root => Int(root)), lift).scale(Integer.from_int(each(-1, 0, 1)))
   visited = visited_dips(sequence)
   var hints = Hints.new()
-  expect first_dip(sequence, none, edit hints) == visited.first().map(q => Integer.from_int(q))
-  expect first_dip(sequence, Integer.from_int(limit), edit hints)
+  expect first_dip_start(sequence, none, edit hints)
+    == visited.first().map(q => Integer.from_int(q))
+  expect first_dip_start(sequence, Integer.from_int(limit), edit hints)
     == visited.first_where(q => q < limit).map(q => Integer.from_int(q))
 }
 
@@ -55,7 +56,7 @@ test "hints from other sequences change no answer" (others: List<Roots>, lift: L
   var hints = Hints.new()
   for roots in others {
     sequence = with_roots(roots.map(root => Int(root)), lift)
-    expect first_dip(sequence, none, edit hints)
+    expect first_dip_start(sequence, none, edit hints)
       == visited_dips(sequence).first().map(q => Integer.from_int(q))
   }
 }

@@ -1,4 +1,5 @@
-// Finds exactly where a sequence dips to 0 or below, without visiting each position.
+// Finds exactly where one sequence dips to 0 or below, without visiting each position. A *dip* is
+// an interval of positions, none of whose values is positive.
 //
 // `differences[1..]` are the differences of the sequence's gaps, and `differences[level..]` those
 // of its gaps taken `level` times over. Wherever one level keeps its sign, the level before it
@@ -22,19 +23,19 @@ pub fn Hints.new() -> Hints { Hints { by_level: Map() } }
 // Any more would slow down the searches that they don't help.
 const max_guesses = 32
 
-// The positions `low..=high`, none of whose values is positive.
-pub data Dip { low: Integer, high: Integer }
+// The numbers `low..=high`. It's empty if `low` is over `high`.
+pub data Interval { low: Integer, high: Integer }
 
-pub spec fn Dip.covers(self, q: Int) -> Bool { @low.value() <= q <= @high.value() }
+pub spec fn Interval.covers(self, q: Int) -> Bool { @low.value() <= q <= @high.value() }
 
-// Returns the same dip in one of the sequence's sections. If it misses them, `low` is over `high`.
-pub fn Dip.section(self, start: Size, stride: Size) -> Dip {
+// Returns the positions q for which `stride * q + start` is in this interval.
+pub fn Interval.section(self, start: Size, stride: Size) -> Interval {
   require start < stride
   claim every q: Natural { result.covers(q.value) == @covers(stride * q.value + start) }
   claim if @low.value() >= 0 { result.low.value() >= 0 }
 
   divisor = Integer.from_int(stride)
-  Dip {
+  Interval {
     low: divide(@low.add_int(stride - 1 - start), divisor).quotient,
     high: divide(@high.sub_int(start), divisor).quotient,
   }
@@ -69,14 +70,14 @@ pub spec fn Dips.is_left(self, q: Int) -> Bool { @start.value() <= q < @end() }
 
 pub spec fn Dips.end(self) -> Int { end_of(@waiting, @start.value()) }
 
-pub spec fn Dips.is_dip(self, q: Int) -> Bool { value(exact(@differences), q) <= 0 }
+pub spec fn Dips.is_in_dip(self, q: Int) -> Bool { value(exact(@differences), q) <= 0 }
 
 // Starts a search of all the positions from `start` on.
 pub fn Dips.from(sequence: Sequence, take start: Integer) -> Dips {
   require sequence.final_sign() > 0 and start.sign() >= 0
   claim result.differences == sequence.differences and result.start == old start
   claim every q: Natural {
-    if q.value >= (old start).value() and result.is_dip(q.value) { result.is_left(q.value) }
+    if q.value >= (old start).value() and result.is_in_dip(q.value) { result.is_left(q.value) }
   }
 
   Dips.between(sequence, start, past_dips(sequence.differences))
@@ -103,16 +104,16 @@ fn Dips.between(sequence: Sequence, take start: Integer, take end: Integer) -> D
 }
 
 // Returns the last dip that's left. It may start right after the next one.
-pub fn Dips.next(edit self, edit hints: Hints) -> Dip? {
+pub fn Dips.next(edit self, edit hints: Hints) -> Interval? {
   claim @differences == old @differences and @start == old @start
   claim if result is some(dip) {
     @start.value() <= dip.low.value() <= dip.high.value() < (old self).end()
       and @end() == dip.low.value()
-      and every q in dip.low.value()..dip.high.value() + 1 { @is_dip(q) }
+      and every q in dip.low.value()..dip.high.value() + 1 { @is_in_dip(q) }
   }
 
   claim every q: Natural {
-    if (old self).is_left(q.value) and @is_dip(q.value) {
+    if (old self).is_left(q.value) and @is_in_dip(q.value) {
       result is some(dip) and q.value <= dip.high.value()
     }
   }
@@ -120,27 +121,27 @@ pub fn Dips.next(edit self, edit hints: Hints) -> Dip? {
   while @waiting.pop() is some(span) {
     invariant are_in_order(@waiting, @differences, @start.value())
     invariant @end() <= (old self).end()
-    invariant every q in @end()..(old self).end() { not @is_dip(q) }
+    invariant every q in @end()..(old self).end() { not @is_in_dip(q) }
     decreases @end()
 
     split_at_turns(@differences, span, edit @waiting, edit hints)
     if is_positive(@differences, span.high) { continue }
     low = @waiting.last()?.high.add_int(1) else @start
-    return Dip { low, high: span.high }
+    return Interval { low, high: span.high }
   }
 
   none
 }
 
-// Returns the first position whose value isn't positive. If there's a limit, it's below that.
-pub fn first_dip(sequence: Sequence, limit: Integer?, edit hints: Hints) -> Integer? {
-  claim if result is some(dip) {
-    dip.value() >= 0 and is_below(dip.value(), limit) and sequence.value(dip.value()) <= 0
+// Returns the position where the first dip starts. If there's a limit, it's below that.
+pub fn first_dip_start(sequence: Sequence, limit: Integer?, edit hints: Hints) -> Integer? {
+  claim if result is some(low) {
+    low.value() >= 0 and is_below(low.value(), limit) and sequence.value(low.value()) <= 0
   }
 
   claim every q: Natural {
     if is_below(q.value, limit) and sequence.value(q.value) <= 0 {
-      result is some(dip) and dip.value() <= q.value
+      result is some(low) and low.value() <= q.value
     }
   }
 
@@ -159,7 +160,7 @@ pub fn first_dip(sequence: Sequence, limit: Integer?, edit hints: Hints) -> Inte
   // Each pass finds an earlier dip, and then halves the positions that could have one earlier
   // still.
   var start = Integer.from_int(0), first: Integer? = none
-  while last_dip_start(sequence, start, end, edit hints) is some(dip) {
+  while last_dip_start(sequence, start, end, edit hints) is some(low) {
     invariant start.value() >= 0 and every q in 0..start.value() { sequence.value(q) > 0 }
     invariant if first is some(found) {
       found == end
@@ -172,11 +173,11 @@ pub fn first_dip(sequence: Sequence, limit: Integer?, edit hints: Hints) -> Inte
 
     decreases end.value()
 
-    middle = start.add(dip).shr(1)
+    middle = start.add(low).shr(1)
     if last_dip_start(sequence, start, middle, edit hints) is some(earlier) {
       end = earlier
     } else {
-      (start, end) = (middle, dip)
+      (start, end) = (middle, low)
     }
 
     first = end
@@ -185,7 +186,7 @@ pub fn first_dip(sequence: Sequence, limit: Integer?, edit hints: Hints) -> Inte
   first
 }
 
-// Returns where the last dip in `start..end` starts.
+// Returns the position where the last dip in `start..end` starts.
 fn last_dip_start(sequence: Sequence, start: Integer, end: Integer, edit hints: Hints) -> Integer? {
   require start.sign() >= 0
   claim if result is some(low) {
@@ -204,7 +205,7 @@ pub spec fn is_below(position: Int, limit: Integer?) -> Bool {
 
 // Returns the last of these positions whose value isn't 0. That takes no more tries than the
 // sequence has differences, since a polynomial has no more roots than its degree.
-pub fn last_nonzero(sequence: Sequence, positions: Dip) -> Integer? {
+pub fn last_nonzero_position(sequence: Sequence, positions: Interval) -> Integer? {
   claim if result is some(last) { positions.covers(last.value()) }
   claim if result is some(last) and last.value() >= 0 { sequence.value(last.value()) != 0 }
 
