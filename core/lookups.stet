@@ -104,53 +104,7 @@ fn Parts.check_sizes(self) {
   claim if succeeds { @is_never_negative() }
   claim if fails NegativeSize(refusal) { @is_first_negative(refusal) }
 
-  if @first_negative() is some(size) {
+  if @find_size(:first_negative) is some(size) {
     fail NegativeSize { size: size.magnitude, value: @at(size) }
   }
-}
-
-// Returns the smallest size whose count is negative, or none if there isn't one.
-fn Parts.first_negative(self) -> Integer? {
-  claim if result is some(size) { size.value() >= 0 and @count(size.value()) < 0 }
-  claim every n: Natural {
-    if @count(n.value) < 0 { result is some(size) and size.value() <= n.value }
-  }
-
-  var first: Integer? = none, hints = Hints.new()
-  order = @search_order()
-  for i, remainder in order {
-    invariant every n: Natural {
-      if order[..i].has(n.value % @period()) and @count(n.value) < 0 {
-        first is some(size) and size.value() <= n.value
-      }
-    }
-
-    if @first_negative_in(remainder, first, edit hints) is some(size) { first = size }
-  }
-
-  first
-}
-
-// The same, of the sizes with this remainder. If there's a limit, it's below that.
-fn Parts.first_negative_in(self, remainder: Size, limit: Integer?, edit hints: Hints) -> Integer? {
-  require remainder < @period()
-  claim if result is some(size) {
-    size.value() >= 0 and is_below(size.value(), limit) and @count(size.value()) < 0
-  }
-
-  claim every n: Natural {
-    if n.value % @period() == remainder and is_below(n.value, limit) and @count(n.value) < 0 {
-      result is some(size) and size.value() <= n.value
-    }
-  } by {
-    q = Natural { value: n.value / @period() }
-    prove n.value == @period() * q.value + n.value % @period()
-  }
-
-  // A count is negative just if one more than it isn't positive.
-  raised = @sequences[remainder].raise(Integer.from_int(1))
-  end = limit.map(size => @position_from(size, remainder))
-  position = try first_dip_start(raised, end, edit hints)
-  proof count_at(self, position.value(), remainder)
-  @size_at(position, remainder)
 }

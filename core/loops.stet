@@ -81,7 +81,7 @@ pub fn Parts.loop_totals(
     lengths.count(n.value) == stop.count(n.value) - start.count(n.value)
   }
 
-  LoopTotals { parts: totals.in_the_end(lengths), right_from: totals.right_from(lengths) }
+  LoopTotals { parts: totals.in_the_end(lengths), right_from: lengths.settled_from(totals) }
 }
 
 pub spec fn LoopTotals.are_passes_of(self, lengths: Parts) -> Bool {
@@ -97,7 +97,7 @@ pub spec fn LoopTotals.are_passes_of(self, lengths: Parts) -> Bool {
 pub fn Parts.passes(self) -> LoopTotals {
   claim result.parts.period() == @period() and result.are_passes_of(self)
 
-  LoopTotals { parts: @in_the_end(self), right_from: @right_from(self) }
+  LoopTotals { parts: @in_the_end(self), right_from: @settled_from(self) }
 }
 
 // The least period that two bounds share, and the least multiple of it with which they both repeat
@@ -255,18 +255,12 @@ fn Parts.growth(
   @at_each(ends).sub(@at_each(starts))
 }
 
-// These are a loop's lengths, which are its stop less its start. It runs at all the large sizes
-// that have this one's remainder.
-spec fn Parts.ends_running(self, n: Int) -> Bool {
-  @sequences[n.floor_mod(@sequences.size)].final_sign() > 0
-}
-
 // Keeps the totals for the remainders where the loop ends up running, and makes the others 0.
 fn Parts.in_the_end(self, lengths: Parts) -> Parts {
   proved require divides(lengths.period(), @period())
   claim result.period() == @period()
   claim every n: Natural {
-    result.count(n.value) == if lengths.ends_running(n.value) { @count(n.value) } else { 0 }
+    result.count(n.value) == if lengths.ends_positive(n.value) { @count(n.value) } else { 0 }
   } by {
     splits_evenly(n.value % @period(), lengths.period(), @period(), n.value / @period())
   }
@@ -280,159 +274,4 @@ fn Parts.in_the_end(self, lengths: Parts) -> Parts {
   })
 
   Parts { sequences }
-}
-
-// At this size the loop doesn't do what it ends up doing, and that changes its total.
-spec fn Parts.is_wrong_at(self, lengths: Parts, n: Int) -> Bool {
-  (lengths.count(n) > 0) != lengths.ends_running(n) and @count(n) != 0
-}
-
-// Returns the first size from which `in_the_end` is right.
-fn Parts.right_from(self, lengths: Parts) -> Integer {
-  proved require divides(lengths.period(), @period())
-  claim result.value() == 0 or (result.value() > 0 and @is_wrong_at(lengths, result.value() - 1))
-  claim every n: Natural {
-    if n.value >= result.value() { not @is_wrong_at(lengths, n.value) }
-  }
-
-  // Searching is the slow work, so it's done with the bounds' own period, which may be far shorter.
-  var first = Integer.from_int(0), hints = Hints.new()
-  order = lengths.search_order()
-  for i, remainder in order {
-    // `first` is just past a wrong size, and no remainder so far is wrong after it.
-    invariant first.value() == 0 or (first.value() > 0 and @is_wrong_at(lengths, first.value() - 1))
-    invariant every n: Natural {
-      if n.value >= first.value() and order[..i].has(n.value % lengths.period()) {
-        not @is_wrong_at(lengths, n.value)
-      }
-    }
-
-    if @last_wrong(lengths, remainder, first, edit hints) is some(wrong) {
-      first = wrong.add_int(1)
-    }
-  }
-
-  first
-}
-
-// Returns a sequence that dips just where a loop of this length doesn't do what it ends up doing.
-fn margin_of(length: Sequence) -> Sequence {
-  claim result.final_sign() > 0
-  claim every q: Natural {
-    (result.value(q.value) <= 0) == ((length.value(q.value) > 0) != (length.final_sign() > 0))
-  }
-
-  if length.final_sign() > 0 { return length }
-
-  // A length is positive just where `1 - length` isn't.
-  shortfall = length.neg().raise(Integer.from_int(1))
-  proof shortfall_ends_positive(length, shortfall)
-  shortfall
-}
-
-// Returns the last size from `first` on, with this remainder by the lengths' period, where
-// `in_the_end` is wrong.
-//
-// If this or its helpers had a `proved require`, a program that says `must terminate` couldn't
-// prove that its loop ends.
-fn Parts.last_wrong(
-  self,
-  lengths: Parts,
-  remainder: Size,
-  first: Integer,
-  edit hints: Hints,
-) -> Integer? {
-  spec period = lengths.sequences.size
-  require @period() % lengths.period() == 0 and remainder < lengths.period() and first.sign() >= 0
-  claim if result is some(last) {
-    last.value() >= first.value() and @is_wrong_at(lengths, last.value())
-  }
-
-  claim every n: Natural {
-    if n.value >= first.value()
-        and n.value % period == remainder
-        and @is_wrong_at(lengths, n.value) {
-      result is some(last) and n.value <= last.value()
-    }
-  }
-
-  margin = margin_of(lengths.sequences[remainder])
-  var dips = Dips.from(margin, lengths.position_from(first, remainder))
-  while dips.next(edit hints) is some(dip) {
-    invariant every n: Natural {
-      if n.value >= first.value()
-          and n.value % period == remainder
-          and @is_wrong_at(lengths, n.value) {
-        dips.is_left(n.value / period) and dips.is_in_dip(n.value / period)
-      }
-    }
-
-    decreases dips.end()
-
-    sizes = lengths.sizes_at(dip, remainder)
-    prove every n: Natural {
-      if n.value >= first.value()
-          and n.value % period == remainder
-          and @is_wrong_at(lengths, n.value) {
-        dips.is_left(n.value / period) or sizes.covers(n.value)
-      }
-    }
-
-    if @last_nonzero_size(sizes, remainder, lengths.period()) is some(last) { return last }
-  }
-
-  none
-}
-
-// The size is in the interval, it has this remainder by the period, and its count isn't 0.
-spec fn Parts.is_nonzero_in(self, sizes: Interval, remainder: Int, period: Int, n: Int) -> Bool {
-  period > 0 and n >= 0 and n % period == remainder and sizes.covers(n) and @count(n) != 0
-}
-
-// Returns the last of these sizes whose count isn't 0, and that has this remainder by the period.
-// That period divides this one, so several parts may share the remainder.
-fn Parts.last_nonzero_size(self, sizes: Interval, remainder: Size, period: Period) -> Integer? {
-  require @period() % period == 0 and remainder < period
-  claim if result is some(last) and sizes.low.value() >= 0 {
-    @is_nonzero_in(sizes, remainder, period, last.value())
-  }
-
-  claim every n: Natural {
-    if @is_nonzero_in(sizes, remainder, period, n.value) {
-      result is some(last) and n.value <= last.value()
-    }
-  }
-
-  var latest: Integer? = none
-  for round in 0..@period() / period {
-    invariant if latest is some(last) and sizes.low.value() >= 0 {
-      @is_nonzero_in(sizes, remainder, period, last.value())
-    }
-
-    invariant every n: Natural {
-      if @is_nonzero_in(sizes, remainder, period, n.value)
-          and n.value % @period() / period < round {
-        latest is some(last) and n.value <= last.value()
-      }
-    }
-
-    own = period * round + remainder
-    position = last_nonzero_position(@sequences[own], sizes.section(own, @period()))
-    prove every n: Natural {
-      if @is_nonzero_in(sizes, remainder, period, n.value)
-          and n.value % @period() / period == round {
-        position is some(last) and n.value <= @period() * last.value() + own
-      }
-    } by {
-      q = Natural { value: n.value / @period() }
-      prove n.value == @period() * q.value + own
-      prove position is some(last) and q.value <= last.value()
-    }
-
-    size = @size_at(position else continue, own)
-    if latest is some(last) and last.compare(size) > 0 { continue }
-    latest = size
-  }
-
-  latest
 }

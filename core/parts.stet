@@ -1,15 +1,17 @@
 // A formula's *parts* are a sequence for each remainder, so their number is its period. The count
 // at the size `period * q + r` is the value of part r at position q.
 
-part limits, merging, division, lookups, loops
-part lemmas/parts, lemmas/merging, lemmas/division, lemmas/loops
+part limits, merging, division, size_search, lookups, loops
+part lemmas/parts, lemmas/merging, lemmas/division, lemmas/size_search, lemmas/loops
 
 import big { Integer, Nat }
 import ./factors { divides }
 import ./leftovers
 import ./newton { Natural }
 import ./periods { fits_period, has_shortest_period, keeps_factor }
-import ./position_search { Dips, Hints, Interval, first_dip_start, is_below, last_nonzero_position }
+import ./position_search {
+  Dips, Hints, Interval, first_dip_start, is_above, is_below, last_nonzero_position,
+}
 import ./sequence { Divisor, Sequence, divide }
 import ./signs
 
@@ -86,94 +88,6 @@ pub fn Parts.remainders_ending(self, sign: Int) -> List<Size> {
   }
 
   remainders
-}
-
-// Returns the first size from which every count is positive.
-pub fn Parts.positive_from(self) -> Integer {
-  proved require every sequence in @sequences { sequence.final_sign() > 0 }
-  claim result.value() == 0 or (result.value() > 0 and @count(result.value() - 1) <= 0)
-  claim every n: Natural {
-    if n.value >= result.value() { @count(n.value) > 0 }
-  }
-
-  var first = Integer.from_int(0), hints = Hints.new()
-  order = @search_order()
-  for i, remainder in order {
-    invariant every n: Natural {
-      if n.value >= first.value() and order[..i].has(n.value % @period()) { @count(n.value) > 0 }
-    }
-
-    if @last_dip(remainder, first, edit hints) is some(dip) { first = dip.add_int(1) }
-  }
-
-  first
-}
-
-// Returns the last size from `first` on, with this remainder, whose count isn't positive.
-fn Parts.last_dip(self, remainder: Size, first: Integer, edit hints: Hints) -> Integer? {
-  proved require remainder < @period() and @sequences[remainder].final_sign() > 0
-  proved require first.value() >= 0
-  claim if result is some(last) { last.value() >= first.value() and @count(last.value()) <= 0 }
-  claim every n: Natural {
-    if n.value >= first.value() and n.value % @period() == remainder and @count(n.value) <= 0 {
-      result is some(last) and n.value <= last.value()
-    }
-  } by {
-    q = Natural { value: n.value / @period() }
-    prove n.value == @period() * q.value + n.value % @period()
-  }
-
-  var dips = Dips.from(@sequences[remainder], @position_from(first, remainder))
-  dip = try dips.next(edit hints)
-  @size_at(dip.high, remainder)
-}
-
-// Returns every remainder, after a scattered sample of them. Searching a remainder is only slow if
-// it beats the best size so far. Taken in order they might all do that, but few will beat the
-// sample.
-fn Parts.search_order(self) -> List<Size> {
-  claim every remainder in result { remainder < @period() }
-  claim every remainder in 0..@period() { result.has(remainder) }
-
-  // Multiples of this fall into no pattern that a formula's remainders are likely to share.
-  golden_ratio: u64 = 0x9e37_79b9_7f4a_7c15
-  var order = List<Size>()
-  for i in 0..@period() / 16 { order.push(Int((u64(i) *% golden_ratio) % u64(@period()))) }
-  for remainder in 0..@period() { order.push(remainder) }
-  order
-}
-
-// Returns the size that a position in one part stands for.
-fn Parts.size_at(self, position: Integer, remainder: Size) -> Integer {
-  claim result.value() == @period() * position.value() + remainder
-
-  position.mul_int(@period()).add_int(remainder)
-}
-
-// Returns the interval of sizes that some positions in one part stand for.
-fn Parts.sizes_at(self, positions: Interval, remainder: Size) -> Interval {
-  require remainder < @period()
-  claim if positions.low.value() >= 0 { result.low.value() >= 0 }
-  claim every n: Natural {
-    if n.value % @period() == remainder {
-      result.covers(n.value) == positions.covers(n.value / @period())
-    }
-  }
-
-  Interval { low: @size_at(positions.low, remainder), high: @size_at(positions.high, remainder) }
-}
-
-// Returns the first of a part's positions that's at this size or a larger one.
-fn Parts.position_from(self, size: Integer, remainder: Size) -> Integer {
-  require remainder < @period()
-  claim if size.value() >= 0 { result.value() >= 0 }
-  claim every n: Natural {
-    if n.value % @period() == remainder {
-      (n.value / @period() >= result.value()) == (n.value >= size.value())
-    }
-  }
-
-  divide(size.add_int(@period() - 1 - remainder), Integer.from_int(@period())).quotient
 }
 
 pub fn Parts.add(self, other: Parts, max_period: Limit) -> Parts {

@@ -203,6 +203,10 @@ pub spec fn is_below(position: Int, limit: Integer?) -> Bool {
   limit is none or (limit is some(end) and position < end.value())
 }
 
+pub spec fn is_above(position: Int, limit: Integer?) -> Bool {
+  limit is none or (limit is some(start) and position > start.value())
+}
+
 // Returns the last of these positions whose value isn't 0. That takes no more tries than the
 // sequence has differences, since a polynomial has no more roots than its degree.
 pub fn last_nonzero_position(sequence: Sequence, positions: Interval) -> Integer? {

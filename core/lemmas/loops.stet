@@ -79,16 +79,3 @@ proof fn splits_evenly(remainder: Int, short: Int, long: Int, q: Int) {
   claim (long * q + remainder).floor_mod(short) == remainder % short
   claim (long * q + remainder).floor_div(short) == long / short * q + remainder / short
 }
-
-proof fn shortfall_ends_positive(length: Sequence, shortfall: Sequence) {
-  require length.final_sign() <= 0
-  require every q: Natural { shortfall.value(q.value) == 1 - length.value(q.value) }
-  claim shortfall.final_sign() > 0
-
-  far = Natural {
-    value: signs.settling_point(newton.exact(length.differences))
-      + signs.settling_point(newton.exact(shortfall.differences)),
-  }
-
-  prove length.value(far.value) <= 0
-}
