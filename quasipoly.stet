@@ -16,7 +16,7 @@ part core/lemmas/quasipoly
 import big { Integer, Nat }
 import ./core/factors { divides }
 import ./core/newton
-import ./core/parts { LoopTotals, Parts, is_rising, period_limit }
+import ./core/parts { Eventual, Parts, is_rising, period_limit }
 import ./core/periods
 import ./core/polynomial
 import ./core/sequence { Divisor, Sequence }
@@ -110,6 +110,27 @@ fn formula_of(take any_parts: Parts) -> Formula {
   }
 
   Formula { parts: any_parts.shortest() }
+}
+
+// Every OnlyFrom is made here, for an answer whose parts are wrong at some small size.
+fn formula_if_exact(take answer: Eventual) -> Formula {
+  spec given = (old answer).parts
+  spec first = (old answer).right_from.value()
+  claim succeeds == (first == 0)
+  claim if succeeds {
+    result.parts.same_counts(given) and result.period() <= given.period()
+  }
+
+  claim if fails OnlyFrom(only) {
+    only.formula.parts.same_counts(given) and only.formula.period() <= given.period()
+  }
+
+  claim if fails OnlyFrom(only) and first > 0 { only.size.value() == first }
+
+  Eventual { parts: eventual, right_from } = take answer
+  formula = formula_of(eventual)
+  if not right_from.is_zero() { fail OnlyFrom { size: right_from.magnitude, formula } }
+  formula
 }
 
 // The size itself, which other formulas are built from.
@@ -475,14 +496,8 @@ pub fn Formula.sum_range(
   claim if succeeds { @has_totals_from(result, start, stop, step, 0) }
 
   totals = @parts.loop_totals(start.parts, stop.parts, step, max_period)
-  LoopTotals { parts: eventual, right_from } = take totals
-  formula = formula_of(eventual)
-  if not right_from.is_zero() {
-    proof has_no_formula(self, formula, start, stop, step, right_from.value())
-    fail OnlyFrom { size: right_from.magnitude, formula }
-  }
-
-  formula
+  proof settled_by_later(totals)
+  formula_if_exact(totals)
 }
 
 // This formula gives the greater of the two counts at this size and every larger one.
@@ -520,9 +535,9 @@ pub fn Formula.max(self, other: Formula, max_period: NonNegative = default_max_p
   claim if succeeds { result.is_max_from(self, other, 0) }
 
   excess = @excess_over(other, max_period)
-  eventual = other.parts.add(excess.parts, max_period)
-  proof settled_by_later(eventual, excess.right_from.value())
-  formula_if_exact(eventual, excess.right_from)
+  greater = Eventual { ..excess, parts: other.parts.add(excess.parts, max_period) }
+  proof settled_by_later(greater)
+  formula_if_exact(greater)
 }
 
 // This formula gives the lesser of the two counts at this size and every larger one.
@@ -559,18 +574,17 @@ pub fn Formula.min(self, other: Formula, max_period: NonNegative = default_max_p
   claim if succeeds { result.is_min_from(self, other, 0) }
 
   excess = @excess_over(other, max_period)
-  eventual = @parts.add(excess.parts.neg(), max_period)
-  proof settled_by_later(eventual, excess.right_from.value())
-  formula_if_exact(eventual, excess.right_from)
+  lesser = Eventual { ..excess, parts: @parts.add(excess.parts.neg(), max_period) }
+  proof settled_by_later(lesser)
+  formula_if_exact(lesser)
 }
 
 spec fn Formula.excess_at(self, other: Formula, size: Int) -> Int {
   max(@count(size) - other.count(size), 0)
 }
 
-// How far this count is above the other, or 0 where it isn't. That's the number of passes in a loop
-// from the other up to this one.
-fn Formula.excess_over(self, other: Formula, max_period: NonNegative) -> LoopTotals {
+// How far this count is above the other, or 0 where it isn't.
+fn Formula.excess_over(self, other: Formula, max_period: NonNegative) -> Eventual {
   claim succeeds == @combines_within(other, period_limit(max_period))
   claim if fails PeriodTooLong(refusal) {
     refusal.is_over(max_period) and not @combines_within(other, refusal.needed.value() - 1)
@@ -591,28 +605,8 @@ fn Formula.excess_over(self, other: Formula, max_period: NonNegative) -> LoopTot
       }
   }
 
-  @sub(other, max_period).parts.passes()
-}
-
-// Refuses parts that are wrong at some small size.
-fn formula_if_exact(take eventual: Parts, right_from: Integer) -> Formula {
-  spec given = old eventual
-  claim succeeds == (right_from.value() == 0)
-  claim if succeeds {
-    result.parts.same_counts(given) and result.period() <= given.period()
-  }
-
-  claim if fails OnlyFrom(only) {
-    only.formula.parts.same_counts(given) and only.formula.period() <= given.period()
-  }
-
-  claim if fails OnlyFrom(only) and right_from.value() > 0 {
-    only.size.value() == right_from.value()
-  }
-
-  formula = formula_of(eventual)
-  if not right_from.is_zero() { fail OnlyFrom { size: right_from.magnitude, formula } }
-  formula
+  lead = @sub(other, max_period).parts
+  lead.where_positive(lead)
 }
 
 // Finds the size from which this count is always greater than the other, or else the remainders

@@ -1,9 +1,8 @@
 // Totals a body's counts over a loop whose bounds are parts too.
 //
 // Wherever the loop runs, its total is the difference between two running totals of the body, which
-// is one polynomial for each remainder. Wherever it doesn't, the total is 0. Each remainder ends up
-// doing one or the other, and that settles the formula. It's wrong just where the loop does the
-// opposite and that polynomial isn't 0.
+// is one polynomial for each remainder. It runs where its length, `stop - start`, is positive, and
+// elsewhere the total is 0. eventual.stet joins the two.
 //
 // A *lap* is the least common multiple of the body's period and the step.
 
@@ -35,10 +34,13 @@ pub spec fn Parts.loops_within(self, start: Parts, stop: Parts, step: Int, limit
   }
 }
 
-// The parts that give a loop's totals at all large sizes, and the first size from which they do.
-pub data LoopTotals { parts: Parts, right_from: Integer }
-
-pub spec fn LoopTotals.are_for(self, body: Parts, start: Parts, stop: Parts, step: Int) -> Bool {
+pub spec fn Eventual.is_loop_total(
+  self,
+  body: Parts,
+  start: Parts,
+  stop: Parts,
+  step: Int,
+) -> Bool {
   require step >= 1
 
   first = @right_from.value()
@@ -55,7 +57,7 @@ pub fn Parts.loop_totals(
   stop: Parts,
   step: Step,
   max_period: Limit,
-) -> LoopTotals {
+) -> Eventual {
   claim (fails PeriodTooLong) == not @loops_within(start, stop, step, period_limit(max_period))
   claim if fails PeriodTooLong(refusal) {
     refusal.is_over(max_period) and not @loops_within(start, stop, step, refusal.needed.value() - 1)
@@ -63,7 +65,7 @@ pub fn Parts.loop_totals(
 
   claim if fails NegativeSize(refusal) { start.is_first_negative(refusal) }
   claim if succeeds {
-    start.is_never_negative() and result.are_for(self, start, stop, step)
+    start.is_never_negative() and result.is_loop_total(self, start, stop, step)
   }
 
   claim if succeeds { result.parts.period() <= period_limit(max_period) }
@@ -81,23 +83,7 @@ pub fn Parts.loop_totals(
     lengths.count(n.value) == stop.count(n.value) - start.count(n.value)
   }
 
-  LoopTotals { parts: totals.in_the_end(lengths), right_from: lengths.settled_from(totals) }
-}
-
-pub spec fn LoopTotals.are_passes_of(self, lengths: Parts) -> Bool {
-  first = @right_from.value()
-  first >= 0
-    and (first == 0 or @parts.count(first - 1) != max(lengths.count(first - 1), 0))
-    and every n: Natural {
-      n.value < first or @parts.count(n.value) == max(lengths.count(n.value), 0)
-    }
-}
-
-// Returns the passes of a loop whose lengths are these counts, so a negative one gives 0.
-pub fn Parts.passes(self) -> LoopTotals {
-  claim result.parts.period() == @period() and result.are_passes_of(self)
-
-  LoopTotals { parts: @in_the_end(self), right_from: @settled_from(self) }
+  totals.where_positive(lengths)
 }
 
 // The least period that two bounds share, and the least multiple of it with which they both repeat
@@ -253,25 +239,4 @@ fn Parts.growth(
   }
 
   @at_each(ends).sub(@at_each(starts))
-}
-
-// Keeps the totals for the remainders where the loop ends up running, and makes the others 0.
-fn Parts.in_the_end(self, lengths: Parts) -> Parts {
-  proved require divides(lengths.period(), @period())
-  claim result.period() == @period()
-  claim every n: Natural {
-    result.count(n.value) == if lengths.ends_positive(n.value) { @count(n.value) } else { 0 }
-  } by {
-    splits_evenly(n.value % @period(), lengths.period(), @period(), n.value / @period())
-  }
-
-  sequences = List.filled_by(@period(), r => {
-    if lengths.sequences[r % lengths.period()].final_sign() > 0 {
-      @sequences[r]
-    } else {
-      Sequence.new([])
-    }
-  })
-
-  Parts { sequences }
 }

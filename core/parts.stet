@@ -1,7 +1,7 @@
 // A formula's *parts* are a sequence for each remainder, so their number is its period. The count
 // at the size `period * q + r` is the value of part r at position q.
 
-part limits, merging, division, size_search, lookups, loops
+part limits, merging, division, size_search, eventual, lookups, loops
 part lemmas/parts, lemmas/merging, lemmas/division, lemmas/size_search, lemmas/loops
 
 import big { Integer, Nat }

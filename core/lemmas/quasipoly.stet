@@ -30,28 +30,11 @@ proof fn follows_just_one(formula: Formula, a: Polynomial, b: Polynomial, remain
   polynomial.lowest_terms_are_unique(a, b, remainder, formula.period())
 }
 
-// A formula that was right at every size would agree with this one at all large sizes, and so at
-// the size where this one is wrong.
-proof fn has_no_formula(
-  body: Formula,
-  totals: Formula,
-  start: Formula,
-  stop: Formula,
-  step: Int,
-  first: Int,
-) {
-  require step >= 1, first > 0, body.has_totals_from(totals, start, stop, step, first)
-  require totals.count(first - 1) != body.loop_total(start, stop, step, first - 1)
-  claim every other: Formula { not body.has_totals_from(other, start, stop, step, 0) } by {
-    if body.has_totals_from(other, start, stop, step, 0) {
-      before = Natural { value: first - 1 }
-      periods.agree_earlier(totals.parts, other.parts, first, before.value)
-    }
-  }
-}
-
-// Any formula that gives these counts from `first` on gives the one before it too.
-proof fn settled_by_later(counts: Parts, first: Int) {
+// No formula can mend an answer that's right only from some size on. One that gives the same counts
+// from there also gives the same wrong count at the size before.
+proof fn settled_by_later(answer: Eventual) {
+  spec counts = answer.parts
+  spec first = answer.right_from.value()
   claim every other: Formula {
     if first > 0 and every size: Natural {
       size.value < first or counts.count(size.value) == other.count(size.value)
