@@ -1,8 +1,15 @@
 // A formula's *parts* are a sequence for each remainder, so their number is its period. The count
 // at the size `period * q + r` is the value of part r at position q.
+//
+// This file has their arithmetic and running totals. Each other job has a file of its own.
 
 part limits, merging, division, size_search, eventual, lookups, loops
-part lemmas/parts, lemmas/merging, lemmas/division, lemmas/size_search, lemmas/loops
+part lemmas/parts
+part lemmas/merging
+part lemmas/division
+part lemmas/size_search
+part lemmas/eventual
+part lemmas/loops
 
 import big { Integer, Nat }
 import ./factors { divides }

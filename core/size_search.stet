@@ -210,7 +210,7 @@ fn Parts.last_unsettled_size(
 
     decreases dips.end()
 
-    sizes = @sizes_at(dip, remainder)
+    sizes = SpacedSizes { period: @period(), remainder, rounds: dip }
     prove every n: Natural {
       if n.value % period == remainder
           and is_above(n.value, limit)
@@ -219,7 +219,7 @@ fn Parts.last_unsettled_size(
       }
     }
 
-    if other.last_nonzero_size(sizes, remainder, @period()) is some(last) { return last }
+    if other.last_nonzero_size(sizes) is some(last) { return last }
   }
 
   none
@@ -240,55 +240,52 @@ fn margin_of(sequence: Sequence) -> Sequence {
   shortfall
 }
 
-// The size is in the interval, it has this remainder by the period, and its count isn't 0.
-spec fn Parts.is_nonzero_in(self, sizes: Interval, remainder: Int, period: Int, n: Int) -> Bool {
-  period > 0 and n >= 0 and n % period == remainder and sizes.covers(n) and @count(n) != 0
+// The sizes `period * q + remainder`, for each q in `rounds`.
+data SpacedSizes { period: Period, remainder: Size, rounds: Interval }
+
+spec fn SpacedSizes.covers(self, n: Int) -> Bool {
+  n >= 0 and n % @period == @remainder and @rounds.covers(n / @period)
 }
 
-// Returns the last of these sizes whose count isn't 0, and that has this remainder by the period.
-// That period divides this one, so several parts may share the remainder.
-fn Parts.last_nonzero_size(self, sizes: Interval, remainder: Size, period: Period) -> Integer? {
-  require @period() % period == 0 and remainder < period
-  claim if result is some(last) and sizes.low.value() >= 0 {
-    @is_nonzero_in(sizes, remainder, period, last.value())
-  }
+spec fn Parts.is_nonzero_in(self, sizes: SpacedSizes, n: Int) -> Bool {
+  sizes.covers(n) and @count(n) != 0
+}
 
+// Returns the last of these sizes whose count isn't 0. Their period divides this one, so they take
+// turns among several parts.
+fn Parts.last_nonzero_size(self, sizes: SpacedSizes) -> Integer? {
+  require @period() % sizes.period == 0 and sizes.remainder < sizes.period
+  spec are_sizes = sizes.rounds.low.value() >= 0
+  claim if result is some(last) and are_sizes { @is_nonzero_in(sizes, last.value()) }
   claim every n: Natural {
-    if @is_nonzero_in(sizes, remainder, period, n.value) {
-      result is some(last) and n.value <= last.value()
-    }
+    if @is_nonzero_in(sizes, n.value) { result is some(last) and n.value <= last.value() }
   }
 
+  stride = @period() / sizes.period
   var latest: Integer? = none
-  for round in 0..@period() / period {
-    invariant if latest is some(last) and sizes.low.value() >= 0 {
-      @is_nonzero_in(sizes, remainder, period, last.value())
-    }
-
+  for start in 0..stride {
+    invariant if latest is some(last) and are_sizes { @is_nonzero_in(sizes, last.value()) }
     invariant every n: Natural {
-      if @is_nonzero_in(sizes, remainder, period, n.value)
-          and n.value % @period() / period < round {
+      if @is_nonzero_in(sizes, n.value) and n.value / sizes.period % stride < start {
         latest is some(last) and n.value <= last.value()
       }
     }
 
-    own = period * round + remainder
-    position = last_nonzero_position(@sequences[own], sizes.section(own, @period()))
+    own = sizes.period * start + sizes.remainder
+    position = last_nonzero_position(@sequences[own], sizes.rounds.section(start, stride))
     prove every n: Natural {
-      if @is_nonzero_in(sizes, remainder, period, n.value)
-          and n.value % @period() / period == round {
+      if @is_nonzero_in(sizes, n.value) and n.value / sizes.period % stride == start {
         position is some(last) and n.value <= @period() * last.value() + own
       }
     } by {
-      q = Natural { value: n.value / @period() }
-      splits_evenly(n.value % @period(), period, @period(), q.value)
-      prove n.value % @period() == own
+      q = Natural { value: n.value / sizes.period / stride }
       prove n.value == @period() * q.value + own
-      prove @count(n.value) == @sequences[own].value(q.value)
+      count_at(self, q.value, own)
       prove position is some(last) and q.value <= last.value()
     }
 
     size = @size_at(position else continue, own)
+    prove if are_sizes { @is_nonzero_in(sizes, size.value()) }
     if latest is some(last) and last.compare(size) > 0 { continue }
     latest = size
   }
@@ -301,19 +298,6 @@ fn Parts.size_at(self, position: Integer, remainder: Size) -> Integer {
   claim result.value() == @period() * position.value() + remainder
 
   position.mul_int(@period()).add_int(remainder)
-}
-
-// Returns the interval of sizes that some positions in one part stand for.
-fn Parts.sizes_at(self, positions: Interval, remainder: Size) -> Interval {
-  require remainder < @period()
-  claim if positions.low.value() >= 0 { result.low.value() >= 0 }
-  claim every n: Natural {
-    if n.value % @period() == remainder {
-      result.covers(n.value) == positions.covers(n.value / @period())
-    }
-  }
-
-  Interval { low: @size_at(positions.low, remainder), high: @size_at(positions.high, remainder) }
 }
 
 // Returns the first of a part's positions that's at this size or a larger one.

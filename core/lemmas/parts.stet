@@ -30,11 +30,3 @@ proof fn whole_rounds(parts: Parts, round: Sequence, total: Sequence, q: Int) {
 
   if q > 0 { whole_rounds(parts, round, total, q - 1) }
 }
-
-// Where a size falls in a period that divides another.
-proof fn splits_evenly(remainder: Int, short: Int, long: Int, q: Int) {
-  require short > 0, divides(short, long), 0 <= remainder < long, q >= 0
-  claim remainder / short < long / short
-  claim (long * q + remainder).floor_mod(short) == remainder % short
-  claim (long * q + remainder).floor_div(short) == long / short * q + remainder / short
-}
