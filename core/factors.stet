@@ -42,11 +42,6 @@ fn small_gcd(a: Int, b: Int) -> Integer {
 
 fn as_int(number: Nat) -> Int? { Int.of(try number.to_u64()) }
 
-pub proof fn product_is_multiple(factor: Int, times: Int) {
-  require factor != 0
-  claim divides(factor, factor * times)
-}
-
 pub proof fn ignores_signs(factor: Int, number: Int, times: Int) {
   require divides(factor, number * times)
   claim divides(max(factor, -factor), max(number, -number) * times)
@@ -102,13 +97,6 @@ pub proof fn takes_several_steps(a: Int, b: Int) {
   claim a / euclid(a, b) >= 2
 
   divides_both(a, b)
-}
-
-pub proof fn divides_magnitude(factor: Int, number: Int) {
-  claim divides(factor, number) == divides(max(factor, -factor), max(number, -number)) by {
-    cases factor > 0
-    cases number > 0
-  }
 }
 
 pub proof fn is_euclid(a: Int, b: Int) {

@@ -135,8 +135,6 @@ fn Parts.totals_by(self, step: Step, lap: Period) -> Parts {
   proved require divides(@period(), lap) and divides(step, lap)
   claim result.period() == lap and result.are_totals_of(self, step)
 
-  proof factors.no_larger(step, lap)
-
   // These totals only reach back to the start of one lap. The last `step` of them are past its end,
   // so they cover all of it.
   var partial = List.filled(step, Sequence.new([]))

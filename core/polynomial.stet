@@ -154,9 +154,7 @@ fn in_lowest_terms(coefficients: [Integer], denominator: Integer) -> Polynomial 
   } by {
     if divides_all(factor.value, reduced.coefficients, reduced.denominator) {
       larger = Natural { value: factor.value * common.value() }
-      prove every k in 0..coefficients.size { divides(larger.value, coefficients[k].value()) } by {
-        factors.multiplied(factor.value, reduced.coefficients[k].value(), common.value())
-      }
+      prove every k in 0..coefficients.size { divides(larger.value, coefficients[k].value()) }
 
       factors.no_larger(larger.value, common.value())
     }

@@ -428,7 +428,6 @@ fn Sequence.stride_needed(self, divisor: Divisor) -> Integer {
   k = @last_indivisible(divisor)
   circle = Integer.from_int(divisor).abs()
   step = @differences[k].magnitude
-  proof factors.divides_magnitude(divisor, @differences[k].value())
   proof factors.takes_several_steps(circle.value(), step.value())
   spec lap = circle.value() / factors.euclid(circle.value(), step.value())
   prove every stride: Natural {

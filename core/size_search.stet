@@ -74,6 +74,7 @@ fn Parts.find_size(self, target: Target) -> Integer? {
   var best: Integer? = none, hints = Hints.new()
   order = @search_order()
   for i, remainder in order {
+    // `best` is of the right kind, and no remainder so far has a better size.
     invariant if best is some(size) { target.fits(self, size.value()) }
     invariant every n: Natural {
       if order[..i].has(n.value % @period()) { not target.improves(self, n.value, best) }
@@ -285,7 +286,6 @@ fn Parts.last_nonzero_size(self, sizes: SpacedSizes) -> Integer? {
     }
 
     size = @size_at(position else continue, own)
-    prove if are_sizes { @is_nonzero_in(sizes, size.value()) }
     if latest is some(last) and last.compare(size) > 0 { continue }
     latest = size
   }

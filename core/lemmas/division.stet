@@ -30,8 +30,6 @@ proof fn gaps_are_multiples(sequence: Sequence, divisor: Int) {
   claim newton.divides_gaps(divisor, differences)
 
   prove every k in 1..differences.size { divides(divisor, differences[k]) } by {
-    prove every i in 0..k { divides(divisor, newton.value(newton.rest(differences), i)) }
-
     leftovers.divides_entry(newton.rest(differences), divisor, k - 1)
   }
 }
@@ -84,13 +82,6 @@ proof fn divides_with_multiple(parts: Parts, divisor: Int, period: Int, multiple
     divides_with_multiple(parts, divisor, period, multiple - period)
     prove every n: Natural {
       divides(divisor, parts.count(n.value + multiple) - parts.count(n.value))
-    } by {
-      later = Natural { value: n.value + period }
-      prove divides(
-        divisor,
-        parts.count(later.value + (multiple - period)) - parts.count(later.value),
-      )
-      prove divides(divisor, parts.count(later.value) - parts.count(n.value))
     }
   }
 }

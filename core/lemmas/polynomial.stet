@@ -46,7 +46,6 @@ proof fn has_least_denominator(lowest: Polynomial, coefficients: [Int], denomina
   common = factors.euclid(own, denominator)
   factors.divides_both(own, denominator)
   unshared = Natural { value: own / common }
-  factors.product_is_multiple(unshared.value, common)
   prove every k in 0..lowest.coefficients.size {
     divides(unshared.value, lowest.coefficients[k].value())
   } by {
